@@ -1,0 +1,16 @@
+# Notes
+
+## Open questions
+- **Where does a rebuilt block go?** SPEC.md doesn't say. It goes back to its own rack, or to a replacement in that rack's place, and traffic is counted to there.
+- **May a rack add up its own blocks and send just the sum?** Assumed not: whole blocks travel. A system that does send sums needs less traffic than is printed.
+- **How strong is "preferring reads within a rack"?** It comes first: a recipe takes any number of reads within the rack to save one block from crossing racks.
+- **May parities be defined in a circle?** Assumed not: a parity sums blocks that are declared above it, which may be parities. So the data always fixes every parity.
+
+## Rules that must always hold
+1. A recipe gives me back exactly the block that I lost, whatever my data was.
+2. A recipe reads only blocks that survived, or that an earlier recipe rebuilt.
+3. I'm told that a block is lost only with two different data sets that disagree on it, and that the survivors can't tell apart.
+4. Every block that a failure takes out is either rebuilt or declared lost, and never both.
+5. I'm told that I'm safe only from failures that were checked, and those really lose nothing.
+6. The fatal combination of racks that I'm shown does lose data, and no smaller one does.
+7. A recipe doesn't bring more blocks across racks than it has to, unless I'm told that its search stopped early.

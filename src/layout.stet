@@ -1,0 +1,66 @@
+// A storage layout, and what its parity equations mean. Blocks and racks are numbered by their
+// positions in the layout's lists.
+import ./modular { Modulus }
+
+pub data Layout { prime: Modulus, racks: List<Text>, blocks: List<Block> }
+
+// A parity block holds the sum of its terms. A data block has no sum, and may hold anything.
+pub data Block { name: Text, rack: Size, sum: List<Term>? }
+
+pub data Term { weight: Int, block: Size }
+
+// Racks and single blocks that go down together.
+pub data Failure { name: Text, racks: List<Size>, blocks: List<Size> }
+
+pub spec fn term_value(term: Term, values: [Int]) -> Int {
+  term.weight * (values.get(term.block) else 0)
+}
+
+pub spec fn weighted_sum(terms: [Term], values: [Int]) -> Int {
+  terms.sum(term => term_value(term, values))
+}
+
+// A data set is a value for each block, in which the parities are right for the data.
+pub spec fn is_data_set(layout: Layout, values: [Int]) -> Bool {
+  values.size == layout.blocks.size and every at, block in layout.blocks {
+    0 <= values[at] < layout.prime
+      and if block.sum is some(terms) {
+        values[at] == weighted_sum(terms, values).floor_mod(layout.prime)
+      }
+  }
+}
+
+pub fn Layout.accepts(self, values: [Int]) -> Bool {
+  claim result == is_data_set(self, values)
+
+  if values.size != @blocks.size { return false }
+  for at, block in @blocks {
+    if not (0 <= values[at] < @prime) { return false }
+    if block.sum is some(terms) and values[at] != add_up(terms, values, @prime) { return false }
+  }
+
+  true
+}
+
+fn add_up(terms: [Term], values: [Int], prime: Modulus) -> Int {
+  claim result == weighted_sum(terms, values).floor_mod(prime)
+
+  var total = 0
+  for at, term in terms {
+    invariant total == weighted_sum(terms[..at], values).floor_mod(prime)
+
+    total = modular.multiply_add(term.weight, values[term.block], total, prime)
+  }
+
+  total
+}
+
+// For each block, whether the failure takes it out.
+pub fn Layout.missing_after(self, failure: Failure) -> List<Bool> {
+  claim result.size == @blocks.size
+  claim every at, block in @blocks {
+    result[at] == (failure.racks.has(block.rack) or failure.blocks.has(at))
+  }
+
+  List.filled_by(@blocks.size, at => failure.racks.has(@blocks[at].rack) or failure.blocks.has(at))
+}

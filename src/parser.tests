@@ -1,0 +1,81 @@
+const opening = "prime 7\nracks east west\ndata a b in east\n"
+
+fn mistake_in(text: Str) -> Text? {
+  _ = parse(text) catch e { return e.message }
+  none
+}
+
+test "reads every kind of line" {
+  description = parse("""
+    # A comment, and then a blank line.
+
+    prime 7
+    racks east rack-2.b
+    data a b in east  # Two at once.
+    parity p in rack-2.b = a+2*b
+    parity q in east = -3 * p - a
+    failure storm = rack-2.b a a
+    """)
+
+  p: List<Term> = [Term { weight: 1, block: 0 }, Term { weight: 2, block: 1 }]
+  q: List<Term> = [Term { weight: -3, block: 2 }, Term { weight: -1, block: 0 }]
+  blocks: List<Block> = [
+    Block { name: "a", rack: 0, sum: none },
+    Block { name: "b", rack: 0, sum: none },
+    Block { name: "p", rack: 1, sum: p },
+    Block { name: "q", rack: 0, sum: q },
+  ]
+  expect description.layout == Layout { prime: 7, racks: ["east", "rack-2.b"], blocks }
+  expect description.failures == [Failure { name: "storm", racks: [1], blocks: [0] }]
+}
+
+test "a file that was saved on Windows reads the same" {
+  expect parse("\u{FEFF}" + opening.replace("\n", "\r\n")) == parse(opening)
+}
+
+test "a mistake is reported where it is" {
+  (line, column, message) = each(
+    ("disk c", 1, "expected prime, racks, data, parity or failure"),
+    ("prime 7", 7, "the prime is already given"),
+    ("racks", 6, "expected a name that starts with a letter"),
+    ("racks a", 7, "a is already declared"),
+    ("data c c in east", 8, "c is already declared"),
+    ("data in east", 6, "`in` can't be a name"),
+    ("data c", 7, "expected `in` and a rack"),
+    ("data c in eest", 11, "eest isn't declared above"),
+    ("data c in a", 11, "expected a rack, not a block"),
+    ("data c in east west", 16, "expected the end of the line"),
+    ("parity p = a", 10, "expected `in` and a rack"),
+    ("parity p in west", 17, "expected `=` and a sum"),
+    ("parity p in west = a b", 22, "expected `+` or `-`"),
+    ("parity p in west = a +", 23, "expected a name that starts with a letter"),
+    ("parity p in west = a + 1", 25, "expected `*` and a block"),
+    ("parity p in west = a + p", 24, "a parity can't be part of its own sum"),
+    ("parity p in west = east", 20, "expected a block, not a rack"),
+    ("parity p in west = 9223372036854775808*a", 20, "a number has to be below 2^63"),
+    ("failure east", 13, "expected `=` and the racks or blocks that fail"),
+    ("failure storm = north", 17, "north isn't declared above"),
+  )
+  expect mistake_in(opening + line) == "line 4, column {column}: {message}"
+}
+
+expect mistake_in("prime 256") == "line 1, column 7: 256 isn't a prime"
+expect mistake_in("prime 1") == "line 1, column 7: 1 isn't a prime"
+expect mistake_in("prime -7") == "line 1, column 7: expected a number"
+expect mistake_in("") == "there's no line such as `prime 257`"
+expect mistake_in("prime 2") == "there are no data blocks"
+
+expect mistake_in(opening + "failure f = a\nfailure f = b")
+  == "line 5, column 9: there's already a failure named f"
+
+test "a damaged file is refused, or names only what it declared" (position: u16, byte: u8?) {
+  var bytes = concat([opening, "parity p in west = a - 2*b # sum\nfailure f = west a\n"])
+  at = Int(position) % bytes.size
+  if byte is some(new) { bytes[at] = new } else { bytes.truncate(at) }
+
+  layout = parse(bytes.utf8_lossy()).layout catch _ { return }
+  for index, block in layout.blocks {
+    expect block.rack < layout.racks.size
+    if block.sum is some(terms) { expect terms.all(term => term.block < index) }
+  }
+}

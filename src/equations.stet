@@ -1,0 +1,148 @@
+// Linear equations between blocks, and the elimination of an unknown from them.
+import ./layout { Layout, Term, is_data_set, term_value, weighted_sum }
+import ./modular
+
+part proofs/equations
+
+// A coefficient for each block. It says that the blocks, each times its coefficient, add up to 0.
+pub type Equation = List<Int>
+
+pub spec fn left_side(equation: [Int], values: [Int]) -> Int {
+  last = equation.last() else return 0
+  at = equation.size - 1
+  left_side(equation[..at], values) + last * (values.get(at) else 0)
+}
+
+pub spec fn is_reduced(layout: Layout, equation: [Int]) -> Bool {
+  equation.size == layout.blocks.size
+    and every coefficient in equation { 0 <= coefficient < layout.prime }
+}
+
+// The equation is true whatever data the layout stores.
+pub spec fn holds(layout: Layout, equation: [Int]) -> Bool {
+  is_reduced(layout, equation) and every values: List<Int> {
+    if is_data_set(layout, values) { left_side(equation, values).floor_mod(layout.prime) == 0 }
+  }
+}
+
+pub spec fn all_hold(layout: Layout, equations: [Equation]) -> Bool {
+  every equation in equations { holds(layout, equation) }
+}
+
+pub spec fn none_mention(equations: [Equation], block: Int) -> Bool {
+  every equation in equations { equation.get(block) == 0 }
+}
+
+// An equation for each parity block.
+pub fn of_parities(layout: Layout) -> List<Equation> {
+  claim all_hold(layout, result)
+
+  var equations = List<Equation>()
+  for at, block in layout.blocks {
+    invariant all_hold(layout, equations)
+
+    if block.sum is some(terms) { equations.push(of_parity(layout, at, terms)) }
+  }
+
+  equations
+}
+
+fn of_parity(layout: Layout, parity: Size, terms: [Term]) -> Equation {
+  proved require parity < layout.blocks.size
+  proved require layout.blocks[parity].sum is some(sum) and sum == terms
+  claim holds(layout, result)
+
+  var equation = List.filled(layout.blocks.size, 0)
+  add_term(layout, edit equation, Term { weight: -1, block: parity })
+  for at, term in terms {
+    invariant is_reduced(layout, equation)
+    invariant every values: List<Int> {
+      if is_data_set(layout, values) {
+        left_side(equation, values).floor_mod(layout.prime)
+          == (weighted_sum(terms[..at], values) - values[parity]).floor_mod(layout.prime)
+      }
+    }
+
+    add_term(layout, edit equation, term)
+  }
+
+  equation
+}
+
+fn add_term(layout: Layout, edit equation: Equation, term: Term) {
+  proved require is_reduced(layout, equation)
+  claim is_reduced(layout, equation)
+  claim every values: List<Int> {
+    left_side(equation, values).floor_mod(layout.prime)
+      == (left_side(old equation, values) + term_value(term, values)).floor_mod(layout.prime)
+  }
+
+  equation[term.block] = modular.multiply_add(1, term.weight, equation[term.block], layout.prime)
+}
+
+// Solves one of the equations for a block, and substitutes it into the others. Returns that one,
+// the pivot, or none if no equation mentions the block. The shortest is chosen, to keep the others
+// short.
+pub fn eliminate(layout: Layout, edit equations: List<Equation>, block: Size) -> Equation? {
+  proved require block < layout.blocks.size and all_hold(layout, equations)
+  claim all_hold(layout, equations) and none_mention(equations, block)
+  claim if result is some(pivot) { holds(layout, pivot) and pivot[block] == 1 }
+  claim every other in 0..layout.blocks.size {
+    if none_mention(old equations, other) {
+      none_mention(equations, other) and if result is some(pivot) { pivot[other] == 0 }
+    }
+  }
+
+  chosen = try find_shortest(equations, block)
+  pivot = solve_for(layout, equations.remove(chosen), block)
+  for edit equation in equations { substitute(layout, edit equation, pivot, block) }
+  pivot
+}
+
+fn find_shortest(equations: [Equation], block: Size) -> Size? {
+  claim if result is none { none_mention(equations, block) }
+
+  at = try equations.find_min_by(each => (each[block] == 0, each.count(it => it != 0)))
+  if equations[at][block] == 0 { none } else { at }
+}
+
+// Scales an equation so that the block's coefficient is 1.
+pub fn solve_for(layout: Layout, equation: [Int], block: Size) -> Equation {
+  proved require block < layout.blocks.size and holds(layout, equation)
+  claim holds(layout, result) and result[block] == 1
+  claim every at in 0..result.size {
+    if equation[at] == 0 { result[at] == 0 }
+  }
+
+  factor = modular.inverse(equation[block], layout.prime)
+    else panic("modulo a prime, every number but 0 has an inverse")
+  var scaled = List.filled(equation.size, 0)
+  add_multiple(layout, edit scaled, factor, equation)
+  scaled
+}
+
+// Cancels a block out of an equation, by a pivot that was solved for that block.
+pub fn substitute(layout: Layout, edit equation: Equation, pivot: [Int], block: Size) {
+  proved require block < layout.blocks.size and holds(layout, equation) and holds(layout, pivot)
+  claim holds(layout, equation)
+  claim if pivot[block] == 1 { equation[block] == 0 }
+  claim every at in 0..pivot.size {
+    if pivot[at] == 0 { equation[at] == (old equation)[at] }
+  }
+
+  if equation[block] != 0 { add_multiple(layout, edit equation, -equation[block], pivot) }
+}
+
+fn add_multiple(layout: Layout, edit equation: Equation, factor: Int, other: [Int]) {
+  proved require holds(layout, equation) and holds(layout, other)
+  claim holds(layout, equation)
+  claim is_combination(equation, old equation, factor, other, layout.prime)
+
+  for at, coefficient in other {
+    if coefficient != 0 {
+      equation[at] = modular.multiply_add(factor, coefficient, equation[at], layout.prime)
+    }
+  }
+
+  proof combination_holds(layout, equation, old equation, factor, other)
+}

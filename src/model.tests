@@ -1,0 +1,50 @@
+// A slow model for tests. It does no algebra: it lists all that a small layout could store, and
+// compares.
+import random { Rng }
+import ./layout { Block, Layout, Term }
+
+// A layout of up to 4 data and 4 parity blocks. Its sums may repeat a block, cancel out, or have
+// weights that the prime divides, and its racks may be empty.
+pub fn random_layout(edit rng: Rng) -> Layout {
+  prime = [2, 3, 5][rng.below(3)]
+  racks = List.filled_by(rng.between(1, 6), at => "r{at}")
+  var data_left = rng.between(1, if prime == 5 { 3 } else { 4 }), parities_left = rng.between(0, 4)
+  var blocks = List<Block>()
+  while data_left + parities_left > 0 {
+    var sum: List<Term>? = none
+    if data_left > 0 and (blocks.is_empty() or parities_left == 0 or rng.chance(0.8)) {
+      data_left -= 1
+    } else {
+      parities_left -= 1
+      sum = List.filled_by(rng.between(1, 7), _ => {
+        Term { weight: rng.between(-7, 7), block: rng.below(blocks.size) }
+      })
+    }
+
+    blocks.push(Block { name: "b{blocks.size}", rack: rng.below(racks.size), sum })
+  }
+
+  Layout { prime, racks, blocks }
+}
+
+pub fn total(terms: [Term], values: [Int], prime: Int) -> Int {
+  terms.sum(term => term.weight * values[term.block]).floor_mod(prime)
+}
+
+pub fn all_data_sets(layout: Layout) -> List<List<Int>> {
+  var sets: List<List<Int>> = [[]]
+  for block in layout.blocks {
+    var longer = List<List<Int>>()
+    for values in sets {
+      if block.sum is some(terms) {
+        longer.push(values + [total(terms, values, layout.prime)])
+      } else {
+        for value in 0..layout.prime { longer.push(values + [value]) }
+      }
+    }
+
+    sets = longer
+  }
+
+  sets
+}

@@ -13,14 +13,14 @@ pub spec fn left_side(equation: [Int], values: [Int]) -> Int {
   left_side(equation[..at], values) + last * (values.get(at) else 0)
 }
 
-pub spec fn is_reduced(layout: Layout, equation: [Int]) -> Bool {
+pub spec fn fits(layout: Layout, equation: [Int]) -> Bool {
   equation.size == layout.blocks.size
     and every coefficient in equation { 0 <= coefficient < layout.prime }
 }
 
 // The equation is true whatever data the layout stores.
 pub spec fn holds(layout: Layout, equation: [Int]) -> Bool {
-  is_reduced(layout, equation) and every values: List<Int> {
+  fits(layout, equation) and every values: List<Int> {
     if is_data_set(layout, values) { left_side(equation, values).floor_mod(layout.prime) == 0 }
   }
 }
@@ -55,7 +55,7 @@ fn of_parity(layout: Layout, parity: Size, terms: [Term]) -> Equation {
   var equation = List.filled(layout.blocks.size, 0)
   add_term(layout, edit equation, Term { weight: -1, block: parity })
   for at, term in terms {
-    invariant is_reduced(layout, equation)
+    invariant fits(layout, equation)
     invariant every values: List<Int> {
       if is_data_set(layout, values) {
         left_side(equation, values).floor_mod(layout.prime)
@@ -70,14 +70,46 @@ fn of_parity(layout: Layout, parity: Size, terms: [Term]) -> Equation {
 }
 
 fn add_term(layout: Layout, edit equation: Equation, term: Term) {
-  proved require is_reduced(layout, equation)
-  claim is_reduced(layout, equation)
+  proved require fits(layout, equation)
+  claim fits(layout, equation)
   claim every values: List<Int> {
     left_side(equation, values).floor_mod(layout.prime)
       == (left_side(old equation, values) + term_value(term, values)).floor_mod(layout.prime)
   }
 
   equation[term.block] = modular.multiply_add(1, term.weight, equation[term.block], layout.prime)
+}
+
+// An equation that was solved for an unknown block. No other pivot mentions that block.
+pub data Pivot { block: Size, equation: Equation }
+
+// The parity equations, once the unknowns are eliminated. The spares mention only known blocks.
+pub data Reduced { pivots: List<Pivot>, spares: List<Equation> }
+
+// Gauss-Jordan elimination. An unknown gets no pivot if the equations leave it free.
+pub fn reduce(layout: Layout, unknown: [Bool]) -> Reduced {
+  proved require unknown.size == layout.blocks.size
+  claim every pivot in result.pivots { holds(layout, pivot.equation) }
+  claim all_hold(layout, result.spares)
+  claim every block in 0..unknown.size {
+    if unknown[block] { none_mention(result.spares, block) }
+  }
+
+  var pivots = List<Pivot>(), spares = of_parities(layout)
+  for block, is_unknown in unknown {
+    invariant every pivot in pivots { holds(layout, pivot.equation) }
+    invariant all_hold(layout, spares)
+    invariant every done in 0..block {
+      if unknown[done] { none_mention(spares, done) }
+    }
+
+    if not is_unknown { continue }
+    equation = eliminate(layout, edit spares, block) else continue
+    for edit earlier in pivots { substitute(layout, edit earlier.equation, equation, block) }
+    pivots.push(Pivot { block, equation })
+  }
+
+  Reduced { pivots, spares }
 }
 
 // Solves one of the equations for a block, and substitutes it into the others. Returns that one,

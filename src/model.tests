@@ -48,3 +48,14 @@ pub fn all_data_sets(layout: Layout) -> List<List<Int>> {
 
   sets
 }
+
+// Whether any two data sets that agree on the blocks that are read also agree on this block.
+pub fn determines(sets: [List<Int>], is_read: [Bool], block: Size) -> Bool {
+  var seen = Map<List<Int>, Int>()
+  for values in sets {
+    view = List.filled_by(values.size, at => if is_read[at] { values[at] } else { -1 })
+    if seen.get_or_insert(view, values[block]) != values[block] { return false }
+  }
+
+  true
+}

@@ -1,10 +1,12 @@
 // Works out what can be rebuilt after a failure, and in what order.
 import ./equations { Equation, all_hold, holds, none_mention }
 import ./layout { Layout }
+import ./loss { Loss }
 import ./recipe { Recipe, is_exact }
 
 pub data Plan {
   recipes: List<Recipe>,  // in the order to run them
+  loss: Loss,
 }
 
 pub spec fn is_rebuilt(recipes: [Recipe], block: Int) -> Bool {
@@ -29,6 +31,10 @@ pub fn plan(layout: Layout, missing: [Bool]) -> Plan {
   require missing.size == layout.blocks.size
   claim every recipe in result.recipes { is_exact(layout, recipe) }
   claim can_run_in_order(missing, result.recipes)
+  claim loss.is_shown(layout, result.loss)
+  claim every block in 0..missing.size {
+    result.loss.blocks.has(block) == not is_available(missing, result.recipes, block)
+  }
 
   var unknown = copy missing, recipes = List<Recipe>()
   loop {
@@ -45,7 +51,7 @@ pub fn plan(layout: Layout, missing: [Bool]) -> Plan {
     recipes.push(next)
   }
 
-  Plan { recipes }
+  Plan { recipes, loss: loss.declare(layout, unknown) }
 }
 
 // Returns none if the known blocks determine none of the unknown ones.

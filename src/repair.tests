@@ -25,7 +25,7 @@ test "two unknowns are solved from two parities" {
   expect planned.recipes[0].terms == terms
 }
 
-test "a plan rebuilds exactly the blocks that the survivors determine" (seed: u64) {
+test "a plan rebuilds what the survivors determine, and shows the rest to be lost" (seed: u64) {
   var rng = random.new(seed)
   layout = model.random_layout(edit rng)
   missing = layout.blocks.map(_ => rng.chance(0.4))
@@ -42,5 +42,12 @@ test "a plan rebuilds exactly the blocks that the survivors determine" (seed: u6
     }
 
     expect stored == List.filled_by(values.size, at => if can_know[at] { values[at] } else { -1 })
+  }
+
+  lookalikes = planned.loss.lookalikes
+  expect lookalikes.all(values => sets.has(values))
+  for block, is_known in can_know {
+    expect planned.loss.blocks.has(block) == not is_known
+    expect lookalikes.all(values => values[block] == lookalikes[0][block]) == is_known
   }
 }

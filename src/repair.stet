@@ -9,6 +9,9 @@ pub data Plan {
   loss: Loss,
 }
 
+// The data fixes every parity, so a parity is never lost without some data.
+pub fn Plan.loses_data(self) -> Bool { not @loss.blocks.is_empty() }
+
 pub spec fn is_rebuilt(recipes: [Recipe], block: Int) -> Bool {
   any recipe in recipes { recipe.block == block }
 }

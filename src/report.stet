@@ -1,0 +1,84 @@
+// Words the results.
+import ./layout { Failure, Layout, Term }
+import ./loss { Loss }
+import ./repair { Plan }
+
+pub fn heading(layout: Layout) -> Text {
+  data_blocks = layout.blocks.count(block => block.sum is none).with_noun("data block")
+  parities = layout.blocks.count(block => block.sum is not none).with_noun("parity block")
+  racks = layout.racks.size.with_noun("rack")
+  "{data_blocks} and {parities} in {racks}. All sums are modulo {layout.prime}.\n"
+}
+
+pub fn of_failure(layout: Layout, failure: Failure, plan: Plan) -> Text {
+  parts = failure.racks.map(rack => "rack {layout.racks[rack]}")
+    + failure.blocks.map(block => "block {layout.blocks[block].name}")
+  "\nFailure {failure.name} ({parts.join(", ")}): " + of_plan(layout, plan)
+}
+
+fn of_plan(layout: Layout, plan: Plan) -> Text {
+  var out: Text = if plan.loses_data() { "LOSES DATA\n" } else { "loses nothing\n" }
+  for index, recipe in plan.recipes {
+    out.add("  {index + 1}. {layout.blocks[recipe.block].name} = {of_sum(layout, recipe.terms)}\n")
+  }
+
+  if plan.loses_data() { out.add(of_loss(layout, plan.loss)) }
+  out
+}
+
+// Writes each weight as whichever of its values is nearest to 0, so that 256*a modulo 257 is -a.
+fn of_sum(layout: Layout, terms: [Term]) -> Text {
+  if terms.is_empty() { return "0" }
+
+  var out = ""
+  for index, term in terms {
+    weight = term.weight.floor_mod(layout.prime)
+    is_negative = weight > layout.prime / 2
+    if index > 0 {
+      out.add(if is_negative { " - " } else { " + " })
+    }
+
+    if index == 0 and is_negative { out.add("-") }
+
+    size = if is_negative { layout.prime - weight } else { weight }
+    if size != 1 { out.add("{size}*") }
+    out.add(layout.blocks[term.block].name)
+  }
+
+  out
+}
+
+fn of_loss(layout: Layout, loss: Loss) -> Text {
+  var out = "  Lost: {block_names(layout, loss.blocks)}\n"
+  out.add("  The survivors can't tell these data sets apart:\n")
+  for values in loss.lookalikes { out.add("    {of_data_set(layout, values)}\n") }
+  out
+}
+
+fn of_data_set(layout: Layout, values: [Int]) -> Text {
+  var parts = List<Text>()
+  for block, value in values {
+    if value != 0 { parts.push("{layout.blocks[block].name} = {value}") }
+  }
+
+  if parts.is_empty() { return "every block = 0" }
+  if parts.size < values.size { parts.push("every other block = 0") }
+  parts.join(", ")
+}
+
+fn block_names(layout: Layout, blocks: [Size]) -> Text {
+  blocks.map(block => layout.blocks[block].name).join(", ")
+}
+
+// What was found for one of the things that were checked.
+pub data Finding { subject: Text, loses_data: Bool }
+
+pub fn summary(findings: [Finding]) -> Text {
+  var out = "\nSummary\n"
+  for finding in findings {
+    verdict = if finding.loses_data { "LOSES DATA" } else { "safe" }
+    out.add("  {verdict.pad_end(10)}  {finding.subject}\n")
+  }
+
+  out + "Nothing is claimed about any other failure.\n"
+}

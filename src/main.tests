@@ -22,7 +22,12 @@ test "a failure that loses nothing gets its recipes" with scenarios {
 
     Failure power (rack east): loses nothing
       1. a = 2*p - q
+         in rack east, which fetches p, q
       2. b = -a + p
+         in rack east, which fetches nothing
+      Traffic: 2 blocks across racks, 2 reads within a rack
+        west -> east: 1
+        north -> east: 1
 
     Summary
       safe        failure power

@@ -1,7 +1,9 @@
 // Words the results.
 import ./layout { Failure, Layout, Term }
 import ./loss { Loss }
+import ./recipe { Recipe }
 import ./repair { Plan }
+import ./traffic
 
 pub fn heading(layout: Layout) -> Text {
   data_blocks = layout.blocks.count(block => block.sum is none).with_noun("data block")
@@ -18,11 +20,29 @@ pub fn of_failure(layout: Layout, failure: Failure, plan: Plan) -> Text {
 
 fn of_plan(layout: Layout, plan: Plan) -> Text {
   var out: Text = if plan.loses_data() { "LOSES DATA\n" } else { "loses nothing\n" }
-  for index, recipe in plan.recipes {
-    out.add("  {index + 1}. {layout.blocks[recipe.block].name} = {of_sum(layout, recipe.terms)}\n")
+  for step, recipe in plan.recipes { out.add(of_recipe(layout, plan.recipes[..step], recipe)) }
+  if not plan.recipes.is_empty() { out.add(of_traffic(layout, plan.recipes)) }
+  if plan.loses_data() { out.add(of_loss(layout, plan.loss)) }
+  out
+}
+
+fn of_recipe(layout: Layout, earlier: [Recipe], recipe: Recipe) -> Text {
+  block = layout.blocks[recipe.block]
+  fetches = traffic.fetches(layout, earlier, recipe)
+  fetched: Text = if fetches.is_empty() { "nothing" } else { block_names(layout, fetches) }
+  "  {earlier.size + 1}. {block.name} = {of_sum(layout, recipe.terms)}\n"
+    + "     in rack {layout.racks[block.rack]}, which fetches {fetched}\n"
+}
+
+fn of_traffic(layout: Layout, recipes: [Recipe]) -> Text {
+  flows = traffic.flows(layout, recipes)
+  across = flows.sum(flow => flow.blocks)
+  within = recipes.sum(recipe => recipe.terms.size) - across
+  var out = "  Traffic: {across.with_noun("block")} across racks, {within.with_noun("read")} within a rack\n"
+  for flow in flows {
+    out.add("    {layout.racks[flow.from]} -> {layout.racks[flow.to]}: {flow.blocks}\n")
   }
 
-  if plan.loses_data() { out.add(of_loss(layout, plan.loss)) }
   out
 }
 

@@ -7,7 +7,12 @@ import ./report { Finding }
 
 // Checks a storage layout against failures, and prints how to rebuild each block that can be.
 // Exits with 1 if a failure that it checked loses data.
-data Options { layout: cli.FileOrDash }
+data Options {
+  layout: cli.FileOrDash,
+  tries: Count = 100_000,  // how many cheaper recipes to try for each block
+}
+
+type Count = Int where it >= 0
 
 Options is cli.Cli { layout as "LAYOUT" }
 
@@ -17,13 +22,13 @@ fn read_description(file: cli.FileOrDash) -> Description {
 }
 
 // Prints each result as soon as it's known, and returns whether anything loses data.
-fn check_and_print(description: Description) -> Bool {
+fn check_and_print(description: Description, options: Options) -> Bool {
   layout = description.layout
   io.write_stdout(report.heading(layout))
 
   var findings = List<Finding>()
   for failure in description.failures {
-    plan = repair.plan(layout, layout.missing_after(failure))
+    plan = repair.plan(layout, layout.missing_after(failure), options.tries)
     io.write_stdout(report.of_failure(layout, failure, plan))
     findings.push(Finding { subject: "failure {failure.name}", loses_data: plan.loses_data() })
   }
@@ -45,7 +50,7 @@ fn main() -> u8 {
     }
   }
 
-  loses_data = check_and_print(description) catch e {
+  loses_data = check_and_print(description, options) catch e {
     return report_error(3, "the output is incomplete: {e}")
   }
 

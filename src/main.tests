@@ -57,6 +57,14 @@ test "a failure that loses data gets its evidence, and exit code 1" with scenari
   })
 }
 
+test "a search that stops early says so" with scenarios {
+  input = pair + "failure disk = a"
+  with_tool(() => {
+    expect run_command("- --tries 0", input: input).stdout.contains("more --tries may find")
+    expect not run_command("-", input: input).stdout.contains("--tries")
+  })
+}
+
 test "input that can't be used gets exit code 2, and no report" with scenarios {
   with_tool(() => {
     expect run_command("x")

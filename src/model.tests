@@ -59,3 +59,8 @@ pub fn determines(sets: [List<Int>], is_read: [Bool], block: Size) -> Bool {
 
   true
 }
+
+// Every way to pick some of `count` things, as a flag for each.
+pub fn all_subsets(count: Size) -> List<List<Bool>> {
+  List.filled_by(1 << count, bits => List.filled_by(count, at => (bits >> at) % 2 == 1))
+}

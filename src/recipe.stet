@@ -3,7 +3,11 @@ import ./equations { holds, left_side }
 import ./layout { Layout, Term, is_data_set, weighted_sum }
 
 // The block is the sum of the terms, modulo the layout's prime.
-pub data Recipe { block: Size, terms: List<Term> }
+pub data Recipe {
+  block: Size,
+  terms: List<Term>,
+  is_cheapest: Bool = false,  // whether a search has ruled out any cheaper one
+}
 
 // Whatever data the layout stores, the recipe gives what its block held.
 pub spec fn is_exact(layout: Layout, recipe: Recipe) -> Bool {

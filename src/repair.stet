@@ -1,8 +1,10 @@
 // Works out what can be rebuilt after a failure, and in what order.
-import ./equations { Equation, all_hold, holds, none_mention }
+import ./cheapest { Goal }
+import ./equations { Equation, Pivot, holds }
 import ./layout { Layout }
 import ./loss { Loss }
 import ./recipe { Recipe, is_exact }
+import ./traffic
 
 pub data Plan {
   recipes: List<Recipe>,  // in the order to run them
@@ -29,8 +31,9 @@ pub spec fn can_run_in_order(missing: [Bool], recipes: [Recipe]) -> Bool {
   }
 }
 
-// `missing` says, for each block, whether the failure took it out.
-pub fn plan(layout: Layout, missing: [Bool]) -> Plan {
+// `missing` says, for each block, whether the failure took it out. `tries` limits the search for
+// each recipe.
+pub fn plan(layout: Layout, missing: [Bool], tries: Int) -> Plan {
   require missing.size == layout.blocks.size
   claim every recipe in result.recipes { is_exact(layout, recipe) }
   claim can_run_in_order(missing, result.recipes)
@@ -49,7 +52,7 @@ pub fn plan(layout: Layout, missing: [Bool]) -> Plan {
     invariant every recipe in recipes { is_exact(layout, recipe) }
     invariant can_run_in_order(missing, recipes)
 
-    next = next_recipe(layout, unknown) else break
+    next = next_recipe(layout, unknown, recipes, tries) else break
     unknown[next.block] = false
     recipes.push(next)
   }
@@ -57,8 +60,9 @@ pub fn plan(layout: Layout, missing: [Bool]) -> Plan {
   Plan { recipes, loss: loss.declare(layout, unknown) }
 }
 
+// Picks the block that's cheapest, since it may make others cheaper, and finds its best recipe.
 // Returns none if the known blocks determine none of the unknown ones.
-fn next_recipe(layout: Layout, unknown: [Bool]) -> Recipe? {
+fn next_recipe(layout: Layout, unknown: [Bool], earlier: [Recipe], tries: Int) -> Recipe? {
   proved require unknown.size == layout.blocks.size
   claim if result is some(next) {
     is_exact(layout, next)
@@ -66,22 +70,63 @@ fn next_recipe(layout: Layout, unknown: [Bool]) -> Recipe? {
       and every term in next.terms { unknown.get(term.block) == false }
   }
 
-  for pivot in equations.reduce(layout, unknown).pivots {
-    if sole_unknown(pivot.equation, unknown) is some(block) {
-      return recipe.from_equation(layout, pivot.equation, block)
+  reduced = equations.reduce(layout, unknown)
+  var candidates = find_candidates(layout, reduced.pivots, unknown, earlier)
+
+  // The candidates share one search's tries to settle which goes next, and it then gets its own.
+  if candidates.size > 1 {
+    share = tries / candidates.size
+    for edit each in candidates {
+      each.equation = cheapest.search(layout, each.goal, each.equation, reduced.spares, share).best
     }
   }
 
-  none
+  chosen = try candidates.min_by(each => each.goal.cost(each.equation))
+  found = cheapest.search(layout, chosen.goal, chosen.equation, reduced.spares, tries)
+  next = recipe.from_equation(layout, found.best, chosen.goal.block)
+  Recipe { ..next, is_cheapest: not found.stopped_early }
+}
+
+// A block that can be rebuilt now, and one equation that does it.
+type Candidate { goal: Goal, equation: Equation }
+
+fn find_candidates(
+  layout: Layout,
+  pivots: [Pivot],
+  unknown: [Bool],
+  earlier: [Recipe],
+) -> List<Candidate> {
+  proved require every pivot in pivots { holds(layout, pivot.equation) }
+  claim every each in result {
+    holds(layout, each.equation) and is_sole_unknown(each.equation, unknown, each.goal.block)
+  }
+
+  // The pivots cover every block that can be rebuilt, but a parity's own equation is often shorter.
+  sources = equations.of_parities(layout) + pivots.map(pivot => pivot.equation)
+  var candidates = List<Candidate>()
+  for block, is_unknown in unknown {
+    if not is_unknown { continue }
+
+    goal = Goal { block, is_at_hand: traffic.at_hand(layout, earlier, layout.blocks[block].rack) }
+    usable = sources.filter(source => sole_unknown(source, unknown) == block)
+    if usable.min_by(source => goal.cost(source)) is some(equation) {
+      candidates.push(Candidate { goal, equation })
+    }
+  }
+
+  candidates
+}
+
+spec fn is_sole_unknown(equation: [Int], unknown: [Bool], block: Size) -> Bool {
+  equation.size == unknown.size
+    and block < unknown.size
+    and every at in 0..unknown.size { (unknown[at] and equation[at] != 0) == (at == block) }
 }
 
 // The unknown block that an equation mentions, if there's just one.
 fn sole_unknown(equation: [Int], unknown: [Bool]) -> Size? {
   require equation.size == unknown.size
-  claim if result is some(block) {
-    block < unknown.size
-      and every at in 0..unknown.size { (unknown[at] and equation[at] != 0) == (at == block) }
-  }
+  claim if result is some(block) { is_sole_unknown(equation, unknown, block) }
 
   var found: Size? = none
   for at, coefficient in equation {

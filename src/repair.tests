@@ -6,7 +6,7 @@ import ./parser
 // The plan for a file's first failure.
 fn plan_for(text: Str) -> Plan {
   description = parser.parse(text)
-  plan(description.layout, description.layout.missing_after(description.failures[0]))
+  plan(description.layout, description.layout.missing_after(description.failures[0]), 1000)
 }
 
 test "two unknowns are solved from two parities" {
@@ -32,7 +32,7 @@ test "a plan rebuilds what the survivors determine, and shows the rest to be los
   survives = missing.map(is_missing => not is_missing)
   sets = model.all_data_sets(layout)
   can_know = List.filled_by(missing.size, block => model.determines(sets, survives, block))
-  planned = plan(layout, missing)
+  planned = plan(layout, missing, each(0, 2, 1000))
 
   for values in sets {
     var stored = List.filled_by(values.size, at => if missing[at] { -1 } else { values[at] })
@@ -49,5 +49,71 @@ test "a plan rebuilds what the survivors determine, and shows the rest to be los
   for block, is_known in can_know {
     expect planned.loss.blocks.has(block) == not is_known
     expect lookalikes.all(values => values[block] == lookalikes[0][block]) == is_known
+  }
+}
+
+fn reads(step: Recipe) -> List<Size> { step.terms.map(term => term.block) }
+
+test "three reads within the rack beat one from outside" {
+  planned = plan_for("""
+    prime 7
+    racks east west
+    data a b c in east
+    parity mirror in west = a
+    parity p in east = mirror + b + c
+    failure f = a
+    """)
+
+  expect planned.recipes.map(reads) == [[1, 2, 4]]
+}
+
+test "a block that's cheap to rebuild goes first, and then helps the next" {
+  planned = plan_for("""
+    prime 7
+    racks east west
+    data a b c in east
+    parity mirror in west = a
+    parity p in west = a + b + c
+    parity q in west = b + c
+    failure f = a mirror
+    """)
+
+  expect planned.recipes.map(step => step.block) == [3, 0]
+  expect reads(planned.recipes[0]) == [4, 5] and reads(planned.recipes[1]) == [3]
+}
+
+// The fetches and the reads that it takes to read some blocks.
+fn price(is_read: [Bool], is_at_hand: [Bool]) -> (Int, Int) {
+  var fetches = 0
+  for block, is_near in is_at_hand {
+    if is_read[block] and not is_near { fetches += 1 }
+  }
+
+  (fetches, is_read.count(it => it))
+}
+
+test "no cheaper choice of reads would do, unless the search stopped early" (seed: u64) {
+  var rng = random.new(seed)
+  layout = model.random_layout(edit rng)
+  sets = model.all_data_sets(layout)
+  count = layout.blocks.size
+  var missing = layout.blocks.map(_ => rng.chance(0.25))
+  var held = List.filled_by(layout.racks.size, rack => layout.blocks.map(it => it.rack == rack))
+
+  tries = each(1, 1000)
+  planned = plan(layout, missing, tries)
+  for step in planned.recipes {
+    expect step.is_cheapest or tries == 1
+    rack = layout.blocks[step.block].rack
+    paid = price(List.filled_by(count, block => reads(step).has(block)), held[rack])
+    for choice in model.all_subsets(count) {
+      is_read = List.filled_by(count, block => choice[block] and not missing[block])
+      if step.is_cheapest and is_read == choice and price(is_read, held[rack]) < paid {
+        expect not model.determines(sets, is_read, step.block)
+      }
+    }
+
+    missing[step.block] = false
+    for block in reads(step) { held[rack][block] = true }
   }
 }

@@ -30,8 +30,13 @@ fn of_recipe(layout: Layout, earlier: [Recipe], recipe: Recipe) -> Text {
   block = layout.blocks[recipe.block]
   fetches = traffic.fetches(layout, earlier, recipe)
   fetched: Text = if fetches.is_empty() { "nothing" } else { block_names(layout, fetches) }
-  "  {earlier.size + 1}. {block.name} = {of_sum(layout, recipe.terms)}\n"
-    + "     in rack {layout.racks[block.rack]}, which fetches {fetched}\n"
+  var out = "  {earlier.size + 1}. {block.name} = {of_sum(layout, recipe.terms)}\n"
+  out.add("     in rack {layout.racks[block.rack]}, which fetches {fetched}\n")
+  if not recipe.is_cheapest {
+    out.add("     (exact, but more --tries may find a cheaper one)\n")
+  }
+
+  out
 }
 
 fn of_traffic(layout: Layout, recipes: [Recipe]) -> Text {

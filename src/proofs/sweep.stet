@@ -1,0 +1,68 @@
+part of sweep
+
+spec fn is_survived(layout: Layout, outage: Outage) -> Bool {
+  outage.missing.size == layout.blocks.size
+    and can_spare(layout, outage.missing)
+    and all_hold(layout, outage.spares)
+    and every block, is_missing in outage.missing {
+      if is_missing { none_mention(outage.spares, block) }
+    }
+}
+
+// It's safe to add any combination of `count` racks that begins in `first..end`.
+spec fn is_safe_until(layout: Layout, down: [Size], first: Int, count: Int, end: Int) -> Bool {
+  every more: List<Size> {
+    if more.size == count
+        and is_combination(layout, more, first)
+        and (count == 0 or more[0] < end) {
+      can_spare(layout, blocks_in(layout, down + more))
+    }
+  }
+}
+
+proof fn one_more_rack_is_safe(layout: Layout, down: [Size], first: Int, count: Int, rack: Size) {
+  require count > 0, is_safe_until(layout, down, first, count, rack)
+  require is_safe_until(layout, down + [rack], rack + 1, count - 1, layout.racks.size)
+  claim is_safe_until(layout, down, first, count, rack + 1)
+
+  prove every more: List<Size> {
+    if more.size == count and is_combination(layout, more, first) and more[0] == rack {
+      can_spare(layout, blocks_in(layout, down + more))
+    }
+  } by {
+    prove is_combination(layout, more[1..], rack + 1)
+    prove down + more == down + [rack] + more[1..]
+  }
+}
+
+proof fn left_sides_differ_by_one_block(equation: [Int], one: [Int], other: [Int], block: Int) {
+  require equation.size <= one.size, one.size == other.size, block >= 0
+  require every at in 0..equation.size { at == block or equation[at] == 0 or one[at] == other[at] }
+  claim left_side(equation, one) - left_side(equation, other)
+    == if block < equation.size { equation[block] * (one[block] - other[block]) } else { 0 }
+
+  if equation.size > 0 {
+    left_sides_differ_by_one_block(equation[..equation.size - 1], one, other, block)
+  }
+}
+
+// The pivot gives the block from others that are still there, so losing it hides nothing new.
+proof fn one_more_block_can_be_spared(layout: Layout, missing: [Bool], pivot: [Int], block: Size) {
+  require missing.size == layout.blocks.size, block < missing.size, can_spare(layout, missing)
+  require holds(layout, pivot), pivot[block] == 1
+  require every at, is_missing in missing {
+    if is_missing { pivot[at] == 0 }
+  }
+
+  claim can_spare(layout, missing.with_item_at(block, true))
+
+  prove every one: List<Int> {
+    every other: List<Int> {
+      if look_alike(layout, missing.with_item_at(block, true), one, other) { one == other }
+    }
+  } by {
+    left_sides_differ_by_one_block(pivot, one, other, block)
+    prove one[block] == other[block]
+    prove look_alike(layout, missing, one, other)
+  }
+}

@@ -1,0 +1,122 @@
+// Looks for the smallest combination of racks whose failure loses data.
+import ./equations { Equation, all_hold, holds, left_side, none_mention }
+import ./layout { Layout, is_data_set }
+
+part proofs/sweep
+
+// No two data sets look alike once these blocks are gone.
+pub spec fn can_spare(layout: Layout, missing: [Bool]) -> Bool {
+  every one: List<Int> {
+    every other: List<Int> {
+      if look_alike(layout, missing, one, other) { one == other }
+    }
+  }
+}
+
+pub spec fn look_alike(layout: Layout, missing: [Bool], one: [Int], other: [Int]) -> Bool {
+  is_data_set(layout, one)
+    and is_data_set(layout, other)
+    and every at in 0..one.size { missing.get(at) == true or one[at] == other[at] }
+}
+
+pub spec fn blocks_in(layout: Layout, racks: [Size]) -> [Bool] {
+  layout.blocks.map(block => racks.has(block.rack))
+}
+
+// Different racks, in rising order, and none before `first`.
+pub spec fn is_combination(layout: Layout, racks: [Size], first: Int) -> Bool {
+  (every rack in racks { first <= rack < layout.racks.size }) and every later in 0..racks.size {
+    every earlier in 0..later { racks[earlier] < racks[later] }
+  }
+}
+
+// Of the smallest fatal combinations, returns the first in the layout's order of racks.
+pub fn smallest_fatal(layout: Layout, max_racks: Int) -> List<Size>? {
+  claim if result is some(fatal) { fatal.size <= max_racks }
+  claim every racks: List<Size> {
+    safe_size = if result is some(fatal) { fatal.size - 1 } else { max_racks }
+    if is_combination(layout, racks, 0) and racks.size <= safe_size {
+      can_spare(layout, blocks_in(layout, racks))
+    }
+  }
+
+  healthy = Outage { missing: layout.blocks.map(_ => false), spares: equations.of_parities(layout) }
+  for safe_size in 0..max_racks {
+    invariant every racks: List<Size> {
+      if is_combination(layout, racks, 0) and racks.size <= safe_size {
+        can_spare(layout, blocks_in(layout, racks))
+      }
+    }
+
+    if find_fatal(layout, healthy, [], 0, safe_size + 1) is some(fatal) { return fatal }
+  }
+
+  none
+}
+
+// Tries each way to add `count` racks, from `first` on, to those that are down. Combinations that
+// begin alike share the work of eliminating those racks' blocks.
+fn find_fatal(
+  layout: Layout,
+  outage: Outage,
+  down: [Size],
+  first: Size,
+  count: Int,
+) -> List<Size>? {
+  proved require count >= 0
+    and is_survived(layout, outage)
+    and outage.missing == blocks_in(layout, down)
+  claim if result is some(fatal) { fatal.size <= down.size + count }
+  claim if result is none { is_safe_until(layout, down, first, count, layout.racks.size) }
+
+  if count == 0 { return none }
+
+  for rack in first..layout.racks.size {
+    invariant is_safe_until(layout, down, first, count, rack)
+
+    more_down = down + [rack]
+    var worse = copy outage
+    if not worse.lose_rack(layout, rack) { return more_down }
+    if find_fatal(layout, worse, more_down, rack + 1, count - 1) is some(fatal) { return fatal }
+    proof one_more_rack_is_safe(layout, down, first, count, rack)
+  }
+
+  none
+}
+
+// The blocks that are down, and the equations that are left once those are eliminated.
+type Outage { missing: List<Bool>, spares: List<Equation> }
+
+// Returns whether all the data can still be rebuilt.
+fn Outage.lose_rack(edit self, layout: Layout, rack: Size) -> Bool {
+  proved require is_survived(layout, self)
+  claim if result {
+    is_survived(layout, self) and every at, block in layout.blocks {
+      @missing[at] == ((old @missing)[at] or block.rack == rack)
+    }
+  }
+
+  for at, block in layout.blocks {
+    invariant is_survived(layout, self)
+    invariant every other, each in layout.blocks {
+      @missing[other] == ((old @missing)[other] or (other < at and each.rack == rack))
+    }
+
+    if block.rack == rack and not @lose_block(layout, at) { return false }
+  }
+
+  true
+}
+
+// Each block that's lost uses up one equation. If none mentions it, it can't be rebuilt.
+fn Outage.lose_block(edit self, layout: Layout, block: Size) -> Bool {
+  proved require block < layout.blocks.size and is_survived(layout, self)
+  claim if result {
+    is_survived(layout, self) and @missing == (old @missing).with_item_at(block, true)
+  }
+
+  pivot = equations.eliminate(layout, edit @spares, block) else return false
+  proof one_more_block_can_be_spared(layout, @missing, pivot, block)
+  @missing[block] = true
+  true
+}

@@ -1,0 +1,38 @@
+import random
+import ./model
+import ./parser
+
+test "weights that are alike modulo the prime make a smaller combination fatal" {
+  (prime, fatal) = each((5, "[0, 1]"), (7, "[0, 1, 2]"))
+  layout = parser.parse("""
+    prime {prime}
+    racks r0 r1 r2 r3
+    data a in r0
+    data b in r1
+    parity p in r2 = a + b
+    parity q in r3 = a + 6*b
+    """).layout
+
+  expect smallest_fatal(layout, each(0, 1)) is none
+  expect smallest_fatal(layout, Int.max_value()) is some(racks) and "{racks}" == fatal
+}
+
+test "finds the first of the smallest combinations that lose data" (seed: u64) {
+  var rng = random.new(seed)
+  layout = model.random_layout(edit rng)
+  sets = model.all_data_sets(layout)
+
+  var fatal = List<List<Size>>()
+  for is_down in model.all_subsets(layout.racks.size) {
+    survives = layout.blocks.map(block => not is_down[block.rack])
+    racks = List.filled_by(is_down.size, rack => Size(rack)).filter(rack => is_down[rack])
+    for at, block in layout.blocks {
+      if block.sum is none and not model.determines(sets, survives, at) { fatal.push(racks) }
+    }
+  }
+
+  fatal.sort_by(racks => (racks.size, racks))
+  for max_racks in 0..8 {
+    expect smallest_fatal(layout, max_racks) == fatal.first_where(racks => racks.size <= max_racks)
+  }
+}

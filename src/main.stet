@@ -1,14 +1,17 @@
 import cli
 import io
 import system
+import ./layout { Failure, Layout }
 import ./parser { Description, Mistake }
 import ./repair
 import ./report { Finding }
+import ./sweep
 
 // Checks a storage layout against failures, and prints how to rebuild each block that can be.
 // Exits with 1 if a failure that it checked loses data.
 data Options {
   layout: cli.FileOrDash,
+  max_racks: Count = 2,    // check every combination of up to N racks
   tries: Count = 100_000,  // how many cheaper recipes to try for each block
 }
 
@@ -33,8 +36,27 @@ fn check_and_print(description: Description, options: Options) -> Bool {
     findings.push(Finding { subject: "failure {failure.name}", loses_data: plan.loses_data() })
   }
 
+  findings += check_racks(layout, options)
   io.write_stdout(report.summary(findings))
   findings.any(finding => finding.loses_data)
+}
+
+fn check_racks(layout: Layout, options: Options) -> List<Finding> {
+  fatal = sweep.smallest_fatal(layout, options.max_racks)
+  safe_size = if fatal is some(racks) { racks.size - 1 } else { options.max_racks }
+
+  var findings = List<Finding>()
+  if safe_size > 0 { findings.push(report.safe_racks(layout, safe_size)) }
+  if fatal is some(racks) {
+    failure = Failure { name: "smallest fatal", racks, blocks: [] }
+    plan = repair.plan(layout, layout.missing_after(failure), options.tries)
+    if not plan.loses_data() { panic("racks were called fatal with no evidence") }
+
+    io.write_stdout(report.of_smallest_fatal(layout, racks, plan))
+    findings.push(report.fatal_racks(layout, racks))
+  }
+
+  findings
 }
 
 fn report_error(exit_code: u8, message: Str) -> u8 {
@@ -48,6 +70,10 @@ fn main() -> u8 {
       Mistake(mistake) => report_error(2, mistake.message)
       io.Error(reason) => report_error(2, "{reason}")
     }
+  }
+
+  if description.failures.is_empty() and options.max_racks == 0 {
+    return report_error(2, "nothing to check: the layout lists no failure, and --max-racks is 0")
   }
 
   loses_data = check_and_print(description, options) catch e {

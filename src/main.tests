@@ -34,7 +34,9 @@ test "a failure that loses nothing gets its recipes" with scenarios {
     Nothing is claimed about any other failure.
 
     """
-  with_tool(() => { expect run_command("mild") == CommandResult { stdout } })
+  with_tool(() => {
+    expect run_command("mild --max-racks 0") == CommandResult { stdout }
+  })
 }
 
 test "a failure that loses data gets its evidence, and exit code 1" with scenarios {
@@ -53,7 +55,68 @@ test "a failure that loses data gets its evidence, and exit code 1" with scenari
 
     """
   with_tool(() => {
-    expect run_command("harsh") == CommandResult { exit_code: 1, stdout }
+    expect run_command("harsh --max-racks 0") == CommandResult { exit_code: 1, stdout }
+  })
+}
+
+test "the smallest fatal combination comes with its evidence" with scenarios {
+  stdout = """
+    2 data blocks and 2 parity blocks in 3 racks. All sums are modulo 7.
+
+    Smallest fatal combination (racks east, west): LOSES DATA
+      Lost: a, b, p
+      The survivors can't tell these data sets apart:
+        every block = 0
+        a = 2, b = 6, p = 1, every other block = 0
+
+    Summary
+      safe        any 1 of the 3 racks
+      LOSES DATA  racks east, west
+    Nothing is claimed about any other failure.
+
+    """
+  arguments = each("-", "- --max-racks 2", "- --max-racks 9223372036854775807")
+  with_tool(() => {
+    expect run_command(arguments, input: pair) == CommandResult { exit_code: 1, stdout }
+  })
+}
+
+test "safety is claimed only up to the size that was checked" with scenarios {
+  stdout = """
+    2 data blocks and 2 parity blocks in 3 racks. All sums are modulo 7.
+
+    Summary
+      safe        any 1 of the 3 racks
+    Nothing is claimed about any other failure.
+
+    """
+  with_tool(() => {
+    expect run_command("- --max-racks 1", input: pair) == CommandResult { stdout }
+  })
+}
+
+test "a rack that's fatal by itself still gets recipes for what can be saved" with scenarios {
+  input = "prime 2\nracks east west\ndata a b in east\nparity mirror in west = a"
+  stdout = """
+    2 data blocks and 1 parity block in 2 racks. All sums are modulo 2.
+
+    Smallest fatal combination (rack east): LOSES DATA
+      1. a = mirror
+         in rack east, which fetches mirror
+      Traffic: 1 block across racks, 0 reads within a rack
+        west -> east: 1
+      Lost: b
+      The survivors can't tell these data sets apart:
+        every block = 0
+        b = 1, every other block = 0
+
+    Summary
+      LOSES DATA  rack east
+    Nothing is claimed about any other failure.
+
+    """
+  with_tool(() => {
+    expect run_command("-", input: input) == CommandResult { exit_code: 1, stdout }
   })
 }
 
@@ -72,6 +135,10 @@ test "input that can't be used gets exit code 2, and no report" with scenarios {
     expect run_command("-", input: "prime 9")
       == CommandResult { exit_code: 2, stderr: "rackcheck: line 1, column 7: 9 isn't a prime\n" }
     expect run_command("").exit_code == 2
+    expect run_command("mild --max-racks -1").exit_code == 2
+
+    stderr = "rackcheck: nothing to check: the layout lists no failure, and --max-racks is 0\n"
+    expect run_command("- --max-racks 0", input: pair) == CommandResult { exit_code: 2, stderr }
   })
 }
 

@@ -18,6 +18,10 @@ pub fn of_failure(layout: Layout, failure: Failure, plan: Plan) -> Text {
   "\nFailure {failure.name} ({parts.join(", ")}): " + of_plan(layout, plan)
 }
 
+pub fn of_smallest_fatal(layout: Layout, racks: [Size], plan: Plan) -> Text {
+  "\nSmallest fatal combination ({rack_names(layout, racks)}): " + of_plan(layout, plan)
+}
+
 fn of_plan(layout: Layout, plan: Plan) -> Text {
   var out: Text = if plan.loses_data() { "LOSES DATA\n" } else { "loses nothing\n" }
   for step, recipe in plan.recipes { out.add(of_recipe(layout, plan.recipes[..step], recipe)) }
@@ -95,8 +99,21 @@ fn block_names(layout: Layout, blocks: [Size]) -> Text {
   blocks.map(block => layout.blocks[block].name).join(", ")
 }
 
+fn rack_names(layout: Layout, racks: [Size]) -> Text {
+  noun = if racks.size == 1 { "rack" } else { "racks" }
+  "{noun} {racks.map(rack => layout.racks[rack]).join(", ")}"
+}
+
 // What was found for one of the things that were checked.
 pub data Finding { subject: Text, loses_data: Bool }
+
+pub fn safe_racks(layout: Layout, size: Int) -> Finding {
+  Finding { subject: "any {size} of the {layout.racks.size} racks", loses_data: false }
+}
+
+pub fn fatal_racks(layout: Layout, racks: [Size]) -> Finding {
+  Finding { subject: rack_names(layout, racks), loses_data: true }
+}
 
 pub fn summary(findings: [Finding]) -> Text {
   var out = "\nSummary\n"

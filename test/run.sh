@@ -25,7 +25,7 @@ data a in east
 parity twice in west = 2*a
 failure power = east
 END
-expect_exit 0 "$PROGRAM" mirror
+expect_exit 0 "$PROGRAM" mirror --max-racks 1
 expect_text out 'a = -2*twice'
 
 echo 'failure flood = east west' >> mirror

@@ -134,8 +134,18 @@ pub fn eliminate(layout: Layout, edit equations: List<Equation>, block: Size) ->
 fn find_shortest(equations: [Equation], block: Size) -> Size? {
   claim if result is none { none_mention(equations, block) }
 
-  at = try equations.find_min_by(each => (each[block] == 0, each.count(it => it != 0)))
-  if equations[at][block] == 0 { none } else { at }
+  var shortest: Size? = none, fewest_terms = 0
+  for at, equation in equations {
+    if equation[block] == 0 { continue }
+
+    terms = equation.count(coefficient => coefficient != 0)
+    if shortest is none or terms < fewest_terms {
+      shortest = at
+      fewest_terms = terms
+    }
+  }
+
+  shortest
 }
 
 // Scales an equation so that the block's coefficient is 1.

@@ -104,16 +104,14 @@ fn find_candidates(
   // The pivots cover every block that can be rebuilt, but a parity's own equation is often shorter.
   sources = equations.of_parities(layout) + pivots.map(pivot => pivot.equation)
   var candidates = List<Candidate>()
-  for block, is_unknown in unknown {
-    if not is_unknown { continue }
-
+  for equation in sources {
+    block = sole_unknown(equation, unknown) else continue
     goal = Goal { block, is_at_hand: traffic.at_hand(layout, earlier, layout.blocks[block].rack) }
-    usable = sources.filter(source => sole_unknown(source, unknown) == block)
-    if usable.min_by(source => goal.cost(source)) is some(equation) {
-      candidates.push(Candidate { goal, equation })
-    }
+    candidates.push(Candidate { goal, equation })
   }
 
+  candidates.sort_by(each => (each.goal.block, each.goal.cost(each.equation)))
+  candidates.dedup_by(each => each.goal.block)
   candidates
 }
 

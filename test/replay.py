@@ -1,0 +1,89 @@
+#!/usr/bin/env python3
+# Runs the built program on wide layouts, and tries what it prints on data of this script's own.
+import os
+import random
+import re
+import subprocess
+
+
+def make_layout(prime, data_count, global_count, group_count, rack_count):
+    """Cauchy parities over all the data, and a plain sum for each group."""
+    data = [f"d{i}" for i in range(data_count)]
+    sums = {}
+    for j in range(global_count):
+        sums[f"g{j}"] = [(pow(i + j + 1, -1, prime), name) for i, name in enumerate(data)]
+    for j in range(group_count):
+        size = data_count // group_count
+        sums[f"l{j}"] = [(1, name) for name in data[j * size:(j + 1) * size]]
+    homes = {name: f"r{at % rack_count}" for at, name in enumerate(data + list(sums))}
+    return data, sums, homes
+
+
+def describe(prime, data, sums, homes):
+    lines = [f"prime {prime}", "racks " + " ".join(dict.fromkeys(homes.values()))]
+    lines += [f"data {name} in {homes[name]}" for name in data]
+    for name, terms in sums.items():
+        written = " + ".join(f"{weight}*{block}" for weight, block in terms)
+        lines.append(f"parity {name} in {homes[name]} = {written}")
+    return "\n".join(lines + ["failure disk = d3", "failure row = r0 r1"])
+
+
+def total(terms, values, prime):
+    return sum(weight * values[name] for weight, name in terms) % prime
+
+
+def replay(section, prime, data, sums, homes):
+    truth = {name: random.randrange(prime) for name in data}
+    for name, terms in sums.items():
+        truth[name] = total(terms, truth, prime)
+
+    down = re.findall(r"[rd]\d+", section.splitlines()[0])
+    stored = {name: truth[name] for name in truth if name not in down and homes[name] not in down}
+    held = set(homes.items())
+    recipes = re.findall(r"\d+\. (\w+) = (.*)\n +in rack (\w+), which fetches (.*)", section)
+    for name, written, rack, fetched in recipes:
+        parts = re.findall(r"(-?) ?(?:(\d+)\*)?([a-z]\d+)", written)
+        terms = [(int(sign + (weight or "1")), block) for sign, weight, block in parts]
+        assert name not in stored and rack == homes[name]
+        stored[name] = total(terms, stored, prime)
+        assert stored[name] == truth[name]
+
+        needed = [block for _, block in terms if (block, rack) not in held]
+        assert fetched == (", ".join(needed) or "nothing")
+        held |= {(block, rack) for block in needed}
+    assert not recipes or f"Traffic: {len(held) - len(homes):,} block" in section
+
+    lost = [name for name in truth if name not in stored]
+    assert bool(lost) == ("LOSES DATA" in section)
+    if not lost:
+        return
+
+    assert f"  Lost: {', '.join(lost)}\n" in section
+    zeros, *others = section.split("apart:\n")[1].splitlines()
+    assert zeros.strip() == "every block = 0"
+    changed = set()
+    for line in others:
+        values = dict.fromkeys(truth, 0)
+        values.update((name, int(value)) for name, value in re.findall(r"([a-z]\d+) = (\d+)", line))
+        assert all(values[name] == total(terms, values, prime) for name, terms in sums.items())
+        changed |= {name for name in values if values[name] % prime != 0}
+    assert changed == set(lost)
+
+
+def check(prime, data_count, global_count, group_count, rack_count, safe_size):
+    layout = make_layout(prime, data_count, global_count, group_count, rack_count)
+    command = [os.environ["PROGRAM"], "-", "--max-racks", "9", "--tries", "1000"]
+    run = subprocess.run(command, input=describe(prime, *layout), capture_output=True, text=True)
+    assert run.returncode == 1, run.stderr
+
+    _, disk, row, fatal, summary = run.stdout.split("\n\n")
+    for section in [disk, row, fatal]:
+        replay(section, prime, *layout)
+    assert f"any {safe_size} of the {rack_count} racks" in summary, summary
+
+
+random.seed(1)
+check(257, data_count=10, global_count=4, group_count=0, rack_count=7, safe_size=2)
+check(2**63 - 25, data_count=96, global_count=4, group_count=0, rack_count=100, safe_size=4)
+check(65537, data_count=96, global_count=5, group_count=4, rack_count=35, safe_size=2)
+check(65537, data_count=1000, global_count=4, group_count=100, rack_count=50, safe_size=1)

@@ -14,3 +14,12 @@
 5. I'm told that I'm safe only from failures that were checked, and those really lose nothing.
 6. The fatal combination of racks that I'm shown does lose data, and no smaller one does.
 7. A recipe doesn't bring more blocks across racks than it has to, unless I'm told that its search stopped early.
+
+## Other rules
+- Of several smallest fatal combinations, the first in the order that the racks were declared is shown.
+- Of blocks that cost the same to rebuild, the one that was declared first goes first.
+- A recipe's weights are printed as the values nearest to 0, so 256 modulo 257 is -1. A data set's values run from 0 to one below the prime.
+- The evidence of a loss starts with the all-zero data set. It has more than two sets if it takes more to change every lost block.
+- A block that's named twice in a sum has its weights added, and a weight may be 0 or above the prime.
+- A rack and a block can't share a name, and nothing can be named `in`. A rack may be empty, and still counts in combinations.
+- A layout needs a data block. A run that would check nothing (no failures, and `--max-racks 0`) is refused, so that it can't pass for a safe one.

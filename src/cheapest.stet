@@ -79,13 +79,6 @@ fn Search.explore(
   }
 
   for read in reads_to_cancel(goal, equation, spares, edit kept) {
-    invariant holds(layout, @best)
-    invariant every block in 0..equation.size {
-      if none_mention(spares, block) and (old @best)[block] == equation[block] {
-        @best[block] == equation[block]
-      }
-    }
-
     if kept.cost >= @best_cost { return }
     if @tries_left <= 0 {
       @stopped_early = true

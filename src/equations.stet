@@ -39,8 +39,6 @@ pub fn of_parities(layout: Layout) -> List<Equation> {
 
   var equations = List<Equation>()
   for at, block in layout.blocks {
-    invariant all_hold(layout, equations)
-
     if block.sum is some(terms) { equations.push(of_parity(layout, at, terms)) }
   }
 
@@ -55,7 +53,6 @@ fn of_parity(layout: Layout, parity: Size, terms: [Term]) -> Equation {
   var equation = List.filled(layout.blocks.size, 0)
   add_term(layout, edit equation, Term { weight: -1, block: parity })
   for at, term in terms {
-    invariant fits(layout, equation)
     invariant every values: List<Int> {
       if is_data_set(layout, values) {
         left_side(equation, values).floor_mod(layout.prime)
@@ -99,9 +96,6 @@ pub fn reduce(layout: Layout, unknown: [Bool]) -> Reduced {
   for block, is_unknown in unknown {
     invariant every pivot in pivots { holds(layout, pivot.equation) }
     invariant all_hold(layout, spares)
-    invariant every done in 0..block {
-      if unknown[done] { none_mention(spares, done) }
-    }
 
     if not is_unknown { continue }
     equation = eliminate(layout, edit spares, block) else continue

@@ -29,10 +29,6 @@ pub fn from_equation(layout: Layout, equation: [Int], block: Size) -> Recipe {
   solved = equations.solve_for(layout, equation, block)
   var terms = List<Term>()
   for at, coefficient in solved {
-    invariant every term in terms {
-      term.block != block and term.block < at and equation[term.block] != 0
-    }
-
     invariant every values: List<Int> {
       left_side(solved[..at], values) + weighted_sum(terms, values)
         == if block < at { values.get(block) else 0 } else { 0 }

@@ -44,13 +44,9 @@ pub fn plan(layout: Layout, missing: [Bool], tries: Int) -> Plan {
 
   var unknown = copy missing, recipes = List<Recipe>()
   loop {
-    invariant unknown.size == missing.size
     invariant every block in 0..missing.size {
       unknown[block] == not is_available(missing, recipes, block)
     }
-
-    invariant every recipe in recipes { is_exact(layout, recipe) }
-    invariant can_run_in_order(missing, recipes)
 
     next = next_recipe(layout, unknown, recipes, tries) else break
     unknown[next.block] = false

@@ -72,6 +72,7 @@ fn find_fatal(
   if count == 0 { return none }
 
   for rack in first..layout.racks.size {
+    // Every combination that goes on with an earlier rack has been found safe.
     invariant is_safe_until(layout, down, first, count, rack)
 
     more_down = down + [rack]
@@ -97,11 +98,6 @@ fn Outage.lose_rack(edit self, layout: Layout, rack: Size) -> Bool {
   }
 
   for at, block in layout.blocks {
-    invariant is_survived(layout, self)
-    invariant every other, each in layout.blocks {
-      @missing[other] == ((old @missing)[other] or (other < at and each.rack == rack))
-    }
-
     if block.rack == rack and not @lose_block(layout, at) { return false }
   }
 

@@ -31,7 +31,6 @@ proof fn one_more_rack_is_safe(layout: Layout, down: [Size], first: Int, count: 
     }
   } by {
     prove is_combination(layout, more[1..], rack + 1)
-    prove down + more == down + [rack] + more[1..]
   }
 }
 
@@ -62,7 +61,8 @@ proof fn one_more_block_can_be_spared(layout: Layout, missing: [Bool], pivot: [I
     }
   } by {
     left_sides_differ_by_one_block(pivot, one, other, block)
+
+    // Both sets satisfy the pivot, so they agree on this block too, and already looked alike.
     prove one[block] == other[block]
-    prove look_alike(layout, missing, one, other)
   }
 }

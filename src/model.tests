@@ -1,7 +1,7 @@
 // A slow model for tests. It does no algebra: it lists all that a small layout could store, and
 // compares.
 import random { Rng }
-import ./layout { Block, Layout, Term }
+import ./layout { Block, Failure, Layout, Term }
 
 // A layout of up to 4 data and 4 parity blocks. Its sums may repeat a block, cancel out, or have
 // weights that the prime divides, and its racks may be empty.
@@ -25,6 +25,51 @@ pub fn random_layout(edit rng: Rng) -> Layout {
   }
 
   Layout { prime, racks, blocks }
+}
+
+// From one rack or block up to all of them, in any order.
+pub fn random_failure(edit rng: Rng, layout: Layout, name: Str) -> Failure {
+  share = [0.1, 0.3, 0.9][rng.below(3)]
+  racks = random_positions(edit rng, layout.racks.size, share)
+  var blocks = random_positions(edit rng, layout.blocks.size, share)
+  if racks.is_empty() and blocks.is_empty() { blocks.push(rng.below(layout.blocks.size)) }
+  Failure { name, racks, blocks }
+}
+
+fn random_positions(edit rng: Rng, count: Size, share: F64) -> List<Size> {
+  var positions = List<Size>()
+  for at in 0..count {
+    if rng.chance(share) { positions.push(at) }
+  }
+
+  rng.shuffle(edit positions)
+  positions
+}
+
+// The layout file that a user would write.
+pub fn file_for(layout: Layout, failures: [Failure]) -> Text {
+  var out = "prime {layout.prime}\nracks {layout.racks.join(" ")}\n"
+  for block in layout.blocks {
+    place = "{block.name} in {layout.racks[block.rack]}"
+    if block.sum is some(terms) {
+      parts = terms.map(term => {
+        sign = if term.weight < 0 { "-" } else { "+" }
+        "{sign} {term.weight.abs()}*{layout.blocks[term.block].name}"
+      })
+
+      out.add("parity {place} = {parts.join(" ")}\n")
+    } else {
+      out.add("data {place}\n")
+    }
+  }
+
+  for failure in failures {
+    names = failure.racks.map(rack => layout.racks[rack])
+      + failure.blocks.map(block => layout.blocks[block].name)
+    out.add("failure {failure.name} = {names.join(" ")}\n")
+  }
+
+  out
 }
 
 pub fn total(terms: [Term], values: [Int], prime: Int) -> Int {

@@ -107,6 +107,13 @@ fn Draft.read_parity(edit self, edit line: Scanner) {
 
 // failure storm = east b
 fn Draft.read_failure(edit self, edit line: Scanner) {
+  // It adds one failure, which has every rack and block whose name was read.
+  claim if succeeds {
+    @failures.last() is some(added)
+      and @failures == old @failures + [added]
+      and every Draft.look_up(_, _) returned named { is_part_of(added, named) }
+  }
+
   start = token_start(edit line)
   var failure = Failure { name: read_name(edit line), racks: [], blocks: [] }
   if @failure_names.has(failure.name) {
@@ -118,6 +125,8 @@ fn Draft.read_failure(edit self, edit line: Scanner) {
   }
 
   loop {
+    invariant every Draft.look_up(_, _) returned named { is_part_of(failure, named) }
+
     match @look_up(edit line) {
       :rack(rack) => failure.racks.push_unique(rack)
       :block(block) => failure.blocks.push_unique(block)
@@ -128,6 +137,13 @@ fn Draft.read_failure(edit self, edit line: Scanner) {
 
   @failure_names.add(failure.name)
   @failures.push(failure)
+}
+
+spec fn is_part_of(failure: Failure, named: Named) -> Bool {
+  match named {
+    :rack(rack) => failure.racks.has(rack)
+    :block(block) => failure.blocks.has(block)
+  }
 }
 
 fn Draft.read_term(self, edit line: Scanner, sign: Int) -> Term {

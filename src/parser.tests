@@ -1,3 +1,6 @@
+import random
+import ./model
+
 const opening = "prime 7\nracks east west\ndata a b in east\n"
 
 fn mistake_in(text: Str) -> Text? {
@@ -29,6 +32,22 @@ test "reads every kind of line" {
   expect description.failures == [Failure { name: "storm", racks: [1], blocks: [0] }]
 }
 
+test "a layout and its failures read back as they were written" (seed: u64) {
+  var rng = random.new(seed)
+  layout = model.random_layout(edit rng)
+  failures = List.filled_by(rng.below(6), at => model.random_failure(edit rng, layout, "f{at}"))
+  expect parse(model.file_for(layout, failures)) == Description { layout, failures }
+}
+
+test "a long failure keeps every rack and block, however they're mixed or repeated" {
+  all = List.filled_by(300, at => Size(at))
+  racks = all.map(at => "r{at}").join(" ")
+  blocks = all.map(at => "b{at}").join(" ")
+  mixed = all.map(at => "b{at} r0\tr{at} b0").join("  ")
+  description = parse("prime 2\nracks {racks}\ndata {blocks} in r0\nfailure all = {mixed}")
+  expect description.failures == [Failure { name: "all", racks: all, blocks: all }]
+}
+
 test "a file that was saved on Windows reads the same" {
   expect parse("\u{FEFF}" + opening.replace("\n", "\r\n")) == parse(opening)
 }
@@ -54,6 +73,9 @@ test "a mistake is reported where it is" {
     ("parity p in west = east", 20, "expected a block, not a rack"),
     ("parity p in west = 9223372036854775808*a", 20, "a number has to be below 2^63"),
     ("failure east", 13, "expected `=` and the racks or blocks that fail"),
+    ("failure storm =", 16, "expected a name that starts with a letter"),
+    ("failure storm = east, west", 21, "expected a name that starts with a letter"),
+    ("failure storm = east west a b north", 31, "north isn't declared above"),
     ("failure storm = north", 17, "north isn't declared above"),
   )
   expect mistake_in(opening + line) == "line 4, column {column}: {message}"

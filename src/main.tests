@@ -128,6 +128,15 @@ test "a search that stops early says so" with scenarios {
   })
 }
 
+test "the options' defaults are those in README.md" with scenarios {
+  with_tool(() => {
+    help = run_command("--help").stdout
+    (option, value) = each(("--max-racks", 2), ("--tries", 100_000))
+    expect help.lines()
+      .any(line => line.contains(option) and line.ends_with("({value} by default)"))
+  })
+}
+
 test "input that can't be used gets exit code 2, and no report" with scenarios {
   with_tool(() => {
     expect run_command("x")

@@ -97,6 +97,9 @@ fn find_candidates(
     holds(layout, each.equation) and is_sole_unknown(each.equation, unknown, each.goal.block)
   }
 
+  // They're in the order that the blocks were declared, which settles a tie in cost.
+  claim every at in 1..result.size { result[at - 1].goal.block < result[at].goal.block }
+
   // The pivots cover every block that can be rebuilt, but a parity's own equation is often shorter.
   sources = equations.of_parities(layout) + pivots.map(pivot => pivot.equation)
   var candidates = List<Candidate>()

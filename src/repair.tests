@@ -117,3 +117,43 @@ test "no cheaper choice of reads would do, unless the search stopped early" (see
     for block in reads(step) { held[rack][block] = true }
   }
 }
+
+test "blocks that cost the same are rebuilt in the order that they were declared" {
+  planned = plan_for("""
+    prime 7
+    racks east west
+    data a b c d in east
+    parity c2 in west = c
+    parity a2 in west = a
+    parity d2 in west = d
+    parity b2 in west = b
+    failure f = d b a c
+    """)
+
+  expect planned.recipes.map(step => step.block) == [0, 1, 2, 3]
+}
+
+test "each step rebuilds the cheapest block, and the first of those that tie" (seed: u64) {
+  var rng = random.new(seed)
+  layout = model.random_layout(edit rng)
+  sets = model.all_data_sets(layout)
+  var missing = layout.blocks.map(_ => rng.chance(0.5))
+  var held = List.filled_by(layout.racks.size, rack => layout.blocks.map(it => it.rack == rack))
+
+  planned = plan(layout, missing, 1000)
+  for step in planned.recipes {
+    var offers = List<((Int, Int), Size)>()
+    for is_read in model.all_subsets(missing.size) {
+      if any block in 0..missing.size { is_read[block] and missing[block] } { continue }
+      for at, block in layout.blocks {
+        if missing[at] and model.determines(sets, is_read, at) {
+          offers.push((price(is_read, held[block.rack]), at))
+        }
+      }
+    }
+
+    expect offers.min() is some((_, first)) and step.block == first
+    missing[step.block] = false
+    for block in reads(step) { held[layout.blocks[step.block].rack][block] = true }
+  }
+}

@@ -82,6 +82,17 @@ def check(prime, data_count, global_count, group_count, rack_count, safe_size):
     assert f"any {safe_size} of the {rack_count} racks" in summary, summary
 
 
+def stops_early(*options):
+    """Whether a search runs out of tries, on a code that takes tens of thousands."""
+    command = [os.environ["PROGRAM"], "-", *options]
+    text = describe(257, *make_layout(257, 14, 6, 0, 10))
+    run = subprocess.run(command, input=text, capture_output=True, text=True)
+    assert run.returncode == 0, run.stderr
+    return "more --tries" in run.stdout
+
+
+assert stops_early("--tries", "10000") and not stops_early()
+
 random.seed(1)
 check(257, data_count=10, global_count=4, group_count=0, rack_count=7, safe_size=2)
 check(2**63 - 25, data_count=96, global_count=4, group_count=0, rack_count=100, safe_size=4)

@@ -1,5 +1,5 @@
 // Linear equations between blocks, and the elimination of an unknown from them.
-import ./layout { Layout, Term, is_data_set, term_value, weighted_sum }
+import ./layout { Layout, Term, is_data_set, term_value, weighted_sum, zeros }
 import ./modular
 
 part proofs/equations
@@ -33,12 +33,56 @@ pub spec fn none_mention(equations: [Equation], block: Int) -> Bool {
   every equation in equations { equation.get(block) == 0 }
 }
 
+pub spec fn solves(layout: Layout, values: [Int], equation: [Int]) -> Bool {
+  left_side(equation, values).floor_mod(layout.prime) == 0
+}
+
+pub spec fn is_solution(layout: Layout, values: [Int], equations: [Equation]) -> Bool {
+  fits(layout, values) and every equation in equations { solves(layout, values, equation) }
+}
+
+// The values, with one changed so that they solve that block's pivot.
+pub spec fn filled_in(layout: Layout, values: [Int], pivot: [Int], block: Int) -> [Int] {
+  value = values.get(block) else return values
+  values.with_item_at(block, (value - left_side(pivot, values)).floor_mod(layout.prime))
+}
+
+// This data set has those values in all the known blocks.
+pub spec fn is_completion(layout: Layout, unknown: [Bool], values: [Int], data_set: [Int]) -> Bool {
+  is_data_set(layout, data_set)
+    and values.size == data_set.size
+    and every at in 0..values.size { unknown.get(at) == true or data_set[at] == values[at] }
+}
+
+// The equations say all that there is to say about the known blocks: whatever solves them is part
+// of a data set.
+pub spec fn say_all(layout: Layout, equations: [Equation], unknown: [Bool]) -> Bool {
+  every values: List<Int> {
+    if is_solution(layout, values, equations) {
+      any data_set: List<Int> { is_completion(layout, unknown, values, data_set) }
+    }
+  }
+}
+
 // An equation for each parity block.
 pub fn of_parities(layout: Layout) -> List<Equation> {
   claim all_hold(layout, result)
+  claim every values: List<Int> {
+    if is_solution(layout, values, result) { is_data_set(layout, values) }
+  }
 
   var equations = List<Equation>()
   for at, block in layout.blocks {
+    invariant every values: List<Int> {
+      if is_solution(layout, values, equations) {
+        every done in 0..at {
+          if layout.blocks[done].sum is some(terms) {
+            values[done] == weighted_sum(terms, values).floor_mod(layout.prime)
+          }
+        }
+      }
+    }
+
     if block.sum is some(terms) { equations.push(of_parity(layout, at, terms)) }
   }
 
@@ -49,12 +93,17 @@ fn of_parity(layout: Layout, parity: Size, terms: [Term]) -> Equation {
   proved require parity < layout.blocks.size
   proved require layout.blocks[parity].sum is some(sum) and sum == terms
   claim holds(layout, result)
+  claim every values: List<Int> {
+    if fits(layout, values) and solves(layout, values, result) {
+      values[parity] == weighted_sum(terms, values).floor_mod(layout.prime)
+    }
+  }
 
   var equation = List.filled(layout.blocks.size, 0)
   add_term(layout, edit equation, Term { weight: -1, block: parity })
   for at, term in terms {
     invariant every values: List<Int> {
-      if is_data_set(layout, values) {
+      if values.size == layout.blocks.size {
         left_side(equation, values).floor_mod(layout.prime)
           == (weighted_sum(terms[..at], values) - values[parity]).floor_mod(layout.prime)
       }
@@ -106,6 +155,19 @@ pub fn reduce(layout: Layout, unknown: [Bool]) -> Reduced {
   Reduced { pivots, spares }
 }
 
+pub spec fn is_elimination(
+  layout: Layout,
+  before: [Equation],
+  pivot: [Int],
+  rest: [Equation],
+) -> Bool {
+  every values: List<Int> {
+    if is_solution(layout, values, rest) and solves(layout, values, pivot) {
+      is_solution(layout, values, before)
+    }
+  }
+}
+
 // Solves one of the equations for a block, and substitutes it into the others. Returns that one,
 // the pivot, or none if no equation mentions the block. The shortest is chosen, to keep the others
 // short.
@@ -118,6 +180,10 @@ pub fn eliminate(layout: Layout, edit equations: List<Equation>, block: Size) ->
       none_mention(equations, other) and if result is some(pivot) { pivot[other] == 0 }
     }
   }
+
+  // Nothing is forgotten: what solves the pivot and the rest solves all that there were.
+  claim if result is none { equations == old equations }
+  claim if result is some(pivot) { is_elimination(layout, old equations, pivot, equations) }
 
   chosen = try find_shortest(equations, block)
   pivot = solve_for(layout, equations.remove(chosen), block)
@@ -150,10 +216,15 @@ pub fn solve_for(layout: Layout, equation: [Int], block: Size) -> Equation {
     if equation[at] == 0 { result[at] == 0 }
   }
 
+  claim every values: List<Int> {
+    if solves(layout, values, result) { solves(layout, values, equation) }
+  }
+
   factor = modular.inverse(equation[block], layout.prime)
     else panic("modulo a prime, every number but 0 has an inverse")
   var scaled = List.filled(equation.size, 0)
   add_multiple(layout, edit scaled, factor, equation)
+  proof scaling_can_be_undone(layout, scaled, factor, equation, block)
   scaled
 }
 
@@ -166,6 +237,12 @@ pub fn substitute(layout: Layout, edit equation: Equation, pivot: [Int], block: 
     if pivot[at] == 0 { equation[at] == (old equation)[at] }
   }
 
+  claim every values: List<Int> {
+    if solves(layout, values, pivot) {
+      solves(layout, values, equation) == solves(layout, values, old equation)
+    }
+  }
+
   if equation[block] != 0 { add_multiple(layout, edit equation, -equation[block], pivot) }
 }
 
@@ -173,6 +250,13 @@ fn add_multiple(layout: Layout, edit equation: Equation, factor: Int, other: [In
   proved require holds(layout, equation) and holds(layout, other)
   claim holds(layout, equation)
   claim is_combination(equation, old equation, factor, other, layout.prime)
+  claim every values: List<Int> {
+    if solves(layout, values, other) {
+      solves(layout, values, equation) == solves(layout, values, old equation)
+    }
+  } by {
+    left_side_is_linear(equation, old equation, factor, other, layout.prime, values)
+  }
 
   for at, coefficient in other {
     if coefficient != 0 {

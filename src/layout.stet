@@ -30,6 +30,30 @@ pub spec fn is_data_set(layout: Layout, values: [Int]) -> Bool {
   }
 }
 
+// These are two data sets that no survivor tells apart.
+pub spec fn look_alike(layout: Layout, missing: [Bool], one: [Int], other: [Int]) -> Bool {
+  is_data_set(layout, one)
+    and is_data_set(layout, other)
+    and every at in 0..one.size { missing.get(at) == true or one[at] == other[at] }
+}
+
+// No two data sets look alike once these blocks are gone.
+pub spec fn can_spare(layout: Layout, missing: [Bool]) -> Bool {
+  every one: List<Int> {
+    every other: List<Int> {
+      if look_alike(layout, missing, one, other) { one == other }
+    }
+  }
+}
+
+// The data set that every layout has.
+pub spec fn zeros(layout: Layout) -> [Int] {
+  claim result.size == layout.blocks.size and every value in result { value == 0 }
+  claim is_data_set(layout, result)
+
+  layout.blocks.map(_ => 0)
+}
+
 pub fn Layout.accepts(self, values: [Int]) -> Bool {
   claim result == is_data_set(self, values)
 

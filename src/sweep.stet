@@ -1,23 +1,8 @@
 // Looks for the smallest combination of racks whose failure loses data.
-import ./equations { Equation, all_hold, holds, left_side, none_mention }
-import ./layout { Layout, is_data_set }
+import ./equations { Equation, all_hold, holds, is_completion, none_mention, one_at, say_all }
+import ./layout { Layout, can_spare, is_data_set, look_alike, zeros }
 
 part proofs/sweep
-
-// No two data sets look alike once these blocks are gone.
-pub spec fn can_spare(layout: Layout, missing: [Bool]) -> Bool {
-  every one: List<Int> {
-    every other: List<Int> {
-      if look_alike(layout, missing, one, other) { one == other }
-    }
-  }
-}
-
-pub spec fn look_alike(layout: Layout, missing: [Bool], one: [Int], other: [Int]) -> Bool {
-  is_data_set(layout, one)
-    and is_data_set(layout, other)
-    and every at in 0..one.size { missing.get(at) == true or one[at] == other[at] }
-}
 
 pub spec fn blocks_in(layout: Layout, racks: [Size]) -> [Bool] {
   layout.blocks.map(block => racks.has(block.rack))
@@ -30,9 +15,14 @@ pub spec fn is_combination(layout: Layout, racks: [Size], first: Int) -> Bool {
   }
 }
 
+pub spec fn is_fatal(layout: Layout, racks: [Size]) -> Bool {
+  is_combination(layout, racks, 0) and not can_spare(layout, blocks_in(layout, racks))
+}
+
 // Of the smallest fatal combinations, returns the first in the layout's order of racks.
 pub fn smallest_fatal(layout: Layout, max_racks: Int) -> List<Size>? {
-  claim if result is some(fatal) { fatal.size <= max_racks }
+  claim if result is some(fatal) { 1 <= fatal.size <= max_racks and is_fatal(layout, fatal) }
+
   claim every racks: List<Size> {
     safe_size = if result is some(fatal) { fatal.size - 1 } else { max_racks }
     if is_combination(layout, racks, 0) and racks.size <= safe_size {
@@ -66,7 +56,11 @@ fn find_fatal(
   proved require count >= 0
     and is_survived(layout, outage)
     and outage.missing == blocks_in(layout, down)
-  claim if result is some(fatal) { fatal.size <= down.size + count }
+  proved require is_combination(layout, down, 0) and every rack in down { rack < first }
+  claim if result is some(fatal) {
+    1 <= fatal.size <= down.size + count and is_fatal(layout, fatal)
+  }
+
   claim if result is none { is_safe_until(layout, down, first, count, layout.racks.size) }
 
   if count == 0 { return none }
@@ -76,6 +70,7 @@ fn find_fatal(
     invariant is_safe_until(layout, down, first, count, rack)
 
     more_down = down + [rack]
+    prove with_rack(layout, outage.missing, rack) == blocks_in(layout, more_down)
     var worse = copy outage
     if not worse.lose_rack(layout, rack) { return more_down }
     if find_fatal(layout, worse, more_down, rack + 1, count - 1) is some(fatal) { return fatal }
@@ -91,13 +86,23 @@ type Outage { missing: List<Bool>, spares: List<Equation> }
 // Returns whether all the data can still be rebuilt.
 fn Outage.lose_rack(edit self, layout: Layout, rack: Size) -> Bool {
   proved require is_survived(layout, self)
+  proved require every at, block in layout.blocks { not (block.rack == rack and @missing[at]) }
   claim if result {
-    is_survived(layout, self) and every at, block in layout.blocks {
-      @missing[at] == ((old @missing)[at] or block.rack == rack)
-    }
+    is_survived(layout, self) and @missing == with_rack(layout, old @missing, rack)
   }
 
+  claim result == can_spare(layout, with_rack(layout, old @missing, rack))
+
   for at, block in layout.blocks {
+    invariant is_survived(layout, self) and every other, each in layout.blocks {
+      @missing[other] == ((old @missing)[other] or (other < at and each.rack == rack))
+    }
+
+    proof fewer_can_be_spared(
+      layout,
+      @missing.with_item_at(at, true),
+      with_rack(layout, old @missing, rack),
+    )
     if block.rack == rack and not @lose_block(layout, at) { return false }
   }
 
@@ -106,12 +111,26 @@ fn Outage.lose_rack(edit self, layout: Layout, rack: Size) -> Bool {
 
 // Each block that's lost uses up one equation. If none mentions it, it can't be rebuilt.
 fn Outage.lose_block(edit self, layout: Layout, block: Size) -> Bool {
-  proved require block < layout.blocks.size and is_survived(layout, self)
+  proved require block < layout.blocks.size and is_survived(layout, self) and not @missing[block]
+  claim result == can_spare(layout, (old @missing).with_item_at(block, true))
   claim if result {
     is_survived(layout, self) and @missing == (old @missing).with_item_at(block, true)
   }
 
-  pivot = equations.eliminate(layout, edit @spares, block) else return false
+  pivot = equations.eliminate(layout, edit @spares, block) else {
+    proof an_unmentioned_block_is_lost(layout, self, block)
+    return false
+  }
+
+  proof still_say_all(layout, old @spares, @missing, block)
+  proof equations.the_rest_say_all(
+    layout,
+    old @spares,
+    pivot,
+    @spares,
+    @missing.with_item_at(block, true),
+    block,
+  )
   proof one_more_block_can_be_spared(layout, @missing, pivot, block)
   @missing[block] = true
   true

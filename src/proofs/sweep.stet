@@ -4,6 +4,7 @@ spec fn is_survived(layout: Layout, outage: Outage) -> Bool {
   outage.missing.size == layout.blocks.size
     and can_spare(layout, outage.missing)
     and all_hold(layout, outage.spares)
+    and say_all(layout, outage.spares, outage.missing)
     and every block, is_missing in outage.missing {
       if is_missing { none_mention(outage.spares, block) }
     }
@@ -34,17 +35,6 @@ proof fn one_more_rack_is_safe(layout: Layout, down: [Size], first: Int, count: 
   }
 }
 
-proof fn left_sides_differ_by_one_block(equation: [Int], one: [Int], other: [Int], block: Int) {
-  require equation.size <= one.size, one.size == other.size, block >= 0
-  require every at in 0..equation.size { at == block or equation[at] == 0 or one[at] == other[at] }
-  claim left_side(equation, one) - left_side(equation, other)
-    == if block < equation.size { equation[block] * (one[block] - other[block]) } else { 0 }
-
-  if equation.size > 0 {
-    left_sides_differ_by_one_block(equation[..equation.size - 1], one, other, block)
-  }
-}
-
 // The pivot gives the block from others that are still there, so losing it hides nothing new.
 proof fn one_more_block_can_be_spared(layout: Layout, missing: [Bool], pivot: [Int], block: Size) {
   require missing.size == layout.blocks.size, block < missing.size, can_spare(layout, missing)
@@ -60,9 +50,45 @@ proof fn one_more_block_can_be_spared(layout: Layout, missing: [Bool], pivot: [I
       if look_alike(layout, missing.with_item_at(block, true), one, other) { one == other }
     }
   } by {
-    left_sides_differ_by_one_block(pivot, one, other, block)
+    equations.left_sides_differ_by_one_block(pivot, one, other, block)
 
     // Both sets satisfy the pivot, so they agree on this block too, and already looked alike.
     prove one[block] == other[block]
+  }
+}
+
+spec fn with_rack(layout: Layout, missing: [Bool], rack: Size) -> [Bool] {
+  range_list(0, layout.blocks.size)
+    .map(at => missing.get(at) == true or layout.blocks.get(at)?.rack == rack)
+}
+
+proof fn fewer_can_be_spared(layout: Layout, fewer: [Bool], more: [Bool]) {
+  claim if can_spare(layout, more)
+      and every at, is_missing in fewer { not is_missing or more.get(at) == true } {
+    can_spare(layout, fewer)
+  }
+}
+
+proof fn still_say_all(layout: Layout, spares: [Equation], missing: [Bool], block: Size) {
+  require say_all(layout, spares, missing), block < missing.size
+  claim say_all(layout, spares, missing.with_item_at(block, true))
+}
+
+// Some data set has 1 in this block and 0 in every other survivor, so it looks like the zeros.
+proof fn an_unmentioned_block_is_lost(layout: Layout, outage: Outage, block: Size) {
+  require is_survived(layout, outage), block < layout.blocks.size, not outage.missing[block]
+  require none_mention(outage.spares, block)
+  claim not can_spare(layout, outage.missing.with_item_at(block, true))
+
+  equations.an_unmentioned_block_is_free(layout, outage.spares, block)
+  prove any data_set: List<Int> {
+    is_completion(layout, outage.missing, one_at(layout, block), data_set)
+  }
+
+  prove every data_set: List<Int> {
+    if is_completion(layout, outage.missing, one_at(layout, block), data_set) {
+      look_alike(layout, outage.missing.with_item_at(block, true), data_set, zeros(layout))
+        and data_set[block] == 1
+    }
   }
 }

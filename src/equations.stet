@@ -132,27 +132,75 @@ pub data Pivot { block: Size, equation: Equation }
 // The parity equations, once the unknowns are eliminated. The spares mention only known blocks.
 pub data Reduced { pivots: List<Pivot>, spares: List<Equation> }
 
+// Each is solved for a block of its own, which no other mentions.
+pub spec fn are_pivots(layout: Layout, pivots: [Pivot]) -> Bool {
+  (every pivot in pivots { holds(layout, pivot.equation) }) and every row in 0..pivots.size {
+    every column in 0..pivots.size {
+      pivots[row].equation.get(pivots[column].block) == if row == column { 1 } else { 0 }
+    }
+  }
+}
+
+// Only a data set solves them all.
+pub spec fn imply_the_parities(layout: Layout, pivots: [Pivot], spares: [Equation]) -> Bool {
+  every values: List<Int> {
+    if is_solution(layout, values, spares)
+        and every pivot in pivots { solves(layout, values, pivot.equation) } {
+      is_data_set(layout, values)
+    }
+  }
+}
+
+pub spec fn is_reduced(layout: Layout, unknown: [Bool], reduced: Reduced) -> Bool {
+  unknown.size == layout.blocks.size
+    and are_pivots(layout, reduced.pivots)
+    and (every pivot in reduced.pivots { unknown.get(pivot.block) == true })
+    and all_hold(layout, reduced.spares)
+    and imply_the_parities(layout, reduced.pivots, reduced.spares)
+    and every block in 0..unknown.size {
+      if unknown[block] { none_mention(reduced.spares, block) }
+    }
+}
+
 // Gauss-Jordan elimination. An unknown gets no pivot if the equations leave it free.
 pub fn reduce(layout: Layout, unknown: [Bool]) -> Reduced {
   proved require unknown.size == layout.blocks.size
-  claim every pivot in result.pivots { holds(layout, pivot.equation) }
-  claim all_hold(layout, result.spares)
-  claim every block in 0..unknown.size {
-    if unknown[block] { none_mention(result.spares, block) }
-  }
+  claim is_reduced(layout, unknown, result)
 
   var pivots = List<Pivot>(), spares = of_parities(layout)
   for block, is_unknown in unknown {
-    invariant every pivot in pivots { holds(layout, pivot.equation) }
-    invariant all_hold(layout, spares)
+    invariant are_pivots(layout, pivots)
+      and every pivot in pivots { pivot.block < block and unknown[pivot.block] }
+    invariant all_hold(layout, spares) and imply_the_parities(layout, pivots, spares)
+    invariant every done in 0..block {
+      if unknown[done] { none_mention(spares, done) }
+    }
 
     if not is_unknown { continue }
     equation = eliminate(layout, edit spares, block) else continue
-    for edit earlier in pivots { substitute(layout, edit earlier.equation, equation, block) }
-    pivots.push(Pivot { block, equation })
+    add_pivot(layout, edit pivots, Pivot { block, equation })
   }
 
   Reduced { pivots, spares }
+}
+
+fn add_pivot(layout: Layout, edit pivots: List<Pivot>, take new: Pivot) {
+  proved require are_pivots(layout, pivots) and are_pivots(layout, [new])
+  proved require every earlier in pivots { new.equation.get(earlier.block) == 0 }
+  claim are_pivots(layout, pivots)
+  claim pivots.map(pivot => pivot.block) == (old pivots).map(pivot => pivot.block) + [new.block]
+  claim every values: List<Int> {
+    if every pivot in pivots { solves(layout, values, pivot.equation) } {
+      solves(layout, values, new.equation)
+        and every pivot in old pivots { solves(layout, values, pivot.equation) }
+    }
+  }
+
+  for edit earlier in pivots {
+    substitute(layout, edit earlier.equation, new.equation, new.block)
+  }
+
+  pivots.push(new)
 }
 
 pub spec fn is_elimination(

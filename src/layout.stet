@@ -54,31 +54,6 @@ pub spec fn zeros(layout: Layout) -> [Int] {
   layout.blocks.map(_ => 0)
 }
 
-pub fn Layout.accepts(self, values: [Int]) -> Bool {
-  claim result == is_data_set(self, values)
-
-  if values.size != @blocks.size { return false }
-  for at, block in @blocks {
-    if not (0 <= values[at] < @prime) { return false }
-    if block.sum is some(terms) and values[at] != add_up(terms, values, @prime) { return false }
-  }
-
-  true
-}
-
-fn add_up(terms: [Term], values: [Int], prime: Modulus) -> Int {
-  claim result == weighted_sum(terms, values).floor_mod(prime)
-
-  var total = 0
-  for at, term in terms {
-    invariant total == weighted_sum(terms[..at], values).floor_mod(prime)
-
-    total = modular.multiply_add(term.weight, values[term.block], total, prime)
-  }
-
-  total
-}
-
 // For each block, whether the failure takes it out.
 pub fn Layout.missing_after(self, failure: Failure) -> List<Bool> {
   claim result.size == @blocks.size

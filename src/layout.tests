@@ -12,10 +12,10 @@ fn sample() -> Layout {
 }
 
 test "a data set has a reduced value for each block, and the right parities" {
-  expect sample().accepts([3, 4, 4, 5])
-  expect not sample().accepts([3, 4, 4, 6])
-  expect not sample().accepts([10, 4, 4, 5])
-  expect not sample().accepts([3, 4, 4])
+  claim is_data_set(sample(), [3, 4, 4, 5])
+  claim not is_data_set(sample(), [3, 4, 4, 6])
+  claim not is_data_set(sample(), [10, 4, 4, 5])
+  claim not is_data_set(sample(), [3, 4, 4])
 }
 
 test "a failure takes out its racks' blocks, and those that it names" {

@@ -1,7 +1,9 @@
 // The evidence that blocks are lost.
-import ./equations { Pivot }
-import ./layout { Layout, is_data_set }
+import ./equations { Pivot, Reduced, is_reduced, is_solution, left_side, one_at, solves }
+import ./layout { Layout, is_data_set, look_alike, zeros }
 import ./modular
+
+part proofs/loss
 
 pub data Loss {
   blocks: List<Size>,
@@ -21,36 +23,60 @@ pub spec fn is_shown(layout: Layout, loss: Loss) -> Bool {
     }
 }
 
-// Declares the unknown blocks lost. That's a bug, and panics, if any of them could be rebuilt.
-pub fn declare(layout: Layout, unknown: [Bool]) -> Loss {
-  require unknown.size == layout.blocks.size
+// Each pivot mentions a second unknown, so none of them gives a recipe.
+pub spec fn is_stuck(pivots: [Pivot], unknown: [Bool]) -> Bool {
+  every pivot in pivots {
+    any other in 0..unknown.size {
+      unknown[other] and other != pivot.block and pivot.equation.get(other) != 0
+    }
+  }
+}
+
+// Declares the unknown blocks lost, once none of them can be rebuilt.
+pub fn declare(layout: Layout, unknown: [Bool], reduced: Reduced) -> Loss {
+  proved require is_reduced(layout, unknown, reduced) and is_stuck(reduced.pivots, unknown)
+  claim never panics
   claim is_shown(layout, result)
   claim every block: Size { result.blocks.has(block) == (unknown.get(block) == true) }
 
-  pivots = equations.reduce(layout, unknown).pivots
   var blocks = List<Size>(), lookalikes: List<List<Int>> = [List.filled(unknown.size, 0)]
   for block, is_unknown in unknown {
     invariant every at: Size { blocks.has(at) == (at < block and unknown[at]) }
+    invariant lookalikes.size > 0 and lookalikes[0] == zeros(layout)
+    invariant every values in lookalikes { look_alike(layout, unknown, values, zeros(layout)) }
+    invariant every at in 0..block {
+      if unknown[at] { two_differ_at(lookalikes, at) }
+    }
 
     if not is_unknown { continue }
     blocks.push(block)
     if not varies(lookalikes, block) {
-      lookalikes.push(lookalike_of_zeros(layout, pivots, unknown, block))
+      lookalikes.push(lookalike_of_zeros(layout, reduced, unknown, block))
     }
   }
 
-  if not is_evidence(layout, lookalikes, unknown) { panic("the evidence of a loss is wrong") }
   Loss { blocks, lookalikes }
 }
 
 // A data set that has 0 in every known block, but not in this one. It sets one free unknown to 1,
 // and the pivots give the rest.
-fn lookalike_of_zeros(layout: Layout, pivots: [Pivot], unknown: [Bool], block: Size) -> List<Int> {
+fn lookalike_of_zeros(layout: Layout, reduced: Reduced, unknown: [Bool], block: Size) -> List<Int> {
+  proved require is_reduced(layout, unknown, reduced) and is_stuck(reduced.pivots, unknown)
+  proved require unknown.get(block) == true
+  claim look_alike(layout, unknown, result, zeros(layout)) and result[block] != 0
+
+  pivots = reduced.pivots
   free = free_unknown_behind(pivots, unknown, block)
+  prove unknown.get(free) == true and every pivot in pivots { pivot.block != free }
   var values = List.filled(layout.blocks.size, 0)
   values[free] = 1
-  for pivot in pivots {
+  proof start_from_one(layout, reduced, unknown, values, free)
+  for done, pivot in pivots {
+    invariant is_solved_until(layout, reduced, unknown, values, free, done)
+
+    spec before = values
     values[pivot.block] = modular.negate(pivot.equation[free], layout.prime)
+    proof one_more_is_solved(layout, reduced, unknown, before, values, free, done)
   }
 
   values
@@ -64,19 +90,6 @@ fn free_unknown_behind(pivots: [Pivot], unknown: [Bool], block: Size) -> Size {
   }
 
   panic("a block that can be rebuilt was left unknown")
-}
-
-fn is_evidence(layout: Layout, lookalikes: [List<Int>], unknown: [Bool]) -> Bool {
-  claim if result {
-    (every values in lookalikes { is_data_set(layout, values) })
-      and every block in 0..unknown.size { two_differ_at(lookalikes, block) == unknown[block] }
-  }
-
-  for block, is_unknown in unknown {
-    if varies(lookalikes, block) != is_unknown { return false }
-  }
-
-  lookalikes.all(values => layout.accepts(values))
 }
 
 fn varies(sets: [List<Int>], block: Size) -> Bool {

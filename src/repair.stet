@@ -1,6 +1,6 @@
 // Works out what can be rebuilt after a failure, and in what order.
 import ./cheapest { Goal }
-import ./equations { Equation, Pivot, holds }
+import ./equations { Equation, Pivot, Reduced, holds, is_reduced }
 import ./layout { Layout }
 import ./loss { Loss }
 import ./recipe { Recipe, is_exact }
@@ -48,25 +48,31 @@ pub fn plan(layout: Layout, missing: [Bool], tries: Int) -> Plan {
       unknown[block] == not is_available(missing, recipes, block)
     }
 
-    next = next_recipe(layout, unknown, recipes, tries) else break
+    reduced = equations.reduce(layout, unknown)
+    next = next_recipe(layout, unknown, reduced, recipes, tries)
+      else return Plan { recipes, loss: loss.declare(layout, unknown, reduced) }
     unknown[next.block] = false
     recipes.push(next)
   }
-
-  Plan { recipes, loss: loss.declare(layout, unknown) }
 }
 
 // Picks the block that's cheapest, since it may make others cheaper, and finds its best recipe.
 // Returns none if the known blocks determine none of the unknown ones.
-fn next_recipe(layout: Layout, unknown: [Bool], earlier: [Recipe], tries: Int) -> Recipe? {
-  proved require unknown.size == layout.blocks.size
+fn next_recipe(
+  layout: Layout,
+  unknown: [Bool],
+  reduced: Reduced,
+  earlier: [Recipe],
+  tries: Int,
+) -> Recipe? {
+  proved require is_reduced(layout, unknown, reduced)
+  claim if result is none { loss.is_stuck(reduced.pivots, unknown) }
   claim if result is some(next) {
     is_exact(layout, next)
       and unknown.get(next.block) == true
       and every term in next.terms { unknown.get(term.block) == false }
   }
 
-  reduced = equations.reduce(layout, unknown)
   var candidates = find_candidates(layout, reduced.pivots, unknown, earlier)
 
   // The candidates share one search's tries to settle which goes next, and it then gets its own.
@@ -97,18 +103,29 @@ fn find_candidates(
     holds(layout, each.equation) and is_sole_unknown(each.equation, unknown, each.goal.block)
   }
 
+  claim if result.is_empty() {
+    every pivot in pivots { not is_sole_unknown(pivot.equation, unknown, pivot.block) }
+  }
+
   // They're in the order that the blocks were declared, which settles a tie in cost.
   claim every at in 1..result.size { result[at - 1].goal.block < result[at].goal.block }
 
   // The pivots cover every block that can be rebuilt, but a parity's own equation is often shorter.
   sources = equations.of_parities(layout) + pivots.map(pivot => pivot.equation)
   var candidates = List<Candidate>()
-  for equation in sources {
+  for at, equation in sources {
+    invariant if candidates.is_empty() {
+      every done in 0..at {
+        every block: Size { not is_sole_unknown(sources[done], unknown, block) }
+      }
+    }
+
     block = sole_unknown(equation, unknown) else continue
     goal = Goal { block, is_at_hand: traffic.at_hand(layout, earlier, layout.blocks[block].rack) }
     candidates.push(Candidate { goal, equation })
   }
 
+  prove every at, pivot in pivots { sources[sources.size - pivots.size + at] == pivot.equation }
   candidates.sort_by(each => (each.goal.block, each.goal.cost(each.equation)))
   candidates.dedup_by(each => each.goal.block)
   candidates
@@ -123,7 +140,9 @@ spec fn is_sole_unknown(equation: [Int], unknown: [Bool], block: Size) -> Bool {
 // The unknown block that an equation mentions, if there's just one.
 fn sole_unknown(equation: [Int], unknown: [Bool]) -> Size? {
   require equation.size == unknown.size
-  claim if result is some(block) { is_sole_unknown(equation, unknown, block) }
+  claim every block: Size {
+    (result == block) == is_sole_unknown(equation, unknown, block)
+  }
 
   var found: Size? = none
   for at, coefficient in equation {

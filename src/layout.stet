@@ -37,6 +37,15 @@ pub spec fn look_alike(layout: Layout, missing: [Bool], one: [Int], other: [Int]
     and every at in 0..one.size { missing.get(at) == true or one[at] == other[at] }
 }
 
+// The survivors leave just one value that this block could have held.
+pub spec fn is_determined(layout: Layout, missing: [Bool], block: Int) -> Bool {
+  every one: List<Int> {
+    every other: List<Int> {
+      if look_alike(layout, missing, one, other) { one.get(block) == other.get(block) }
+    }
+  }
+}
+
 // No two data sets look alike once these blocks are gone.
 pub spec fn can_spare(layout: Layout, missing: [Bool]) -> Bool {
   every one: List<Int> {

@@ -1,10 +1,12 @@
 // Works out what can be rebuilt after a failure, and in what order.
 import ./cheapest { Goal }
 import ./equations { Equation, Pivot, Reduced, holds, is_reduced }
-import ./layout { Layout }
+import ./layout { Layout, can_spare, is_determined, look_alike, term_value }
 import ./loss { Loss }
 import ./recipe { Recipe, is_exact }
 import ./traffic
+
+part proofs/repair
 
 pub data Plan {
   recipes: List<Recipe>,  // in the order to run them
@@ -42,15 +44,29 @@ pub fn plan(layout: Layout, missing: [Bool], tries: Int) -> Plan {
     result.loss.blocks.has(block) == not is_available(missing, result.recipes, block)
   }
 
+  // Whatever the method, nothing more could be saved, and nothing that's called saved is a guess.
+  claim every block in 0..missing.size {
+    is_available(missing, result.recipes, block) == is_determined(layout, missing, block)
+  }
+
+  claim result.loses_data() == not can_spare(layout, missing)
+
   var unknown = copy missing, recipes = List<Recipe>()
   loop {
     invariant every block in 0..missing.size {
       unknown[block] == not is_available(missing, recipes, block)
     }
 
+    invariant the_known_are_determined(layout, missing, unknown)
+
     reduced = equations.reduce(layout, unknown)
-    next = next_recipe(layout, unknown, reduced, recipes, tries)
-      else return Plan { recipes, loss: loss.declare(layout, unknown, reduced) }
+    next = next_recipe(layout, unknown, reduced, recipes, tries) else {
+      lost = loss.declare(layout, unknown, reduced)
+      proof the_rest_is_beyond_repair(layout, missing, unknown, lost)
+      return Plan { recipes, loss: lost }
+    }
+
+    proof a_recipe_determines_its_block(layout, missing, next)
     unknown[next.block] = false
     recipes.push(next)
   }

@@ -64,11 +64,15 @@ pub spec fn zeros(layout: Layout) -> [Int] {
 }
 
 // For each block, whether the failure takes it out.
+pub spec fn taken_out(layout: Layout, failure: Failure) -> [Bool] {
+  range_list(0, layout.blocks.size).map(at => {
+    layout.blocks.get(at) is some(block)
+      and (failure.racks.has(block.rack) or failure.blocks.has(at))
+  })
+}
+
 pub fn Layout.missing_after(self, failure: Failure) -> List<Bool> {
-  claim result.size == @blocks.size
-  claim every at, block in @blocks {
-    result[at] == (failure.racks.has(block.rack) or failure.blocks.has(at))
-  }
+  claim result == taken_out(self, failure)
 
   List.filled_by(@blocks.size, at => failure.racks.has(@blocks[at].rack) or failure.blocks.has(at))
 }

@@ -1,10 +1,11 @@
 import cli
 import io
 import system
-import ./layout { Failure, Layout }
+import ./finding { Finding, cover_racks, is_all_safe, is_summary, is_true }
+import ./layout { Failure, Layout, taken_out }
 import ./parser { Description, Mistake }
 import ./repair
-import ./report { Finding }
+import ./report
 import ./sweep
 
 // Checks a storage layout against failures, and prints how to rebuild each block that can be.
@@ -26,34 +27,56 @@ fn read_description(file: cli.FileOrDash) -> Description {
 
 // Prints each result as soon as it's known, and returns whether anything loses data.
 fn check_and_print(description: Description, options: Options) -> Bool {
+  claim before report.summary(shown, findings) {
+    shown == description.layout
+      and is_summary(shown, description.failures, options.max_racks, findings)
+  }
+
+  claim if succeeds {
+    result == not is_all_safe(description.layout, description.failures, options.max_racks)
+  }
+
   layout = description.layout
   io.write_stdout(report.heading(layout))
 
   var findings = List<Finding>()
-  for failure in description.failures {
+  for at, failure in description.failures {
+    invariant findings.size == at and every done, found in findings {
+      is_true(layout, found)
+        and found is :listed(listed, _)
+        and listed == description.failures[done]
+    }
+
     plan = repair.plan(layout, layout.missing_after(failure), options.tries)
     io.write_stdout(report.of_failure(layout, failure, plan))
-    findings.push(Finding { subject: "failure {failure.name}", loses_data: plan.loses_data() })
+    findings.push(:listed(failure, plan.loses_data()))
   }
 
   findings += check_racks(layout, options)
-  io.write_stdout(report.summary(findings))
-  findings.any(finding => finding.loses_data)
+  io.write_stdout(report.summary(layout, findings))
+  findings.any(finding => finding.loses_data())
 }
 
 fn check_racks(layout: Layout, options: Options) -> List<Finding> {
+  claim if succeeds {
+    cover_racks(result, options.max_racks) and every found in result { is_true(layout, found) }
+  }
+
+  claim if succeeds {
+    result.any(found => found.loses_data()) == not sweep.is_safe_up_to(layout, options.max_racks)
+  }
+
   fatal = sweep.smallest_fatal(layout, options.max_racks)
   safe_size = if fatal is some(racks) { racks.size - 1 } else { options.max_racks }
 
   var findings = List<Finding>()
-  if safe_size > 0 { findings.push(report.safe_racks(layout, safe_size)) }
+  if safe_size > 0 { findings.push(:safe_racks(safe_size)) }
   if fatal is some(racks) {
     failure = Failure { name: "smallest fatal", racks, blocks: [] }
     plan = repair.plan(layout, layout.missing_after(failure), options.tries)
-    if not plan.loses_data() { panic("racks were called fatal with no evidence") }
-
+    prove taken_out(layout, failure) == sweep.blocks_in(layout, racks)
     io.write_stdout(report.of_smallest_fatal(layout, racks, plan))
-    findings.push(report.fatal_racks(layout, racks))
+    findings.push(:fatal_racks(racks))
   }
 
   findings
@@ -64,6 +87,18 @@ fn report_error(exit_code: u8, message: Str) -> u8 {
 }
 
 fn main() -> u8 {
+  // Once the file is read, 0 means that all that was asked about is safe, and 1 that it isn't.
+  claim every cli.read<Options>(_, _, _, _, _) returned asked {
+    every read_description(_) returned file {
+      if result <= 1 {
+        (result == 0) == is_all_safe(file.layout, file.failures, asked.max_racks)
+      }
+    }
+  }
+
+  claim if check_and_print returned _ { result <= 1 }
+  claim if read_description failed _ { result == 2 }
+
   options = cli.read<Options>("rackcheck") catch e { return cli.report(e) }
   description = read_description(options.layout) catch e {
     return match e {

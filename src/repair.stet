@@ -33,16 +33,22 @@ pub spec fn can_run_in_order(missing: [Bool], recipes: [Recipe]) -> Bool {
   }
 }
 
+// The recipes are exact and can be run, and just the blocks that they leave out are shown to be
+// lost.
+pub spec fn is_plan_for(layout: Layout, missing: [Bool], planned: Plan) -> Bool {
+  (every recipe in planned.recipes { is_exact(layout, recipe) })
+    and can_run_in_order(missing, planned.recipes)
+    and loss.is_shown(layout, planned.loss)
+    and every block in 0..missing.size {
+      planned.loss.blocks.has(block) == not is_available(missing, planned.recipes, block)
+    }
+}
+
 // `missing` says, for each block, whether the failure took it out. `tries` limits the search for
 // each recipe.
 pub fn plan(layout: Layout, missing: [Bool], tries: Int) -> Plan {
   require missing.size == layout.blocks.size
-  claim every recipe in result.recipes { is_exact(layout, recipe) }
-  claim can_run_in_order(missing, result.recipes)
-  claim loss.is_shown(layout, result.loss)
-  claim every block in 0..missing.size {
-    result.loss.blocks.has(block) == not is_available(missing, result.recipes, block)
-  }
+  claim is_plan_for(layout, missing, result)
 
   // Whatever the method, nothing more could be saved, and nothing that's called saved is a guess.
   claim every block in 0..missing.size {

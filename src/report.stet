@@ -1,8 +1,10 @@
 // Words the results.
-import ./layout { Failure, Layout, Term }
+import ./finding { Finding }
+import ./layout { Failure, Layout, Term, taken_out }
 import ./loss { Loss }
 import ./recipe { Recipe }
-import ./repair { Plan }
+import ./repair { Plan, is_plan_for }
+import ./sweep { blocks_in }
 import ./traffic
 
 pub fn heading(layout: Layout) -> Text {
@@ -13,12 +15,16 @@ pub fn heading(layout: Layout) -> Text {
 }
 
 pub fn of_failure(layout: Layout, failure: Failure, plan: Plan) -> Text {
+  proved require is_plan_for(layout, taken_out(layout, failure), plan)
+
   parts = failure.racks.map(rack => "rack {layout.racks[rack]}")
     + failure.blocks.map(block => "block {layout.blocks[block].name}")
   "\nFailure {failure.name} ({parts.join(", ")}): " + of_plan(layout, plan)
 }
 
 pub fn of_smallest_fatal(layout: Layout, racks: [Size], plan: Plan) -> Text {
+  proved require is_plan_for(layout, blocks_in(layout, racks), plan) and plan.loses_data()
+
   "\nSmallest fatal combination ({rack_names(layout, racks)}): " + of_plan(layout, plan)
 }
 
@@ -104,23 +110,20 @@ fn rack_names(layout: Layout, racks: [Size]) -> Text {
   "{noun} {racks.map(rack => layout.racks[rack]).join(", ")}"
 }
 
-// What was found for one of the things that were checked.
-pub data Finding { subject: Text, loses_data: Bool }
-
-pub fn safe_racks(layout: Layout, size: Int) -> Finding {
-  Finding { subject: "any {size} of the {layout.racks.size} racks", loses_data: false }
-}
-
-pub fn fatal_racks(layout: Layout, racks: [Size]) -> Finding {
-  Finding { subject: rack_names(layout, racks), loses_data: true }
-}
-
-pub fn summary(findings: [Finding]) -> Text {
+pub fn summary(layout: Layout, findings: [Finding]) -> Text {
   var out = "\nSummary\n"
   for finding in findings {
-    verdict = if finding.loses_data { "LOSES DATA" } else { "safe" }
-    out.add("  {verdict.pad_end(10)}  {finding.subject}\n")
+    verdict = if finding.loses_data() { "LOSES DATA" } else { "safe" }
+    out.add("  {verdict.pad_end(10)}  {subject_of(layout, finding)}\n")
   }
 
   out + "Nothing is claimed about any other failure.\n"
+}
+
+fn subject_of(layout: Layout, finding: Finding) -> Text {
+  match finding {
+    :listed(failure, _) => "failure {failure.name}"
+    :safe_racks(size) => "any {size} of the {layout.racks.size} racks"
+    :fatal_racks(racks) => rack_names(layout, racks)
+  }
 }

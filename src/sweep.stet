@@ -19,24 +19,23 @@ pub spec fn is_fatal(layout: Layout, racks: [Size]) -> Bool {
   is_combination(layout, racks, 0) and not can_spare(layout, blocks_in(layout, racks))
 }
 
+pub spec fn is_safe_up_to(layout: Layout, size: Int) -> Bool {
+  every racks: List<Size> {
+    if is_combination(layout, racks, 0) and racks.size <= size {
+      can_spare(layout, blocks_in(layout, racks))
+    }
+  }
+}
+
 // Of the smallest fatal combinations, returns the first in the layout's order of racks.
 pub fn smallest_fatal(layout: Layout, max_racks: Int) -> List<Size>? {
   claim if result is some(fatal) { 1 <= fatal.size <= max_racks and is_fatal(layout, fatal) }
 
-  claim every racks: List<Size> {
-    safe_size = if result is some(fatal) { fatal.size - 1 } else { max_racks }
-    if is_combination(layout, racks, 0) and racks.size <= safe_size {
-      can_spare(layout, blocks_in(layout, racks))
-    }
-  }
+  claim is_safe_up_to(layout, if result is some(fatal) { fatal.size - 1 } else { max_racks })
 
   healthy = Outage { missing: layout.blocks.map(_ => false), spares: equations.of_parities(layout) }
   for safe_size in 0..max_racks {
-    invariant every racks: List<Size> {
-      if is_combination(layout, racks, 0) and racks.size <= safe_size {
-        can_spare(layout, blocks_in(layout, racks))
-      }
-    }
+    invariant is_safe_up_to(layout, safe_size)
 
     if find_fatal(layout, healthy, [], 0, safe_size + 1) is some(fatal) { return fatal }
   }

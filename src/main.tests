@@ -1,5 +1,7 @@
 // These tests run the real main on a simulated machine.
+import random
 import server/scenarios { CommandResult, run_command, start_command }
+import ./model
 
 const pair = """
   prime 7
@@ -117,6 +119,76 @@ test "a rack that's fatal by itself still gets recipes for what can be saved" wi
     """
   with_tool(() => {
     expect run_command("-", input: input) == CommandResult { exit_code: 1, stdout }
+  })
+}
+
+fn summary_in(stdout: Str) -> Text {
+  (_, some(summary)) = stdout.cut_text("\nSummary\n") else panic("there's no summary")
+  summary.trim_suffix("Nothing is claimed about any other failure.\n")
+}
+
+test "one fatal failure gives exit code 1, wherever it's listed" with scenarios {
+  fatal = each(0..4)
+  var input: Text = pair, summary = ""
+  for at in 0..4 {
+    input.add(if at == fatal { "failure f{at} = p q a\n" } else { "failure f{at} = p q\n" })
+    summary.add(
+      if at == fatal { "  LOSES DATA  failure f{at}\n" } else { "  safe        failure f{at}\n" }
+    )
+  }
+
+  with_tool(() => {
+    run = run_command("- --max-racks 1", input: input)
+    expect summary_in(run.stdout) == summary + "  safe        any 1 of the 3 racks\n"
+    expect run.exit_code == 1
+  })
+}
+
+// The first line of each section of a report, and its summary, by the model.
+fn expected_verdicts(layout: Layout, failures: [Failure], max_racks: Int) -> (List<Text>, Text) {
+  sets = model.all_data_sets(layout)
+  var titles = List<Text>(), summary = ""
+  for failure in failures {
+    is_fatal = model.loses_data(layout, sets, failure)
+    parts =
+      failure.racks.map(rack => "rack r{rack}") + failure.blocks.map(block => "block b{block}")
+    verdict = if is_fatal { "LOSES DATA" } else { "loses nothing" }
+    titles.push("Failure {failure.name} ({parts.join(", ")}): {verdict}")
+    summary.add(if is_fatal { "  LOSES DATA  " } else { "  safe        " })
+    summary.add("failure {failure.name}\n")
+  }
+
+  fatal = model.fatal_combinations(layout)[0]
+  safe_size = min(max_racks, fatal.size - 1)
+  if safe_size > 0 {
+    summary.add("  safe        any {safe_size} of the {layout.racks.size} racks\n")
+  }
+
+  if fatal.size <= max_racks {
+    noun = if fatal.size == 1 { "rack" } else { "racks" }
+    racks = "{noun} {fatal.map(rack => "r{rack}").join(", ")}"
+    titles.push("Smallest fatal combination ({racks}): LOSES DATA")
+    summary.add("  LOSES DATA  {racks}\n")
+  }
+
+  (titles, summary)
+}
+
+test "the printed verdicts and the exit code agree with the model" (seed: u64) with scenarios {
+  var rng = random.new(seed)
+  layout = model.random_layout(edit rng)
+  failures =
+    List.filled_by(rng.between(1, 5), at => model.random_failure(edit rng, layout, "f{at}"))
+  max_racks = rng.below(4)
+  (titles, summary) = expected_verdicts(layout, failures, max_racks)
+
+  arguments = "- --max-racks {max_racks} --tries {each(0, 1000)}"
+  with_tool(() => {
+    run = run_command(arguments, input: model.file_for(layout, failures))
+    expect run.stdout.lines().filter(line => line.contains("): ")).join("\n") == titles.join("\n")
+    expect summary_in(run.stdout) == summary
+    expect run.exit_code == if summary.contains("LOSES DATA") { 1 } else { 0 }
+    expect run.stderr == ""
   })
 }
 

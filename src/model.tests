@@ -109,3 +109,22 @@ pub fn determines(sets: [List<Int>], is_read: [Bool], block: Size) -> Bool {
 pub fn all_subsets(count: Size) -> List<List<Bool>> {
   List.filled_by(1 << count, bits => List.filled_by(count, at => (bits >> at) % 2 == 1))
 }
+
+// Whether some data block can't be told from what's left.
+pub fn loses_data(layout: Layout, sets: [List<Int>], failure: Failure) -> Bool {
+  var survives = layout.blocks.map(block => not failure.racks.has(block.rack))
+  for block in failure.blocks { survives[block] = false }
+  any at, block in layout.blocks { block.sum is none and not determines(sets, survives, at) }
+}
+
+// The smallest come first, and then those with the earliest racks.
+pub fn fatal_combinations(layout: Layout) -> List<List<Size>> {
+  sets = all_data_sets(layout)
+  var fatal = List<List<Size>>()
+  for is_down in all_subsets(layout.racks.size) {
+    racks = List.filled_by(is_down.size, rack => Size(rack)).filter(rack => is_down[rack])
+    if loses_data(layout, sets, Failure { name: "", racks, blocks: [] }) { fatal.push(racks) }
+  }
+
+  fatal.sorted_by(racks => (racks.size, racks))
+}

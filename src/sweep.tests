@@ -20,18 +20,7 @@ test "weights that are alike modulo the prime make a smaller combination fatal" 
 test "finds the first of the smallest combinations that lose data" (seed: u64) {
   var rng = random.new(seed)
   layout = model.random_layout(edit rng)
-  sets = model.all_data_sets(layout)
-
-  var fatal = List<List<Size>>()
-  for is_down in model.all_subsets(layout.racks.size) {
-    survives = layout.blocks.map(block => not is_down[block.rack])
-    racks = List.filled_by(is_down.size, rack => Size(rack)).filter(rack => is_down[rack])
-    for at, block in layout.blocks {
-      if block.sum is none and not model.determines(sets, survives, at) { fatal.push(racks) }
-    }
-  }
-
-  fatal.sort_by(racks => (racks.size, racks))
+  fatal = model.fatal_combinations(layout)
   for max_racks in 0..8 {
     expect smallest_fatal(layout, max_racks) == fatal.first_where(racks => racks.size <= max_racks)
   }

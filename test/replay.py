@@ -4,6 +4,7 @@ import os
 import random
 import re
 import subprocess
+from collections import Counter
 
 
 def make_layout(prime, data_count, global_count, group_count, rack_count):
@@ -39,7 +40,7 @@ def replay(section, prime, data, sums, homes):
 
     down = re.findall(r"[rd]\d+", section.splitlines()[0])
     stored = {name: truth[name] for name in truth if name not in down and homes[name] not in down}
-    held = set(homes.items())
+    held, flows, local_reads = set(homes.items()), Counter(), 0
     recipes = re.findall(r"\d+\. (\w+) = (.*)\n +in rack (\w+), which fetches (.*)", section)
     for name, written, rack, fetched in recipes:
         parts = re.findall(r"(-?) ?(?:(\d+)\*)?([a-z]\d+)", written)
@@ -51,7 +52,12 @@ def replay(section, prime, data, sums, homes):
         needed = [block for _, block in terms if (block, rack) not in held]
         assert fetched == (", ".join(needed) or "nothing")
         held |= {(block, rack) for block in needed}
-    assert not recipes or f"Traffic: {len(held) - len(homes):,} block" in section
+        flows.update((homes[block], rack) for block in needed)
+        local_reads += len(terms) - len(needed)
+    totals = f"Traffic: {sum(flows.values()):,} blocks? across racks, {local_reads:,} reads? within"
+    assert bool(re.search(totals, section)) == bool(recipes)
+    printed_flows = re.findall(r"(\w+) -> (\w+): (\d+)", section)
+    assert sorted(printed_flows) == sorted((*racks, str(count)) for racks, count in flows.items())
 
     lost = [name for name in truth if name not in stored]
     assert bool(lost) == ("LOSES DATA" in section)

@@ -2,20 +2,85 @@
 //
 // Given one equation for the block, every other is that one plus multiples of the spare equations.
 // Finding the cheapest is NP-hard, so this is a branch-and-bound search with a limit on its tries.
-import ./equations { Equation, all_hold, holds, none_mention }
+import ./equations {
+  Equation, all_hold, holds, none_mention, filled_in, is_elimination, is_solution, one_at, solves,
+}
 import ./layout { Layout }
+
+part proofs/cheapest
 
 // Costs compare field by field, so one fetch from another rack outweighs any number of reads.
 pub data Cost { fetches: Int = 0, reads: Int = 0 }
 
 pub Cost is Ordered
 
+pub spec fn Cost.pair(self) -> (Int, Int) { (@fetches, @reads) }
+
 // The block to rebuild, and for each block, whether it can be read there without a fetch.
 pub data Goal { block: Size, is_at_hand: List<Bool> }
 
+// How many of the blocks that are read aren't at hand.
+pub spec fn fetch_count(is_read: [Bool], is_at_hand: [Bool]) -> Int {
+  claim 0 <= result <= is_read.size
+
+  last = is_read.last() else return 0
+  at = is_read.size - 1
+  fetch_count(is_read[..at], is_at_hand) + if last and is_at_hand.get(at) != true { 1 } else { 0 }
+}
+
+// The fetches and the reads that it takes to read some blocks.
+pub spec fn price(is_read: [Bool], is_at_hand: [Bool]) -> (Int, Int) {
+  (fetch_count(is_read, is_at_hand), fetch_count(is_read, []))
+}
+
+// For each block, whether it's read to rebuild `block` by this equation.
+pub spec fn reads_of(equation: [Int], block: Int) -> [Bool] {
+  range_list(0, equation.size).map(at => equation.get(at) != 0 and at != block)
+}
+
+// No blocks that could stand in for the equation's reads cost less than this.
+pub spec fn is_least(
+  layout: Layout,
+  goal: Goal,
+  equation: [Int],
+  spares: [Equation],
+  least: (Int, Int),
+) -> Bool {
+  every is_read: List<Bool> {
+    if would_do(layout, goal.block, equation, spares, is_read) {
+      least <= price(is_read, goal.is_at_hand)
+    }
+  }
+}
+
+// Given the spares, these blocks fix what the equation's reads add up to.
+pub spec fn would_do(
+  layout: Layout,
+  block: Int,
+  equation: [Int],
+  spares: [Equation],
+  is_read: [Bool],
+) -> Bool {
+  is_read.size == layout.blocks.size and every values: List<Int> {
+    if is_solution(layout, values, spares) and is_zero_in(values, is_read, block) {
+      solves(layout, values, equation)
+    }
+  }
+}
+
+pub spec fn is_zero_in(values: [Int], is_read: [Bool], block: Int) -> Bool {
+  every at, value in values {
+    if at == block or is_read.get(at) == true { value == 0 }
+  }
+}
+
 pub fn Goal.cost(self, equation: [Int]) -> Cost {
+  claim result.pair() == price(reads_of(equation, @block), @is_at_hand)
+
   var cost = Cost {}
   for block, coefficient in equation {
+    invariant cost.pair() == price(reads_of(equation, @block)[..block], @is_at_hand)
+
     if coefficient != 0 and block != @block { cost = @with_read(cost, block) }
   }
 
@@ -41,6 +106,10 @@ pub fn search(layout: Layout, goal: Goal, start: [Int], spares: [Equation], trie
     if none_mention(spares, block) { result.best[block] == start[block] }
   }
 
+  claim if not result.stopped_early {
+    is_least(layout, goal, start, spares, price(reads_of(result.best, goal.block), goal.is_at_hand))
+  }
+
   var state = Search { best: start, best_cost: goal.cost(start), tries_left: tries }
   state.explore(layout, goal, start, spares, Kept { is_kept: List.filled(start.size, false) })
   state
@@ -50,6 +119,11 @@ pub fn search(layout: Layout, goal: Goal, start: [Int], spares: [Equation], trie
 type Kept { is_kept: List<Bool>, cost: Cost = Cost {} }
 
 fn Kept.add(edit self, goal: Goal, block: Size) {
+  proved require is_priced(self, goal) and @is_kept.get(block) == false
+  claim is_priced(self, goal) and @is_kept == (old @is_kept).with_item_at(block, true)
+
+  proof one_more_read(@is_kept, goal.is_at_hand, block)
+  proof one_more_read(@is_kept, [], block)
   @is_kept[block] = true
   @cost = goal.with_read(@cost, block)
 }
@@ -65,7 +139,13 @@ fn Search.explore(
   take kept: Kept,
 ) {
   proved require holds(layout, @best) and holds(layout, equation) and all_hold(layout, spares)
-  claim holds(layout, @best)
+  proved require @knows_cost(goal) and is_priced(kept, goal) and kept.is_kept.size == equation.size
+  claim holds(layout, @best) and @knows_cost(goal) and @best_cost.pair() <= (old @best_cost).pair()
+  claim if not @stopped_early {
+    not old @stopped_early
+      and is_settled(layout, goal, equation, spares, old kept.is_kept, @best_cost)
+  }
+
   claim every block in 0..equation.size {
     if none_mention(spares, block) and (old @best)[block] == equation[block] {
       @best[block] == equation[block]
@@ -78,7 +158,22 @@ fn Search.explore(
     @best_cost = cost
   }
 
-  for read in reads_to_cancel(goal, equation, spares, edit kept) {
+  spec branch = kept.is_kept
+  reads = reads_to_cancel(goal, equation, spares, edit kept)
+  proof the_uncancelable_are_needed(
+    layout, goal, equation, spares, branch, kept.is_kept, @best_cost,
+  )
+  for done, read in reads {
+    invariant holds(layout, @best) and @knows_cost(goal)
+    invariant @best_cost.pair() <= cost.pair() and @best_cost.pair() <= (old @best_cost).pair()
+    invariant is_priced(kept, goal)
+      and are_left(reads, done, reads_of(equation, goal.block), kept.is_kept)
+    invariant if not @stopped_early {
+      not old @stopped_early
+        and is_narrowed(layout, goal, equation, spares, branch, kept.is_kept, @best_cost)
+    }
+
+    proof a_dear_branch_is_settled(layout, goal, equation, spares, branch, kept.is_kept, @best_cost)
     if kept.cost >= @best_cost { return }
     if @tries_left <= 0 {
       @stopped_early = true
@@ -89,18 +184,35 @@ fn Search.explore(
     var others = copy spares, without = copy equation
     pivot = equations.eliminate(layout, edit others, read) else panic("a spare mentions the read")
     equations.substitute(layout, edit without, pivot, read)
+    proof canceling_leaves_the_rest(
+      layout, goal.block, equation, spares, pivot, without, others, read,
+    )
     @explore(layout, goal, without, others, copy kept)
     kept.add(goal, read)
   }
+
+  proof more_reads_cost_more(reads_of(equation, goal.block), kept.is_kept, goal.is_at_hand)
+  proof a_dear_branch_is_settled(layout, goal, equation, spares, branch, kept.is_kept, @best_cost)
 }
 
 // Keeps the reads that no spare can cancel, and returns the rest. The fetches come first, so that
 // even a search that stops early has dropped as many of them as one pass can.
 fn reads_to_cancel(goal: Goal, equation: [Int], spares: [Equation], edit kept: Kept) -> List<Size> {
-  claim every block in result { block < equation.size }
+  proved require is_priced(kept, goal) and kept.is_kept.size == equation.size
+  claim is_priced(kept, goal) and are_left(result, 0, reads_of(equation, goal.block), kept.is_kept)
+  claim adds_uncancelable(goal, equation, spares, old kept.is_kept, kept.is_kept)
 
   var fetches = List<Size>(), nearby = List<Size>()
   for block, coefficient in equation {
+    invariant is_priced(kept, goal) and kept.is_kept.size == equation.size
+    invariant adds_uncancelable(goal, equation, spares, old kept.is_kept, kept.is_kept)
+    invariant is_rising(fetches) and is_rising(nearby)
+    invariant every at: Size {
+      is_left = at < block and equation[at] != 0 and at != goal.block and not kept.is_kept[at]
+      fetches.has(at) == (is_left and goal.is_at_hand.get(at) != true)
+        and nearby.has(at) == (is_left and goal.is_at_hand.get(at) == true)
+    }
+
     if coefficient == 0 or block == goal.block or kept.is_kept[block] { continue }
 
     if spares.all(spare => spare[block] == 0) {

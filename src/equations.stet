@@ -156,6 +156,7 @@ pub spec fn is_reduced(layout: Layout, unknown: [Bool], reduced: Reduced) -> Boo
     and are_pivots(layout, reduced.pivots)
     and (every pivot in reduced.pivots { unknown.get(pivot.block) == true })
     and all_hold(layout, reduced.spares)
+    and say_all(layout, reduced.spares, unknown)
     and imply_the_parities(layout, reduced.pivots, reduced.spares)
     and every block in 0..unknown.size {
       if unknown[block] { none_mention(reduced.spares, block) }
@@ -172,12 +173,15 @@ pub fn reduce(layout: Layout, unknown: [Bool]) -> Reduced {
     invariant are_pivots(layout, pivots)
       and every pivot in pivots { pivot.block < block and unknown[pivot.block] }
     invariant all_hold(layout, spares) and imply_the_parities(layout, pivots, spares)
+    invariant say_all(layout, spares, unknown)
     invariant every done in 0..block {
       if unknown[done] { none_mention(spares, done) }
     }
 
     if not is_unknown { continue }
+    spec before = spares
     equation = eliminate(layout, edit spares, block) else continue
+    proof the_rest_say_all(layout, before, equation, spares, unknown, block)
     add_pivot(layout, edit pivots, Pivot { block, equation })
   }
 
@@ -260,10 +264,7 @@ fn find_shortest(equations: [Equation], block: Size) -> Size? {
 pub fn solve_for(layout: Layout, equation: [Int], block: Size) -> Equation {
   proved require block < layout.blocks.size and holds(layout, equation)
   claim holds(layout, result) and result[block] == 1
-  claim every at in 0..result.size {
-    if equation[at] == 0 { result[at] == 0 }
-  }
-
+  claim every at in 0..result.size { (result[at] == 0) == (equation[at] == 0) }
   claim every values: List<Int> {
     if solves(layout, values, result) { solves(layout, values, equation) }
   }

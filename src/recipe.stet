@@ -18,12 +18,20 @@ pub spec fn is_exact(layout: Layout, recipe: Recipe) -> Bool {
   }
 }
 
+pub spec fn does_read(recipe: Recipe, block: Int) -> Bool {
+  any term in recipe.terms { term.block == block }
+}
+
 // Solves an equation for one of its blocks, and moves the others to the right side.
 pub fn from_equation(layout: Layout, equation: [Int], block: Size) -> Recipe {
   proved require block < layout.blocks.size and holds(layout, equation)
   claim result.block == block and is_exact(layout, result)
   claim every term in result.terms {
     term.block != block and term.block < equation.size and equation[term.block] != 0
+  }
+
+  claim every at, coefficient in equation {
+    does_read(result, at) == (coefficient != 0 and at != block)
   }
 
   solved = equations.solve_for(layout, equation, block)

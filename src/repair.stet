@@ -1,9 +1,11 @@
 // Works out what can be rebuilt after a failure, and in what order.
-import ./cheapest { Goal }
-import ./equations { Equation, Pivot, Reduced, holds, is_reduced }
-import ./layout { Layout, can_spare, is_determined, look_alike, term_value }
+import ./cheapest { Goal, is_least, is_zero_in, reads_of, would_do }
+import ./equations {
+  Equation, Pivot, Reduced, holds, is_completion, is_reduced, is_solution, say_all, solves,
+}
+import ./layout { Layout, can_spare, is_determined, look_alike, term_value, zeros }
 import ./loss { Loss }
-import ./recipe { Recipe, is_exact }
+import ./recipe { Recipe, does_read, is_exact }
 import ./traffic
 
 part proofs/repair
@@ -33,11 +35,52 @@ pub spec fn can_run_in_order(missing: [Bool], recipes: [Recipe]) -> Bool {
   }
 }
 
+pub spec fn read_by(layout: Layout, step: Recipe) -> [Bool] {
+  range_list(0, layout.blocks.size).map(block => does_read(step, block))
+}
+
+pub spec fn unknown_after(missing: [Bool], earlier: [Recipe]) -> [Bool] {
+  range_list(0, missing.size).map(block => not is_available(missing, earlier, block))
+}
+
+// These are known blocks, from which some method could rebuild that one.
+pub spec fn could_rebuild(layout: Layout, unknown: [Bool], is_read: [Bool], block: Int) -> Bool {
+  is_read.size == unknown.size
+    and (every at in 0..unknown.size { not (is_read[at] and unknown[at]) })
+    and is_determined(layout, is_read.map(each => not each), block)
+}
+
+// After the earlier recipes, nothing could rebuild its block with fewer fetches, or with as many
+// fetches and fewer reads.
+pub spec fn has_no_cheaper(
+  layout: Layout,
+  unknown: [Bool],
+  earlier: [Recipe],
+  step: Recipe,
+) -> Bool {
+  block = layout.blocks.get(step.block) else return false
+  held = traffic.held_in(layout, earlier, block.rack)
+  every is_read: List<Bool> {
+    if could_rebuild(layout, unknown, is_read, step.block) {
+      cheapest.price(read_by(layout, step), held) <= cheapest.price(is_read, held)
+    }
+  }
+}
+
+pub spec fn are_as_cheap_as_marked(layout: Layout, missing: [Bool], recipes: [Recipe]) -> Bool {
+  every at, step in recipes {
+    if step.is_cheapest {
+      has_no_cheaper(layout, unknown_after(missing, recipes[..at]), recipes[..at], step)
+    }
+  }
+}
+
 // The recipes are exact and can be run, and just the blocks that they leave out are shown to be
 // lost.
 pub spec fn is_plan_for(layout: Layout, missing: [Bool], planned: Plan) -> Bool {
   (every recipe in planned.recipes { is_exact(layout, recipe) })
     and can_run_in_order(missing, planned.recipes)
+    and are_as_cheap_as_marked(layout, missing, planned.recipes)
     and loss.is_shown(layout, planned.loss)
     and every block in 0..missing.size {
       planned.loss.blocks.has(block) == not is_available(missing, planned.recipes, block)
@@ -59,10 +102,8 @@ pub fn plan(layout: Layout, missing: [Bool], tries: Int) -> Plan {
 
   var unknown = copy missing, recipes = List<Recipe>()
   loop {
-    invariant every block in 0..missing.size {
-      unknown[block] == not is_available(missing, recipes, block)
-    }
-
+    invariant unknown == unknown_after(missing, recipes)
+    invariant are_as_cheap_as_marked(layout, missing, recipes)
     invariant the_known_are_determined(layout, missing, unknown)
 
     reduced = equations.reduce(layout, unknown)
@@ -95,6 +136,10 @@ fn next_recipe(
       and every term in next.terms { unknown.get(term.block) == false }
   }
 
+  claim if result is some(next) and next.is_cheapest {
+    has_no_cheaper(layout, unknown, earlier, next)
+  }
+
   var candidates = find_candidates(layout, reduced.pivots, unknown, earlier)
 
   // The candidates share one search's tries to settle which goes next, and it then gets its own.
@@ -108,6 +153,8 @@ fn next_recipe(
   chosen = try candidates.min_by(each => each.goal.cost(each.equation))
   found = cheapest.search(layout, chosen.goal, chosen.equation, reduced.spares, tries)
   next = recipe.from_equation(layout, found.best, chosen.goal.block)
+  proof the_search_covers_every_method(layout, unknown, chosen.equation, reduced.spares, next.block)
+  prove read_by(layout, next) == reads_of(found.best, next.block)
   Recipe { ..next, is_cheapest: not found.stopped_early }
 }
 
@@ -122,7 +169,10 @@ fn find_candidates(
 ) -> List<Candidate> {
   proved require every pivot in pivots { holds(layout, pivot.equation) }
   claim every each in result {
-    holds(layout, each.equation) and is_sole_unknown(each.equation, unknown, each.goal.block)
+    holds(layout, each.equation)
+      and is_sole_unknown(each.equation, unknown, each.goal.block)
+      and each.goal.is_at_hand
+        == traffic.held_in(layout, earlier, layout.blocks[each.goal.block].rack)
   }
 
   claim if result.is_empty() {

@@ -1,14 +1,36 @@
 // What recipes move between racks. A block is rebuilt in its own rack, and a rack keeps what it has
 // fetched until the repair is over.
 import ./layout { Layout }
-import ./recipe { Recipe }
+import ./recipe { Recipe, does_read }
 
 // For each block, whether the rack can read it without fetching it, once these recipes have run.
+pub spec fn held_in(layout: Layout, earlier: [Recipe], rack: Size) -> [Bool] {
+  range_list(0, layout.blocks.size).map(block => is_held(layout, earlier, rack, block))
+}
+
+pub spec fn is_held(layout: Layout, earlier: [Recipe], rack: Size, block: Int) -> Bool {
+  layout.blocks.get(block)?.rack == rack or any recipe in earlier {
+    layout.blocks.get(recipe.block)?.rack == rack and does_read(recipe, block)
+  }
+}
+
 pub fn at_hand(layout: Layout, earlier: [Recipe], rack: Size) -> List<Bool> {
+  claim result == held_in(layout, earlier, rack)
+
   var is_at_hand = layout.blocks.map(block => block.rack == rack)
-  for recipe in earlier {
+  for step, recipe in earlier {
+    invariant is_at_hand == held_in(layout, earlier[..step], rack)
+
     if layout.blocks[recipe.block].rack != rack { continue }
-    for term in recipe.terms { is_at_hand[term.block] = true }
+    for done, term in recipe.terms {
+      invariant every block, is_there in is_at_hand {
+        is_there
+          == (is_held(layout, earlier[..step], rack, block)
+            or any at in 0..done { recipe.terms[at].block == block })
+      }
+
+      is_at_hand[term.block] = true
+    }
   }
 
   is_at_hand
@@ -16,6 +38,12 @@ pub fn at_hand(layout: Layout, earlier: [Recipe], rack: Size) -> List<Bool> {
 
 // The blocks that a recipe has to fetch from other racks.
 pub fn fetches(layout: Layout, earlier: [Recipe], recipe: Recipe) -> List<Size> {
+  claim every block: Size {
+    result.has(block)
+      == (does_read(recipe, block)
+        and not is_held(layout, earlier, layout.blocks[recipe.block].rack, block))
+  }
+
   is_at_hand = at_hand(layout, earlier, layout.blocks[recipe.block].rack)
   recipe.terms.map(term => term.block).filter(block => not is_at_hand[block])
 }

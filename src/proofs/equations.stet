@@ -68,6 +68,12 @@ proof fn scaling_can_be_undone(
 ) {
   require is_combination(scaled, zeros(layout), factor, equation, layout.prime)
   require block < equation.size, (factor * equation[block]).floor_mod(layout.prime) == 1
+  claim every at, coefficient in equation {
+    scaled[at] != 0 or coefficient.floor_mod(layout.prime) == 0
+  } by {
+    multiplying_can_be_undone(factor, equation[block], coefficient, layout.prime)
+  }
+
   claim every values: List<Int> {
     if solves(layout, values, scaled) { solves(layout, values, equation) }
   } by {

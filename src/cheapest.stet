@@ -75,6 +75,7 @@ pub spec fn is_zero_in(values: [Int], is_read: [Bool], block: Int) -> Bool {
 }
 
 pub fn Goal.cost(self, equation: [Int]) -> Cost {
+  require @is_at_hand.size == equation.size
   claim result.pair() == price(reads_of(equation, @block), @is_at_hand)
 
   var cost = Cost {}
@@ -101,6 +102,7 @@ pub type Search {
 
 pub fn search(layout: Layout, goal: Goal, start: [Int], spares: [Equation], tries: Int) -> Search {
   proved require holds(layout, start) and all_hold(layout, spares)
+  proved require goal.is_at_hand.size == start.size
   claim holds(layout, result.best)
   claim every block in 0..start.size {
     if none_mention(spares, block) { result.best[block] == start[block] }
@@ -119,7 +121,9 @@ pub fn search(layout: Layout, goal: Goal, start: [Int], spares: [Equation], trie
 type Kept { is_kept: List<Bool>, cost: Cost = Cost {} }
 
 fn Kept.add(edit self, goal: Goal, block: Size) {
-  proved require is_priced(self, goal) and @is_kept.get(block) == false
+  proved require is_priced(self, goal)
+    and @is_kept.get(block) == false
+    and block < goal.is_at_hand.size
   claim is_priced(self, goal) and @is_kept == (old @is_kept).with_item_at(block, true)
 
   proof one_more_read(@is_kept, goal.is_at_hand, block)
@@ -138,6 +142,8 @@ fn Search.explore(
   spares: [Equation],
   take kept: Kept,
 ) {
+  decreases spares.size
+  proved require goal.is_at_hand.size == equation.size
   proved require holds(layout, @best) and holds(layout, equation) and all_hold(layout, spares)
   proved require @knows_cost(goal) and is_priced(kept, goal) and kept.is_kept.size == equation.size
   claim holds(layout, @best) and @knows_cost(goal) and @best_cost.pair() <= (old @best_cost).pair()
@@ -198,8 +204,11 @@ fn Search.explore(
 // Keeps the reads that no spare can cancel, and returns the rest. The fetches come first, so that
 // even a search that stops early has dropped as many of them as one pass can.
 fn reads_to_cancel(goal: Goal, equation: [Int], spares: [Equation], edit kept: Kept) -> List<Size> {
+  proved require goal.is_at_hand.size == equation.size
+  proved require every spare in spares { spare.size == equation.size }
   proved require is_priced(kept, goal) and kept.is_kept.size == equation.size
   claim is_priced(kept, goal) and are_left(result, 0, reads_of(equation, goal.block), kept.is_kept)
+  claim every block in result { not none_mention(spares, block) }
   claim adds_uncancelable(goal, equation, spares, old kept.is_kept, kept.is_kept)
 
   var fetches = List<Size>(), nearby = List<Size>()

@@ -233,6 +233,8 @@ pub fn eliminate(layout: Layout, edit equations: List<Equation>, block: Size) ->
     }
   }
 
+  claim if result is not none { equations.size < old equations.size }
+
   // Nothing is forgotten: what solves the pivot and the rest solves all that there were.
   claim if result is none { equations == old equations }
   claim if result is some(pivot) { is_elimination(layout, old equations, pivot, equations) }
@@ -262,15 +264,14 @@ fn find_shortest(equations: [Equation], block: Size) -> Size? {
 
 // Scales an equation so that the block's coefficient is 1.
 pub fn solve_for(layout: Layout, equation: [Int], block: Size) -> Equation {
-  proved require block < layout.blocks.size and holds(layout, equation)
+  proved require block < layout.blocks.size and holds(layout, equation) and equation[block] != 0
   claim holds(layout, result) and result[block] == 1
   claim every at in 0..result.size { (result[at] == 0) == (equation[at] == 0) }
   claim every values: List<Int> {
     if solves(layout, values, result) { solves(layout, values, equation) }
   }
 
-  factor = modular.inverse(equation[block], layout.prime)
-    else panic("modulo a prime, every number but 0 has an inverse")
+  factor = modular.inverse(equation[block], layout.prime) else modular.not_a_prime(layout.prime)
   var scaled = List.filled(equation.size, 0)
   add_multiple(layout, edit scaled, factor, equation)
   proof scaling_can_be_undone(layout, scaled, factor, equation, block)

@@ -2,7 +2,13 @@
 // positions in the layout's lists.
 import ./modular { Modulus }
 
+// A parity sums only blocks that come before it.
 pub data Layout { prime: Modulus, racks: List<Text>, blocks: List<Block> }
+  where every at, block in blocks {
+    if block.sum is some(terms) {
+      every term in terms { term.block < at }
+    }
+  }
 
 // A parity block holds the sum of its terms. A data block has no sum, and may hold anything.
 pub data Block { name: Text, rack: Size, sum: List<Term>? }

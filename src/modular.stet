@@ -22,15 +22,27 @@ pub fn negate(a: Int, modulus: Modulus) -> Int {
   multiply(a, -1, modulus)
 }
 
+pub spec fn has_factor(number: Int) -> Bool {
+  any factor in 2..number { number % factor == 0 }
+}
+
 // The extended Euclidean algorithm. Returns none if the number shares a factor with the modulus.
 pub fn inverse(number: Int, modulus: Modulus) -> Int? {
   claim if result is some(found) { (found * number).floor_mod(modulus) == 1 }
+  claim if result is none { number.floor_mod(modulus) == 0 or has_factor(modulus) }
 
   var larger: Int = modulus, larger_factor = 0
   var smaller = number.floor_mod(modulus), smaller_factor = 1
   while smaller > 1 {
     invariant (larger_factor * number - larger).floor_mod(modulus) == 0
     invariant (smaller_factor * number - smaller).floor_mod(modulus) == 0
+    invariant 0 <= smaller < larger and 1 < larger <= modulus
+    invariant larger < modulus or smaller == number.floor_mod(modulus)
+    invariant every factor in 2..=modulus {
+      if larger % factor == 0 and smaller % factor == 0 {
+        modulus % factor == 0 and number.floor_mod(modulus) % factor == 0
+      }
+    }
 
     next_factor = multiply_add(-(larger / smaller), smaller_factor, larger_factor, modulus)
     next = larger % smaller
@@ -38,7 +50,18 @@ pub fn inverse(number: Int, modulus: Modulus) -> Int? {
     larger = replace(edit smaller, next)
   }
 
+  prove if smaller == 0 {
+    larger % larger == 0 and smaller % larger == 0 and modulus % larger == 0
+  }
+
   if smaller == 1 { smaller_factor } else { none }
+}
+
+// Only a mistake in `is_prime` could lead here.
+pub fn not_a_prime(modulus: Modulus) -> never {
+  proved require has_factor(modulus)
+
+  panic("the layout's prime has a factor")
 }
 
 // With these bases, the Miller-Rabin test is exact for every 64-bit number.

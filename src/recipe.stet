@@ -22,9 +22,17 @@ pub spec fn does_read(recipe: Recipe, block: Int) -> Bool {
   any term in recipe.terms { term.block == block }
 }
 
+// Every block that they name is one of the layout's.
+pub spec fn are_for(layout: Layout, recipes: [Recipe]) -> Bool {
+  every recipe in recipes {
+    recipe.block < layout.blocks.size
+      and every term in recipe.terms { term.block < layout.blocks.size }
+  }
+}
+
 // Solves an equation for one of its blocks, and moves the others to the right side.
 pub fn from_equation(layout: Layout, equation: [Int], block: Size) -> Recipe {
-  proved require block < layout.blocks.size and holds(layout, equation)
+  proved require block < layout.blocks.size and holds(layout, equation) and equation[block] != 0
   claim result.block == block and is_exact(layout, result)
   claim every term in result.terms {
     term.block != block and term.block < equation.size and equation[term.block] != 0

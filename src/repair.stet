@@ -5,7 +5,8 @@ import ./equations {
 }
 import ./layout { Layout, can_spare, is_determined, look_alike, term_value, zeros }
 import ./loss { Loss }
-import ./recipe { Recipe, does_read, is_exact }
+import ./modular
+import ./recipe { Recipe, are_for, does_read, is_exact }
 import ./traffic
 
 part proofs/repair
@@ -91,6 +92,8 @@ pub spec fn is_plan_for(layout: Layout, missing: [Bool], planned: Plan) -> Bool 
 // each recipe.
 pub fn plan(layout: Layout, missing: [Bool], tries: Int) -> Plan {
   require missing.size == layout.blocks.size
+  claim terminates
+  claim never panics except [modular.not_a_prime, "deep recursion"]
   claim is_plan_for(layout, missing, result)
 
   // Whatever the method, nothing more could be saved, and nothing that's called saved is a guess.
@@ -102,6 +105,8 @@ pub fn plan(layout: Layout, missing: [Bool], tries: Int) -> Plan {
 
   var unknown = copy missing, recipes = List<Recipe>()
   loop {
+    decreases unknown.count(is_unknown => is_unknown)
+    invariant are_for(layout, recipes)
     invariant unknown == unknown_after(missing, recipes)
     invariant are_as_cheap_as_marked(layout, missing, recipes)
     invariant the_known_are_determined(layout, missing, unknown)
@@ -128,7 +133,7 @@ fn next_recipe(
   earlier: [Recipe],
   tries: Int,
 ) -> Recipe? {
-  proved require is_reduced(layout, unknown, reduced)
+  proved require is_reduced(layout, unknown, reduced) and are_for(layout, earlier)
   claim if result is none { loss.is_stuck(reduced.pivots, unknown) }
   claim if result is some(next) {
     is_exact(layout, next)
@@ -167,6 +172,7 @@ fn find_candidates(
   unknown: [Bool],
   earlier: [Recipe],
 ) -> List<Candidate> {
+  proved require unknown.size == layout.blocks.size and are_for(layout, earlier)
   proved require every pivot in pivots { holds(layout, pivot.equation) }
   claim every each in result {
     holds(layout, each.equation)

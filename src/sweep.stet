@@ -1,6 +1,7 @@
 // Looks for the smallest combination of racks whose failure loses data.
 import ./equations { Equation, all_hold, holds, is_completion, none_mention, one_at, say_all }
 import ./layout { Layout, can_spare, is_data_set, look_alike, zeros }
+import ./modular
 
 part proofs/sweep
 
@@ -29,6 +30,8 @@ pub spec fn is_safe_up_to(layout: Layout, size: Int) -> Bool {
 
 // Of the smallest fatal combinations, returns the first in the layout's order of racks.
 pub fn smallest_fatal(layout: Layout, max_racks: Int) -> List<Size>? {
+  claim terminates
+  claim never panics except [modular.not_a_prime, "deep recursion"]
   claim if result is some(fatal) { 1 <= fatal.size <= max_racks and is_fatal(layout, fatal) }
 
   claim is_safe_up_to(layout, if result is some(fatal) { fatal.size - 1 } else { max_racks })

@@ -96,6 +96,8 @@ fn main() -> u8 {
     }
   }
 
+  // Only --help gives one of those codes without the file being read.
+  claim result > 1 or read_description returned _ or cli.read<Options> failed _
   claim if check_and_print returned _ { result <= 1 }
   claim if read_description failed _ { result == 2 }
 

@@ -224,6 +224,9 @@ fn sole_unknown(equation: [Int], unknown: [Bool]) -> Size? {
 
   var found: Size? = none
   for at, coefficient in equation {
+    invariant if found is some(block) { block < at }
+    invariant every done in 0..at { (unknown[done] and equation[done] != 0) == (found == done) }
+
     if unknown[at] and coefficient != 0 {
       if found is not none { return none }
       found = at

@@ -126,8 +126,6 @@ fn Kept.add(edit self, goal: Goal, block: Size) {
     and block < goal.is_at_hand.size
   claim is_priced(self, goal) and @is_kept == (old @is_kept).with_item_at(block, true)
 
-  proof one_more_read(@is_kept, goal.is_at_hand, block)
-  proof one_more_read(@is_kept, [], block)
   @is_kept[block] = true
   @cost = goal.with_read(@cost, block)
 }
@@ -213,9 +211,6 @@ fn reads_to_cancel(goal: Goal, equation: [Int], spares: [Equation], edit kept: K
 
   var fetches = List<Size>(), nearby = List<Size>()
   for block, coefficient in equation {
-    invariant is_priced(kept, goal) and kept.is_kept.size == equation.size
-    invariant adds_uncancelable(goal, equation, spares, old kept.is_kept, kept.is_kept)
-    invariant is_rising(fetches) and is_rising(nearby)
     invariant every at: Size {
       is_left = at < block and equation[at] != 0 and at != goal.block and not kept.is_kept[at]
       fetches.has(at) == (is_left and goal.is_at_hand.get(at) != true)

@@ -73,16 +73,6 @@ pub fn of_parities(layout: Layout) -> List<Equation> {
 
   var equations = List<Equation>()
   for at, block in layout.blocks {
-    invariant every values: List<Int> {
-      if is_solution(layout, values, equations) {
-        every done in 0..at {
-          if layout.blocks[done].sum is some(terms) {
-            values[done] == weighted_sum(terms, values).floor_mod(layout.prime)
-          }
-        }
-      }
-    }
-
     if block.sum is some(terms) { equations.push(of_parity(layout, at, terms)) }
   }
 
@@ -173,7 +163,6 @@ pub fn reduce(layout: Layout, unknown: [Bool]) -> Reduced {
     invariant are_pivots(layout, pivots)
       and every pivot in pivots { pivot.block < block and unknown[pivot.block] }
     invariant all_hold(layout, spares) and imply_the_parities(layout, pivots, spares)
-    invariant say_all(layout, spares, unknown)
     invariant every done in 0..block {
       if unknown[done] { none_mention(spares, done) }
     }

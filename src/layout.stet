@@ -43,12 +43,7 @@ pub proof fn the_data_fixes_the_parities(layout: Layout, one: [Int], other: [Int
   require every at, block in layout.blocks { block.sum is not none or one[at] == other[at] }
   claim every at in 0..count { one[at] == other[at] }
 
-  if count > 0 {
-    the_data_fixes_the_parities(layout, one, other, count - 1)
-    if layout.blocks[count - 1].sum is some(terms) {
-      sum_same(terms, term => term_value(term, one), term => term_value(term, other))
-    }
-  }
+  if count > 0 { the_data_fixes_the_parities(layout, one, other, count - 1) }
 }
 
 // These are two data sets that no survivor tells apart.

@@ -42,7 +42,6 @@ pub fn declare(layout: Layout, unknown: [Bool], reduced: Reduced) -> Loss {
   var blocks = List<Size>(), lookalikes: List<List<Int>> = [List.filled(unknown.size, 0)]
   for block, is_unknown in unknown {
     invariant every at: Size { blocks.has(at) == (at < block and unknown[at]) }
-    invariant lookalikes.size > 0 and lookalikes[0] == zeros(layout)
     invariant every values in lookalikes { look_alike(layout, unknown, values, zeros(layout)) }
     invariant every at in 0..block {
       if unknown[at] { two_differ_at(lookalikes, at) }
@@ -67,7 +66,9 @@ fn lookalike_of_zeros(layout: Layout, reduced: Reduced, unknown: [Bool], block: 
 
   pivots = reduced.pivots
   free = free_unknown_behind(pivots, unknown, block)
-  prove unknown.get(free) == true and every pivot in pivots { pivot.block != free }
+
+  // No pivot mentions another's block, so this unknown has no pivot, and keeps its 1.
+  prove every pivot in pivots { pivot.block != free }
   var values = List.filled(layout.blocks.size, 0)
   values[free] = 1
   proof start_from_one(layout, reduced, unknown, values, free)

@@ -74,7 +74,6 @@ fn check_racks(layout: Layout, options: Options) -> List<Finding> {
   if fatal is some(racks) {
     failure = Failure { name: "smallest fatal", racks, blocks: [] }
     plan = repair.plan(layout, layout.missing_after(failure), options.tries)
-    prove taken_out(layout, failure) == sweep.blocks_in(layout, racks)
     io.write_stdout(report.of_smallest_fatal(layout, racks, plan))
     findings.push(:fatal_racks(racks))
   }

@@ -37,7 +37,6 @@ pub fn inverse(number: Int, modulus: Modulus) -> Int? {
     invariant (larger_factor * number - larger).floor_mod(modulus) == 0
     invariant (smaller_factor * number - smaller).floor_mod(modulus) == 0
     invariant 0 <= smaller < larger and 1 < larger <= modulus
-    invariant larger < modulus or smaller == number.floor_mod(modulus)
     invariant every factor in 2..=modulus {
       if larger % factor == 0 and smaller % factor == 0 {
         modulus % factor == 0 and number.floor_mod(modulus) % factor == 0

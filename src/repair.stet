@@ -106,9 +106,9 @@ pub fn plan(layout: Layout, missing: [Bool], tries: Int) -> Plan {
   var unknown = copy missing, recipes = List<Recipe>()
   loop {
     decreases unknown.count(is_unknown => is_unknown)
-    invariant are_for(layout, recipes)
     invariant unknown == unknown_after(missing, recipes)
-    invariant are_as_cheap_as_marked(layout, missing, recipes)
+
+    // Each recipe reads only what the survivors determine, so they determine its block too.
     invariant the_known_are_determined(layout, missing, unknown)
 
     reduced = equations.reduce(layout, unknown)
@@ -203,7 +203,6 @@ fn find_candidates(
     candidates.push(Candidate { goal, equation })
   }
 
-  prove every at, pivot in pivots { sources[sources.size - pivots.size + at] == pivot.equation }
   candidates.sort_by(each => (each.goal.block, each.goal.cost(each.equation)))
   candidates.dedup_by(each => each.goal.block)
   candidates

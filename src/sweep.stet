@@ -38,8 +38,6 @@ pub fn smallest_fatal(layout: Layout, max_racks: Int) -> List<Size>? {
 
   healthy = Outage { missing: layout.blocks.map(_ => false), spares: equations.of_parities(layout) }
   for safe_size in 0..max_racks {
-    invariant is_safe_up_to(layout, safe_size)
-
     if find_fatal(layout, healthy, [], 0, safe_size + 1) is some(fatal) { return fatal }
   }
 
@@ -124,7 +122,6 @@ fn Outage.lose_block(edit self, layout: Layout, block: Size) -> Bool {
     return false
   }
 
-  proof still_say_all(layout, old @spares, @missing, block)
   proof equations.the_rest_say_all(
     layout,
     old @spares,

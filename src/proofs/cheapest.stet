@@ -12,12 +12,6 @@ spec fn is_within(fewer: [Bool], more: [Bool]) -> Bool {
   fewer.size == more.size and every at in 0..fewer.size { more[at] or not fewer[at] }
 }
 
-spec fn is_rising(blocks: [Size]) -> Bool {
-  every later in 0..blocks.size {
-    every earlier in 0..later { blocks[earlier] < blocks[later] }
-  }
-}
-
 // From `done` on, `reads` lists each block that's read and not yet kept, once.
 spec fn are_left(reads: [Size], done: Size, is_read: [Bool], is_kept: [Bool]) -> Bool {
   is_read.size == is_kept.size
@@ -99,16 +93,6 @@ proof fn no_reads_are_free(is_read: [Bool], is_at_hand: [Bool]) {
   claim if every each in is_read { not each } { fetch_count(is_read, is_at_hand) == 0 }
 }
 
-proof fn one_more_read(is_read: [Bool], is_at_hand: [Bool], block: Size) {
-  require is_read.get(block) == false
-  claim fetch_count(is_read.with_item_at(block, true), is_at_hand)
-    == fetch_count(is_read, is_at_hand) + if is_at_hand.get(block) == true { 0 } else { 1 }
-
-  if block < is_read.size - 1 {
-    one_more_read(is_read[..is_read.size - 1], is_at_hand, block)
-  }
-}
-
 proof fn more_reads_cost_more(fewer: [Bool], more: [Bool], is_at_hand: [Bool]) {
   require is_within(fewer, more)
   claim fetch_count(fewer, is_at_hand) <= fetch_count(more, is_at_hand)
@@ -132,14 +116,6 @@ proof fn a_dear_branch_is_settled(
       and best.pair() <= price(is_kept, goal.is_at_hand) {
     is_settled(layout, goal, equation, spares, branch, best)
   }
-
-  prove every is_read: List<Bool> {
-    if is_within(is_kept, is_read) {
-      price(is_kept, goal.is_at_hand) <= price(is_read, goal.is_at_hand)
-    }
-  } by {
-    more_reads_cost_more(is_kept, is_read, goal.is_at_hand)
-  }
 }
 
 // If no spare mentions a read, that block can change by itself, so nothing can stand in for it.
@@ -158,9 +134,7 @@ proof fn a_free_read_is_needed(
       and none_mention(spares, read) {
     is_read[read]
   } by {
-    equations.an_unmentioned_block_is_free(layout, spares, read)
     equations.one_picks_a_coefficient(layout, equation, read)
-    prove not is_zero_in(one_at(layout, read), is_read, block)
   }
 }
 

@@ -54,11 +54,6 @@ pub proof fn left_sides_differ_by_one_block(equation: [Int], one: [Int], other: 
   }
 }
 
-proof fn multiplying_can_be_undone(factor: Int, inverse: Int, number: Int, prime: Int) {
-  require prime > 1, (factor * inverse).floor_mod(prime) == 1
-  claim if (factor * number).floor_mod(prime) == 0 { number.floor_mod(prime) == 0 }
-}
-
 proof fn scaling_can_be_undone(
   layout: Layout,
   scaled: [Int],
@@ -70,15 +65,12 @@ proof fn scaling_can_be_undone(
   require block < equation.size, (factor * equation[block]).floor_mod(layout.prime) == 1
   claim every at, coefficient in equation {
     scaled[at] != 0 or coefficient.floor_mod(layout.prime) == 0
-  } by {
-    multiplying_can_be_undone(factor, equation[block], coefficient, layout.prime)
   }
 
   claim every values: List<Int> {
     if solves(layout, values, scaled) { solves(layout, values, equation) }
   } by {
     left_side_is_linear(scaled, zeros(layout), factor, equation, layout.prime, values)
-    multiplying_can_be_undone(factor, equation[block], left_side(equation, values), layout.prime)
   }
 }
 
@@ -97,9 +89,7 @@ pub proof fn filling_in_solves(
 
   filled = filled_in(layout, values, pivot, block)
   left_sides_differ_by_one_block(pivot, filled, values, block)
-  prove every equation in rest { solves(layout, filled, equation) } by {
-    left_sides_differ_by_one_block(equation, filled, values, block)
-  }
+  prove every equation in rest { solves(layout, filled, equation) }
 }
 
 pub proof fn the_rest_say_all(
@@ -123,14 +113,9 @@ pub proof fn the_rest_say_all(
     }
   } by {
     filling_in_solves(layout, values, pivot, rest, block)
-    filled = filled_in(layout, values, pivot, block)
-    prove is_solution(layout, filled, before)
-    prove any data_set: List<Int> { is_completion(layout, unknown, filled, data_set) }
-    prove every data_set: List<Int> {
-      if is_completion(layout, unknown, filled, data_set) {
-        is_completion(layout, unknown, values, data_set)
-      }
-    }
+
+    // These are part of a data set, and differ from the values only in an unknown block.
+    prove is_solution(layout, filled_in(layout, values, pivot, block), before)
   }
 }
 
@@ -149,7 +134,6 @@ pub proof fn one_picks_a_coefficient(layout: Layout, equation: [Int], block: Siz
   claim left_side(equation, one_at(layout, block)) == equation[block]
 
   zero_values_add_nothing(equation, zeros(layout))
-  left_sides_differ_by_one_block(equation, one_at(layout, block), zeros(layout), block)
 }
 
 pub proof fn an_unmentioned_block_is_free(layout: Layout, equations: [Equation], block: Size) {

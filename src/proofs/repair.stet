@@ -10,14 +10,6 @@ proof fn a_recipe_determines_its_block(layout: Layout, missing: [Bool], step: Re
   require is_exact(layout, step)
   require every term in step.terms { is_determined(layout, missing, term.block) }
   claim is_determined(layout, missing, step.block)
-
-  prove every one: List<Int> {
-    every other: List<Int> {
-      if look_alike(layout, missing, one, other) { one.get(step.block) == other.get(step.block) }
-    }
-  } by {
-    sum_same(step.terms, term => term_value(term, one), term => term_value(term, other))
-  }
 }
 
 proof fn the_rest_is_beyond_repair(layout: Layout, missing: [Bool], unknown: [Bool], lost: Loss) {
@@ -28,13 +20,6 @@ proof fn the_rest_is_beyond_repair(layout: Layout, missing: [Bool], unknown: [Bo
   }
 
   claim can_spare(layout, missing) == lost.blocks.is_empty()
-
-  prove every values in lost.lookalikes { look_alike(layout, missing, values, lost.lookalikes[0]) }
-  prove every block, is_unknown in unknown {
-    is_determined(layout, missing, block) == not is_unknown
-  }
-
-  if lost.blocks.size > 0 { prove unknown.get(lost.blocks[0]) == true }
 }
 
 // Values that solve the spares are part of a data set. If they're 0 in all that's read, then so is

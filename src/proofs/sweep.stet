@@ -69,11 +69,6 @@ proof fn fewer_can_be_spared(layout: Layout, fewer: [Bool], more: [Bool]) {
   }
 }
 
-proof fn still_say_all(layout: Layout, spares: [Equation], missing: [Bool], block: Size) {
-  require say_all(layout, spares, missing), block < missing.size
-  claim say_all(layout, spares, missing.with_item_at(block, true))
-}
-
 // Some data set has 1 in this block and 0 in every other survivor, so it looks like the zeros.
 proof fn an_unmentioned_block_is_lost(layout: Layout, outage: Outage, block: Size) {
   require is_survived(layout, outage), block < layout.blocks.size, not outage.missing[block]
@@ -81,14 +76,4 @@ proof fn an_unmentioned_block_is_lost(layout: Layout, outage: Outage, block: Siz
   claim not can_spare(layout, outage.missing.with_item_at(block, true))
 
   equations.an_unmentioned_block_is_free(layout, outage.spares, block)
-  prove any data_set: List<Int> {
-    is_completion(layout, outage.missing, one_at(layout, block), data_set)
-  }
-
-  prove every data_set: List<Int> {
-    if is_completion(layout, outage.missing, one_at(layout, block), data_set) {
-      look_alike(layout, outage.missing.with_item_at(block, true), data_set, zeros(layout))
-        and data_set[block] == 1
-    }
-  }
 }

@@ -14,6 +14,8 @@
 5. I'm told that I'm safe only from failures that were checked, and those really lose nothing.
 6. The fatal combination of racks that I'm shown does lose data, and no smaller one does.
 7. A recipe doesn't bring more blocks across racks than it has to, unless I'm told that its search stopped early.
+8. A failure is checked with every rack and block that I listed for it.
+9. A check ends with exit code 0 only if nothing that I asked about loses data.
 
 ## Other rules
 - Of several smallest fatal combinations, the first in the order that the racks were declared is shown.

@@ -84,13 +84,25 @@ A code of 10 + 4 blocks takes milliseconds, and all four million combinations of
 
 ## How far to trust it
 
-**Proved,** for every layout and all data, of the results before they're printed:
-- Every recipe gives exactly what the missing block held.
-- Every recipe reads only blocks that survived, or that an earlier recipe rebuilt.
-- Every combination of racks that's smaller than the fatal one leaves enough to tell any two data sets apart. If none is fatal, so does every combination up to `--max-racks`.
+**Proved,** for every layout and all data. The proofs start from the layout as it was read, and stop at the results, before they're put into words.
+- Every recipe gives exactly what the missing block held, and reads only blocks that survived, or that an earlier recipe rebuilt.
+- Every missing block that the survivors determine gets one recipe. Just the others are declared lost, with data sets that satisfy the parities, agree on every survivor and disagree on that block. Such sets always disagree on a data block.
+- Unless it's marked as having run out of tries, a recipe is the cheapest at its turn: no blocks that could rebuild it take fewer fetches, or as many fetches and fewer reads. It fetches just what it reads and its rack doesn't yet hold.
+- The combination of racks that's called fatal loses data, and no smaller one does. If none is called fatal, no combination up to `--max-racks` loses any.
+- The summary has a true verdict for each of the file's failures, then for the racks as far as `--max-racks` or the fatal combination, and for nothing else.
+- Apart from `--help`, exit code 0 means that all of those are safe, and 1 that one of them loses data.
+- Planning a repair and looking for the fatal combination always end with an answer, as long as the prime is one, and memory and the stack don't run out.
 
-**Checked on every run,** which stops with a panic rather than print a wrong answer:
-- Every missing block that has no recipe is declared lost, with data sets that satisfy the parities, agree on every survivor and disagree on that block. The check itself is proved.
-- The combination that's called fatal has such a block.
+The proofs take the claims of Stet's own libraries as given.
 
-**Only tested:** reading the file, the test for a prime, that a recipe is the cheapest, the traffic, the report's text and summary, the exit code, and that the checks above never fail. The tests compare small random layouts with a model that lists every possible data set, and replay the printed reports for layouts of up to 1,104 blocks.
+**Checked on every run:** that a parity sums only blocks that were declared before it.
+
+**Only tested:**
+- Reading the options and the file, and the test for a prime. A failure is proved to keep every name that's looked up for it, but that those are the names on its line is only tested.
+- The order of repair, and which of several smallest fatal combinations is shown.
+- That a search with enough tries isn't marked as having run out.
+- Adding up the traffic.
+- The report's text, including the summary's, and that all of it is printed.
+- That good input is accepted, and when the exit code is 2 or 3.
+
+The tests compare small random layouts with a model that lists every possible data set, from the file's text through to the printed verdicts and the exit code. A script, which needs python3, replays the printed reports for layouts of up to 1,104 blocks.

@@ -3,7 +3,7 @@
 // Given one equation for the block, every other is that one plus multiples of the spare equations.
 // Finding the cheapest is NP-hard, so this is a branch-and-bound search with a limit on its tries.
 import ./equations {
-  Equation, all_hold, holds, none_mention, filled_in, is_elimination, is_solution, one_at, solves,
+  Equation, all_hold, filled_in, holds, is_elimination, is_solution, none_mention, solves,
 }
 import ./layout { Layout }
 

@@ -2,7 +2,7 @@ import cli
 import io
 import system
 import ./finding { Finding, cover_racks, is_all_safe, is_summary, is_true }
-import ./layout { Failure, Layout, taken_out }
+import ./layout { Failure, Layout }
 import ./parser { Description, Mistake }
 import ./repair
 import ./report

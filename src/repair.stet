@@ -1,9 +1,9 @@
 // Works out what can be rebuilt after a failure, and in what order.
-import ./cheapest { Goal, is_least, is_zero_in, reads_of, would_do }
+import ./cheapest { Goal, is_zero_in, reads_of, would_do }
 import ./equations {
   Equation, Pivot, Reduced, holds, is_completion, is_reduced, is_solution, say_all, solves,
 }
-import ./layout { Layout, can_spare, is_determined, look_alike, term_value, zeros }
+import ./layout { Layout, can_spare, is_determined, look_alike, zeros }
 import ./loss { Loss }
 import ./modular
 import ./recipe { Recipe, are_for, does_read, is_exact }

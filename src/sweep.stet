@@ -1,6 +1,6 @@
 // Looks for the smallest combination of racks whose failure loses data.
-import ./equations { Equation, all_hold, holds, is_completion, none_mention, one_at, say_all }
-import ./layout { Layout, can_spare, is_data_set, look_alike, zeros }
+import ./equations { Equation, all_hold, holds, none_mention, say_all }
+import ./layout { Layout, can_spare, look_alike }
 import ./modular
 
 part proofs/sweep

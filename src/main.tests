@@ -223,6 +223,14 @@ test "input that can't be used gets exit code 2, and no report" with scenarios {
   })
 }
 
+test "a failure after a comment that ends with a lone CR isn't passed over" with scenarios {
+  input = pair + "# The worst case:\rfailure flood = east west\n"
+  stderr = "rackcheck: line 6, column 18: a line has to end with LF or CR LF\n"
+  with_tool(() => {
+    expect run_command("- --max-racks 1", input: input) == CommandResult { exit_code: 2, stderr }
+  })
+}
+
 test "a report that can't be written gets exit code 3" with scenarios {
   with_tool(() => {
     process = start_command("mild")

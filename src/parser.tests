@@ -52,6 +52,38 @@ test "a file that was saved on Windows reads the same" {
   expect parse("\u{FEFF}" + opening.replace("\n", "\r\n")) == parse(opening)
 }
 
+// All that Unicode counts as the end of a line.
+const line_ends: List<Text> = [
+  "\n",
+  "\r\n",
+  "\r",
+  "\u{B}",
+  "\u{C}",
+  "\u{85}",
+  "\u{2028}",
+  "\u{2029}",
+]
+
+test "however its lines end, a file is read in full or refused" (seed: u64) {
+  var rng = random.new(seed)
+  layout = model.random_layout(edit rng)
+  failures = List.filled_by(rng.below(6), at => model.random_failure(edit rng, layout, "f{at}"))
+
+  var text = "", is_plain = true
+  for line in model.file_for(layout, failures).lines() {
+    end = line_ends[rng.below(if rng.chance(0.2) { line_ends.size } else { 2 })]
+    text.add("{line}{if rng.chance(0.5) { " # A comment." } else { "" }}{end}")
+    is_plain = is_plain and end.ends_with("\n")
+  }
+
+  description = parse(text) catch _ {
+    expect not is_plain
+    return
+  }
+
+  expect description == Description { layout, failures }
+}
+
 test "a mistake is reported where it is" {
   (line, column, message) = each(
     ("disk c", 1, "expected prime, racks, data, parity or failure"),

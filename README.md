@@ -72,7 +72,7 @@ It exits with 0 if nothing that it checked loses data, 1 if something does, 2 fo
 | `parity p in west = a - 2*b` | Declares a parity, as a sum of data blocks or other parities. |
 | `failure storm = west a` | Racks and single blocks that go down together. |
 
-Declare a name above the lines that use it. A name is an ASCII letter, and then letters, digits, `_`, `.` or `-`, so put a space before a minus. Numbers are below 2^63. `#` starts a comment.
+Declare a name above the lines that use it. A name is an ASCII letter, and then letters, digits, `_`, `.` or `-`, so put a space before a minus. Numbers are below 2^63. `#` starts a comment. Lines end with LF or CR LF, and any other line break between two pieces of text is refused, even in a comment.
 
 ## Recipes and traffic
 

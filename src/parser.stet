@@ -38,6 +38,7 @@ type Draft {
 }
 
 fn Draft.read_line(edit self, edit line: Scanner) {
+  require_one_line(line.text)
   if line.skip_to_token() is none { return }
 
   start = line.offset()
@@ -51,6 +52,20 @@ fn Draft.read_line(edit self, edit line: Scanner) {
   }
 
   if line.skip_to_token() is not none { fail line.error("expected the end of the line") }
+}
+
+// Editors disagree on whether these characters end a line. Either guess about the text after one
+// could have us check something other than what the user sees.
+fn require_one_line(text: Str) {
+  var line = scan.new(text)
+  _ = line.skip_to_token()
+  _ = line.eat_chars_while(
+    c => c is not '\r' | '\u{B}' | '\u{C}' | '\u{85}' | '\u{2028}' | '\u{2029}'
+  )
+  end = line.offset()
+  if line.next() is not none and not line.rest.is_blank() {
+    fail line.error_at(end, "a line has to end with LF or CR LF")
+  }
 }
 
 // prime 257

@@ -52,6 +52,10 @@ test "a file that was saved on Windows reads the same" {
   expect parse("\u{FEFF}" + opening.replace("\n", "\r\n")) == parse(opening)
 }
 
+test "a stray CR that hides nothing is only a space" {
+  expect parse((opening + "# The end.\n").replace("\n", each("\r\r\n", "\n\r"))) == parse(opening)
+}
+
 // All that Unicode counts as the end of a line.
 const line_ends: List<Text> = [
   "\n",
@@ -89,6 +93,7 @@ test "a mistake is reported where it is" {
     ("disk c", 1, "expected prime, racks, data, parity or failure"),
     ("prime 7", 7, "the prime is already given"),
     ("racks", 6, "expected a name that starts with a letter"),
+    ("racks north\rracks south", 12, "a line has to end with LF or CR LF"),
     ("racks a", 7, "a is already declared"),
     ("data c c in east", 8, "c is already declared"),
     ("data in east", 6, "`in` can't be a name"),

@@ -2,6 +2,7 @@
 # Runs the built program on layouts of many stripes, which are groups of blocks that share no sum.
 import os
 import random
+import re
 import subprocess
 
 
@@ -30,7 +31,41 @@ def run_alike(count, data_count, parity_count, rack_count, max_racks):
     return run(sum(stripes, []), rack_count, max_racks)
 
 
+def blocks_rebuilt(report):
+    return sorted(re.findall(r"\d+\. (\w+ = .*)\n(.*)", report.split("\n\n")[1]))
+
+
+def processor_time():
+    times = os.times()
+    return times.children_user + times.children_system
+
+
+def check_mix():
+    """Together, stripes get the recipes that they get alone, in about the same time."""
+    rack_count = random.choice([16, 40, 150])
+    min_parities = random.randint(1, 4)
+    stripes = [
+        make_stripe(f"s{at}", random.randint(1, 12), random.randint(min_parities, 4), rack_count)
+        for at in range(random.randint(100, 300))
+    ]
+
+    start = processor_time()
+    alone = [blocks_rebuilt(run(lines, rack_count, max_racks=5)) for lines in stripes]
+    budget = 2 + 5 * (processor_time() - start)
+
+    # A stripe's lines needn't be next to each other.
+    mixed = [lines[at] for at in range(16) for lines in stripes if at < len(lines)]
+    start = processor_time()
+    together = run(mixed, rack_count, max_racks=5)
+    assert processor_time() - start < budget
+    assert blocks_rebuilt(together) == sorted(sum(alone, []))
+    assert f"any {min_parities} of the {rack_count} racks" in together
+
+
 random.seed(1)
+for _ in range(8):
+    check_mix()
+
 assert "Traffic: 1,000 blocks across" in run_alike(100, 10, 4, rack_count=14, max_racks=2)
 assert "Traffic: 1,000 blocks across" in run_alike(1000, 1, 2, rack_count=3, max_racks=2)
 assert "any 4 of the 100 racks" in run_alike(100, 10, 4, rack_count=100, max_racks=4)

@@ -45,7 +45,8 @@ pub fn smallest_fatal(layout: Layout, max_racks: Int) -> List<Size>? {
 }
 
 // Tries each way to add `count` racks, from `first` on, to those that are down. Combinations that
-// begin alike share the work of eliminating those racks' blocks.
+// begin alike share the work of eliminating those racks' blocks. All smaller ones are known to be
+// safe, so any with an empty rack is too.
 fn find_fatal(
   layout: Layout,
   outage: Outage,
@@ -57,6 +58,7 @@ fn find_fatal(
     and is_survived(layout, outage)
     and outage.missing == blocks_in(layout, down)
   proved require is_combination(layout, down, 0) and every rack in down { rack < first }
+  proved require is_safe_up_to(layout, down.size + count - 1)
   claim if result is some(fatal) {
     1 <= fatal.size <= down.size + count and is_fatal(layout, fatal)
   }
@@ -68,6 +70,11 @@ fn find_fatal(
   for rack in first..layout.racks.size {
     // Every combination that goes on with an earlier rack has been found safe.
     invariant is_safe_until(layout, down, first, count, rack)
+
+    if not layout.blocks.any(block => block.rack == rack) {
+      proof an_empty_rack_is_safe(layout, down, first, count, rack)
+      continue
+    }
 
     more_down = down + [rack]
     prove with_rack(layout, outage.missing, rack) == blocks_in(layout, more_down)

@@ -35,6 +35,44 @@ proof fn one_more_rack_is_safe(layout: Layout, down: [Size], first: Int, count: 
   }
 }
 
+// Without the empty rack, it's a smaller combination that takes out the same blocks.
+proof fn an_empty_rack_is_safe(layout: Layout, down: [Size], first: Int, count: Int, rack: Size) {
+  require count > 0, is_safe_until(layout, down, first, count, rack)
+  require is_combination(layout, down, 0), every each in down { each < first }
+  require is_safe_up_to(layout, down.size + count - 1)
+  require every block in layout.blocks { block.rack != rack }
+  claim is_safe_until(layout, down, first, count, rack + 1)
+
+  prove every more: List<Size> {
+    if more.size == count and is_combination(layout, more, first) and more[0] == rack {
+      can_spare(layout, blocks_in(layout, down + more))
+    }
+  } by {
+    rest = more[1..]
+    prove is_combination(layout, rest, first)
+    combinations_join(layout, down, first, rest)
+    a_combination_fits(layout, down + rest)
+    prove can_spare(layout, blocks_in(layout, down + rest))
+    prove more == [rack] + rest
+    prove blocks_in(layout, down + more) == blocks_in(layout, down + rest)
+    fewer_can_be_spared(layout, blocks_in(layout, down + more), blocks_in(layout, down + rest))
+  }
+}
+
+proof fn a_combination_fits(layout: Layout, racks: [Size]) {
+  require is_combination(layout, racks, 0)
+  claim if racks.last() is some(last) { racks.size <= last + 1 }
+  claim racks.size <= layout.racks.size
+
+  if racks.size > 0 { a_combination_fits(layout, racks[..racks.size - 1]) }
+}
+
+proof fn combinations_join(layout: Layout, low: [Size], first: Int, high: [Size]) {
+  require is_combination(layout, low, 0), is_combination(layout, high, first)
+  require every rack in low { rack < first }
+  claim is_combination(layout, low + high, 0)
+}
+
 // The pivot gives the block from others that are still there, so losing it hides nothing new.
 proof fn one_more_block_can_be_spared(layout: Layout, missing: [Bool], pivot: [Int], block: Size) {
   require missing.size == layout.blocks.size, block < missing.size, can_spare(layout, missing)

@@ -2,9 +2,10 @@
 // positions in the layout's lists.
 import ./modular { Modulus }
 
-// A parity sums only blocks that come before it.
-pub data Layout { prime: Modulus, racks: List<Text>, blocks: List<Block> }
-  where every at, block in blocks {
+// A parity sums only blocks that come before it. The limit on blocks is that of graph.UnionFind,
+// and `racks` is frozen so that each stripe can share it.
+pub data Layout { prime: Modulus, racks: Frozen<List<Text>>, blocks: List<Block> }
+  where blocks.size <= 1 << 32 and every at, block in blocks {
     if block.sum is some(terms) {
       every term in terms { term.block < at }
     }

@@ -8,7 +8,7 @@ fn sample() -> Layout {
     Block { name: "p", rack: 0, sum: p },
     Block { name: "q", rack: 1, sum: q },
   ]
-  Layout { prime: 7, racks: ["east", "west"], blocks }
+  Layout { prime: 7, racks: Frozen.of(["east", "west"]), blocks }
 }
 
 test "a data set has a reduced value for each block, and the right parities" {

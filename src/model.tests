@@ -24,7 +24,27 @@ pub fn random_layout(edit rng: Rng) -> Layout {
     blocks.push(Block { name: "b{blocks.size}", rack: rng.below(racks.size), sum })
   }
 
-  Layout { prime, racks, blocks }
+  Layout { prime, racks: Frozen.of(racks), blocks }
+}
+
+// A layout whose blocks are dealt out to three groups, and whose sums stay within a group.
+pub fn random_stripes(edit rng: Rng, block_count: Size) -> Layout {
+  racks = List.filled_by(rng.between(3, 6), at => "r{at}")
+  var groups = List.filled(3, List<Size>()), blocks = List<Block>()
+  for at in 0..block_count {
+    edit group = groups[rng.below(3)]
+    var sum: List<Term>? = none
+    if not group.is_empty() and rng.chance(0.75) {
+      sum = List.filled_by(rng.between(1, 4), _ => {
+        Term { weight: rng.between(-7, 7), block: group[rng.below(group.size)] }
+      })
+    }
+
+    group.push(at)
+    blocks.push(Block { name: "b{at}", rack: rng.below(racks.size), sum })
+  }
+
+  Layout { prime: [2, 3][rng.below(2)], racks: Frozen.of(racks), blocks }
 }
 
 // From one rack or block up to all of them, in any order.

@@ -20,7 +20,7 @@ pub fn parse(text: Str) -> Description {
   prime = draft.prime else fail Mistake { message: "there's no line such as `prime 257`" }
   if draft.blocks.is_empty() { fail Mistake { message: "there are no data blocks" } }
 
-  layout = Layout { prime, racks: draft.racks, blocks: draft.blocks }
+  layout = Layout { prime, racks: Frozen.of(draft.racks), blocks: draft.blocks }
   Description { layout, failures: draft.failures }
 }
 

@@ -28,7 +28,7 @@ test "reads every kind of line" {
     Block { name: "p", rack: 1, sum: p },
     Block { name: "q", rack: 0, sum: q },
   ]
-  expect description.layout == Layout { prime: 7, racks: ["east", "rack-2.b"], blocks }
+  expect description.layout == Layout { prime: 7, racks: Frozen.of(["east", "rack-2.b"]), blocks }
   expect description.failures == [Failure { name: "storm", racks: [1], blocks: [0] }]
 }
 

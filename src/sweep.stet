@@ -2,6 +2,7 @@
 import ./equations { Equation, all_hold, holds, none_mention, say_all }
 import ./layout { Layout, can_spare, look_alike }
 import ./modular
+import ./stripes { Split, Stripe, flags_in, is_split }
 
 part proofs/sweep
 
@@ -36,12 +37,57 @@ pub fn smallest_fatal(layout: Layout, max_racks: Int) -> List<Size>? {
 
   claim is_safe_up_to(layout, if result is some(fatal) { fatal.size - 1 } else { max_racks })
 
-  healthy = Outage { missing: layout.blocks.map(_ => false), spares: equations.of_parities(layout) }
+  split = stripes.split(layout)
   for safe_size in 0..max_racks {
-    if find_fatal(layout, healthy, [], 0, safe_size + 1) is some(fatal) { return fatal }
+    invariant every stripe in split.stripes { is_safe_up_to(stripe.layout, safe_size) }
+
+    if first_in_any(split.stripes, safe_size + 1) is some(fatal) {
+      proof every_stripe_is_safe_up_to(layout, split, safe_size)
+      proof one_fatal_stripe_is_enough(layout, split, fatal)
+      return fatal
+    }
   }
 
+  proof every_stripe_is_safe_up_to(layout, split, max_racks)
   none
+}
+
+// The first combination of this size that's fatal to a stripe, given that no smaller one is.
+fn first_in_any(all: [Stripe], size: Int) -> List<Size>? {
+  proved require size >= 1 and every stripe in all { is_safe_up_to(stripe.layout, size - 1) }
+  claim if result is some(fatal) {
+    fatal.size == size and any stripe in all { is_fatal(stripe.layout, fatal) }
+  }
+
+  claim if result is none {
+    every stripe in all { is_safe_up_to(stripe.layout, size) }
+  }
+
+  var first: List<Size>? = none
+  for at, stripe in all {
+    invariant if first is some(fatal) {
+      fatal.size == size and any each in all { is_fatal(each.layout, fatal) }
+    }
+
+    invariant if first is none {
+      every done in 0..at { is_safe_up_to(all[done].layout, size) }
+    }
+
+    fatal = first_in(stripe.layout, size) else continue
+    if first is some(earlier) and earlier <= fatal { continue }
+    first = fatal
+  }
+
+  first
+}
+
+fn first_in(layout: Layout, size: Int) -> List<Size>? {
+  proved require size >= 1 and is_safe_up_to(layout, size - 1)
+  claim if result is some(fatal) { fatal.size == size and is_fatal(layout, fatal) }
+  claim if result is none { is_safe_up_to(layout, size) }
+
+  healthy = Outage { missing: layout.blocks.map(_ => false), spares: equations.of_parities(layout) }
+  find_fatal(layout, healthy, [], 0, size)
 }
 
 // Tries each way to add `count` racks, from `first` on, to those that are down. Combinations that

@@ -51,20 +51,12 @@ proof fn an_empty_rack_is_safe(layout: Layout, down: [Size], first: Int, count: 
     rest = more[1..]
     prove is_combination(layout, rest, first)
     combinations_join(layout, down, first, rest)
-    a_combination_fits(layout, down + rest)
+    stripes.rising_numbers_fit(down + rest, layout.racks.size)
     prove can_spare(layout, blocks_in(layout, down + rest))
     prove more == [rack] + rest
     prove blocks_in(layout, down + more) == blocks_in(layout, down + rest)
     fewer_can_be_spared(layout, blocks_in(layout, down + more), blocks_in(layout, down + rest))
   }
-}
-
-proof fn a_combination_fits(layout: Layout, racks: [Size]) {
-  require is_combination(layout, racks, 0)
-  claim if racks.last() is some(last) { racks.size <= last + 1 }
-  claim racks.size <= layout.racks.size
-
-  if racks.size > 0 { a_combination_fits(layout, racks[..racks.size - 1]) }
 }
 
 proof fn combinations_join(layout: Layout, low: [Size], first: Int, high: [Size]) {
@@ -114,4 +106,39 @@ proof fn an_unmentioned_block_is_lost(layout: Layout, outage: Outage, block: Siz
   claim not can_spare(layout, outage.missing.with_item_at(block, true))
 
   equations.an_unmentioned_block_is_free(layout, outage.spares, block)
+}
+
+proof fn every_stripe_is_safe_up_to(layout: Layout, split: Split, size: Int) {
+  require is_split(layout, split)
+  require every stripe in split.stripes { is_safe_up_to(stripe.layout, size) }
+  claim is_safe_up_to(layout, size)
+
+  prove every racks: List<Size> {
+    if is_combination(layout, racks, 0) and racks.size <= size {
+      can_spare(layout, blocks_in(layout, racks))
+    }
+  } by {
+    prove every stripe in split.stripes {
+      can_spare(stripe.layout, flags_in(stripe, blocks_in(layout, racks)))
+    } by {
+      prove is_combination(stripe.layout, racks, 0)
+      prove flags_in(stripe, blocks_in(layout, racks)) == blocks_in(stripe.layout, racks)
+    }
+
+    stripes.safe_stripes_make_a_safe_layout(layout, split, blocks_in(layout, racks))
+  }
+}
+
+proof fn one_fatal_stripe_is_enough(layout: Layout, split: Split, racks: [Size]) {
+  require is_split(layout, split), any stripe in split.stripes { is_fatal(stripe.layout, racks) }
+  claim is_fatal(layout, racks)
+
+  prove every number, stripe in split.stripes {
+    if can_spare(layout, blocks_in(layout, racks)) {
+      can_spare(stripe.layout, blocks_in(stripe.layout, racks))
+    }
+  } by {
+    stripes.a_safe_layout_has_safe_stripes(layout, split, number, blocks_in(layout, racks))
+    prove flags_in(stripe, blocks_in(layout, racks)) == blocks_in(stripe.layout, racks)
+  }
 }

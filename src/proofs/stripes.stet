@@ -1,0 +1,165 @@
+part of stripes
+
+// The lists of members and the places say the same.
+spec fn are_placed(members: [List<Size>], places: [Place]) -> Bool {
+  (every blocks in members { is_rising(blocks) })
+    and (every block, place in places {
+      place.stripe < members.size and members[place.stripe].get(place.block) == block
+    })
+    and every number, blocks in members {
+      every at, block in blocks {
+        block < places.size and places[block].stripe == number and places[block].block == at
+      }
+    }
+}
+
+// Each parity before `end` is in the same set as the blocks that it sums.
+spec fn are_linked(layout: Layout, linked: UnionFind, end: Int) -> Bool {
+  every at, block in layout.blocks {
+    if at < end and block.sum is some(terms) {
+      every term in terms {
+        linked.smallest_in_set(term.block) == linked.smallest_in_set(at)
+      }
+    }
+  }
+}
+
+pub proof fn rising_numbers_fit(numbers: [Size], end: Size) {
+  require is_rising(numbers), every number in numbers { number < end }
+  claim numbers.size <= end
+
+  if numbers.last() is some(last) { rising_numbers_fit(numbers[..numbers.size - 1], last) }
+}
+
+pub proof fn same_sums_agree(stripe: Stripe, inside: [Term], whole: [Term], values: [Int]) {
+  require is_same_sum(stripe.blocks, inside, whole)
+  claim weighted_sum(inside, values_in(stripe, values)) == weighted_sum(whole, values)
+
+  if inside.size > 0 {
+    same_sums_agree(stripe, inside[..inside.size - 1], whole[..whole.size - 1], values)
+  }
+}
+
+pub proof fn a_part_is_a_data_set(layout: Layout, stripe: Stripe, values: [Int]) {
+  require is_stripe_of(layout, stripe), is_data_set(layout, values)
+  claim is_data_set(stripe.layout, values_in(stripe, values))
+
+  prove every at, block in stripe.layout.blocks {
+    if block.sum is some(terms) and layout.blocks[stripe.blocks[at]].sum is some(whole) {
+      weighted_sum(terms, values_in(stripe, values)) == weighted_sum(whole, values)
+    }
+  } by {
+    if block.sum is some(terms) and layout.blocks[stripe.blocks[at]].sum is some(whole) {
+      same_sums_agree(stripe, terms, whole, values)
+    }
+  }
+}
+
+proof fn the_parts_make_a_data_set(layout: Layout, split: Split, values: [Int]) {
+  require is_split(layout, split), values.size == layout.blocks.size
+  require every stripe in split.stripes { is_data_set(stripe.layout, values_in(stripe, values)) }
+  claim is_data_set(layout, values)
+
+  prove every at, block in layout.blocks {
+    0 <= values[at] < layout.prime
+      and if block.sum is some(whole) {
+        values[at] == weighted_sum(whole, values).floor_mod(layout.prime)
+      }
+  } by {
+    place = split.places[at]
+    stripe = split.stripes[place.stripe]
+    prove is_data_set(stripe.layout, values_in(stripe, values))
+    prove values_in(stripe, values)[place.block] == values[at]
+    prove is_same_block(stripe.blocks, stripe.layout.blocks[place.block], block)
+    if stripe.layout.blocks[place.block].sum is some(terms) and block.sum is some(whole) {
+      same_sums_agree(stripe, terms, whole, values)
+    }
+  }
+}
+
+pub proof fn a_stripe_can_vary_alone(layout: Layout, split: Split, number: Size, values: [Int]) {
+  require is_split(layout, split), number < split.stripes.size
+  require is_data_set(split.stripes[number].layout, values)
+  claim is_data_set(layout, among_zeros(split, number, values))
+
+  whole = among_zeros(split, number, values)
+  prove every at, stripe in split.stripes {
+    is_data_set(stripe.layout, values_in(stripe, whole))
+  } by {
+    prove if at == number { values_in(stripe, whole) == values }
+    prove if at != number { values_in(stripe, whole) == zeros(stripe.layout) }
+  }
+
+  the_parts_make_a_data_set(layout, split, whole)
+}
+
+pub proof fn the_parts_look_alike(
+  layout: Layout,
+  stripe: Stripe,
+  missing: [Bool],
+  one: [Int],
+  other: [Int],
+) {
+  require is_stripe_of(layout, stripe), look_alike(layout, missing, one, other)
+  claim look_alike(
+    stripe.layout,
+    flags_in(stripe, missing),
+    values_in(stripe, one),
+    values_in(stripe, other),
+  )
+
+  a_part_is_a_data_set(layout, stripe, one)
+  a_part_is_a_data_set(layout, stripe, other)
+}
+
+pub proof fn safe_stripes_make_a_safe_layout(layout: Layout, split: Split, missing: [Bool]) {
+  require is_split(layout, split)
+  require every stripe in split.stripes { can_spare(stripe.layout, flags_in(stripe, missing)) }
+  claim can_spare(layout, missing)
+
+  prove every one: List<Int> {
+    every other: List<Int> {
+      if look_alike(layout, missing, one, other) { one == other }
+    }
+  } by {
+    prove every at in 0..one.size { one[at] == other[at] } by {
+      place = split.places[at]
+      stripe = split.stripes[place.stripe]
+      the_parts_look_alike(layout, stripe, missing, one, other)
+      prove values_in(stripe, one) == values_in(stripe, other)
+      prove values_in(stripe, one)[place.block] == one[at]
+    }
+  }
+}
+
+pub proof fn a_safe_layout_has_safe_stripes(
+  layout: Layout,
+  split: Split,
+  number: Size,
+  missing: [Bool],
+) {
+  require is_split(layout, split), number < split.stripes.size, can_spare(layout, missing)
+
+  spec stripe = split.stripes[number]
+
+  claim can_spare(stripe.layout, flags_in(stripe, missing))
+
+  prove every one: List<Int> {
+    every other: List<Int> {
+      if look_alike(stripe.layout, flags_in(stripe, missing), one, other) { one == other }
+    }
+  } by {
+    a_stripe_can_vary_alone(layout, split, number, one)
+    a_stripe_can_vary_alone(layout, split, number, other)
+    prove look_alike(
+      layout,
+      missing,
+      among_zeros(split, number, one),
+      among_zeros(split, number, other),
+    )
+    prove among_zeros(split, number, one) == among_zeros(split, number, other)
+    prove every at, block in stripe.blocks { one[at] == other[at] } by {
+      prove among_zeros(split, number, one)[block] == one[at]
+    }
+  }
+}

@@ -19,7 +19,7 @@
 
 ## Other rules
 - Of several smallest fatal combinations, the first in the order that the racks were declared is shown.
-- The block that's cheapest to rebuild goes next, and of those that cost the same, the one that was declared first. The blocks share `--tries` to find their costs, so if that runs out, the order follows the cheapest recipes found by then.
+- The block that's cheapest to rebuild goes next, and of those that cost the same, the one that was declared first. The blocks of a stripe share `--tries` to find their costs, so if that runs out, the order follows the cheapest recipes found by then.
 - A recipe's weights are printed as the values nearest to 0, so 256 modulo 257 is -1. A data set's values run from 0 to one below the prime.
 - The evidence of a loss starts with the all-zero data set. It has more than two sets if it takes more to change every lost block.
 - A block that's named twice in a sum has its weights added, and a weight may be 0 or above the prime.

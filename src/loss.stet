@@ -14,10 +14,12 @@ pub spec fn two_differ_at(sets: [List<Int>], block: Int) -> Bool {
   any other in sets { other.get(block) != sets[0].get(block) }
 }
 
-// The lookalikes are real data sets, no block that's left tells them apart, and each lost one
-// would.
+// The lookalikes are real data sets, starting with the zeros. No block that's left tells them
+// apart, and each lost one would.
 pub spec fn is_shown(layout: Layout, loss: Loss) -> Bool {
-  (every values in loss.lookalikes { is_data_set(layout, values) })
+  loss.lookalikes.first() == zeros(layout)
+    and (every block in loss.blocks { block < layout.blocks.size })
+    and (every values in loss.lookalikes { is_data_set(layout, values) })
     and every block in 0..layout.blocks.size {
       two_differ_at(loss.lookalikes, block) == loss.blocks.has(block)
     }

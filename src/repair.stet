@@ -5,8 +5,10 @@ import ./equations {
 }
 import ./layout { Layout, can_spare, is_determined, look_alike, zeros }
 import ./loss { Loss }
+import ./merge
 import ./modular
 import ./recipe { Recipe, are_for, does_read, is_exact }
+import ./stripes { flags_in }
 import ./traffic
 
 part proofs/repair
@@ -103,22 +105,36 @@ pub fn plan(layout: Layout, missing: [Bool], tries: Int) -> Plan {
 
   claim result.loses_data() == not can_spare(layout, missing)
 
+  split = stripes.split(layout)
+  var parts = List<Plan>()
+  for number, stripe in split.stripes {
+    invariant parts.size == number and every done, planned in parts {
+      is_plan_for(split.stripes[done].layout, flags_in(split.stripes[done], missing), planned)
+        and are_for(split.stripes[done].layout, planned.recipes)
+    }
+
+    parts.push(plan_stripe(stripe.layout, stripe.part_of(missing), tries))
+  }
+
+  whole = merge.plans(layout, split, missing, parts)
+  proof a_plan_saves_all_that_can_be(layout, missing, whole)
+  whole
+}
+
+// This is right for any layout, but each of its steps works through every equation.
+fn plan_stripe(layout: Layout, missing: [Bool], tries: Int) -> Plan {
+  proved require missing.size == layout.blocks.size
+  claim is_plan_for(layout, missing, result) and are_for(layout, result.recipes)
+
   var unknown = copy missing, recipes = List<Recipe>()
   loop {
     decreases unknown.count(is_unknown => is_unknown)
     invariant unknown == unknown_after(missing, recipes)
 
-    // Each recipe reads only what the survivors determine, so they determine its block too.
-    invariant the_known_are_determined(layout, missing, unknown)
-
     reduced = equations.reduce(layout, unknown)
-    next = next_recipe(layout, unknown, reduced, recipes, tries) else {
-      lost = loss.declare(layout, unknown, reduced)
-      proof the_rest_is_beyond_repair(layout, missing, unknown, lost)
-      return Plan { recipes, loss: lost }
-    }
+    next = next_recipe(layout, unknown, reduced, recipes, tries)
+      else return Plan { recipes, loss: loss.declare(layout, unknown, reduced) }
 
-    proof a_recipe_determines_its_block(layout, missing, next)
     unknown[next.block] = false
     recipes.push(next)
   }

@@ -157,3 +157,14 @@ test "each step rebuilds the cheapest block, and the first of those that tie" (s
     for block in reads(step) { held[layout.blocks[step.block].rack][block] = true }
   }
 }
+
+test "planning stripe by stripe gives what planning them all at once would" (seed: u64) {
+  var rng = random.new(seed)
+  layout = model.random_stripes(edit rng, 16)
+  missing = layout.blocks.map(_ => rng.chance(0.5))
+  planned = plan(layout, missing, 10_000)
+  at_once = plan_stripe(layout, missing, 10_000)
+
+  expect planned.recipes == at_once.recipes and planned.loss.blocks == at_once.loss.blocks
+  expect planned.loss.lookalikes.sorted() == at_once.loss.lookalikes.sorted()
+}

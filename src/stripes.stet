@@ -1,7 +1,9 @@
 // Splits a layout into stripes: groups of blocks that share no sum with any other. Nothing in one
 // stripe says anything about another, so each can be checked as a small layout of its own.
 import graph { UnionFind }
-import ./layout { Block, Layout, Term, can_spare, is_data_set, look_alike, weighted_sum, zeros }
+import ./layout {
+  Block, Layout, Term, can_spare, is_data_set, is_determined, look_alike, weighted_sum, zeros,
+}
 
 part proofs/stripes
 
@@ -17,6 +19,13 @@ pub spec fn flags_in(stripe: Stripe, flags: [Bool]) -> [Bool] {
   stripe.blocks.map(block => flags.get(block) == true)
 }
 
+pub fn Stripe.part_of(self, flags: [Bool]) -> List<Bool> {
+  proved require every block in @blocks { block < flags.size }
+  claim result == flags_in(self, flags)
+
+  @blocks.map(block => flags[block])
+}
+
 pub spec fn values_in(stripe: Stripe, values: [Int]) -> [Int] {
   stripe.blocks.map(block => values.get(block) else 0)
 }
@@ -24,6 +33,13 @@ pub spec fn values_in(stripe: Stripe, values: [Int]) -> [Int] {
 // The values of the whole layout that has these in one stripe, and 0 in the others.
 pub spec fn among_zeros(split: Split, stripe: Int, values: [Int]) -> [Int] {
   split.places.map(place => if place.stripe == stripe { values.get(place.block) else 0 } else { 0 })
+}
+
+pub fn Split.spread(self, stripe: Size, values: [Int]) -> List<Int> {
+  proved require every place in @places { place.stripe != stripe or place.block < values.size }
+  claim result == among_zeros(self, stripe, values)
+
+  @places.map(place => if place.stripe == stripe { values[place.block] } else { 0 })
 }
 
 // They're the same sum, in the numbers of a stripe with these blocks and in those of the whole.

@@ -1,25 +1,40 @@
 part of repair
 
-spec fn the_known_are_determined(layout: Layout, missing: [Bool], unknown: [Bool]) -> Bool {
-  unknown.size == layout.blocks.size and every block, is_unknown in unknown {
-    if is_unknown { missing.get(block) == true } else { is_determined(layout, missing, block) }
-  }
-}
-
 proof fn a_recipe_determines_its_block(layout: Layout, missing: [Bool], step: Recipe) {
   require is_exact(layout, step)
   require every term in step.terms { is_determined(layout, missing, term.block) }
   claim is_determined(layout, missing, step.block)
 }
 
-proof fn the_rest_is_beyond_repair(layout: Layout, missing: [Bool], unknown: [Bool], lost: Loss) {
-  require the_known_are_determined(layout, missing, unknown), loss.is_shown(layout, lost)
-  require every block: Size { lost.blocks.has(block) == (unknown.get(block) == true) }
-  claim every block, is_unknown in unknown {
-    is_determined(layout, missing, block) == not is_unknown
+// Each recipe reads only what the survivors determine, so they determine its block too.
+proof fn the_rebuilt_are_determined(layout: Layout, missing: [Bool], planned: Plan, count: Size) {
+  require is_plan_for(layout, missing, planned), count <= planned.recipes.size
+  claim every block: Int {
+    if is_available(missing, planned.recipes[..count], block) {
+      is_determined(layout, missing, block)
+    }
   }
 
-  claim can_spare(layout, missing) == lost.blocks.is_empty()
+  if count > 0 {
+    the_rebuilt_are_determined(layout, missing, planned, count - 1)
+    a_recipe_determines_its_block(layout, missing, planned.recipes[count - 1])
+  }
+}
+
+proof fn a_plan_saves_all_that_can_be(layout: Layout, missing: [Bool], planned: Plan) {
+  require missing.size == layout.blocks.size, is_plan_for(layout, missing, planned)
+  claim every block in 0..missing.size {
+    is_available(missing, planned.recipes, block) == is_determined(layout, missing, block)
+  }
+
+  claim can_spare(layout, missing) == planned.loss.blocks.is_empty()
+
+  the_rebuilt_are_determined(layout, missing, planned, planned.recipes.size)
+  prove every values in planned.loss.lookalikes {
+    look_alike(layout, missing, values, planned.loss.lookalikes[0])
+  }
+
+  if planned.loss.blocks.first() is some(lost) { prove not is_determined(layout, missing, lost) }
 }
 
 // Values that solve the spares are part of a data set. If they're 0 in all that's read, then so is

@@ -132,21 +132,25 @@ pub proof fn safe_stripes_make_a_safe_layout(layout: Layout, split: Split, missi
   }
 }
 
-pub proof fn a_safe_layout_has_safe_stripes(
+// Two data sets of a stripe are two of the whole layout, with 0 in the other stripes.
+pub proof fn the_stripe_determines_it(
   layout: Layout,
   split: Split,
-  number: Size,
+  stripe: Stripe,
   missing: [Bool],
+  at: Size,
 ) {
-  require is_split(layout, split), number < split.stripes.size, can_spare(layout, missing)
+  require is_split(layout, split), split.stripes.has(stripe), at < stripe.blocks.size
+  require is_determined(layout, missing, stripe.blocks[at])
+  claim is_determined(stripe.layout, flags_in(stripe, missing), at)
 
-  spec stripe = split.stripes[number]
-
-  claim can_spare(stripe.layout, flags_in(stripe, missing))
-
+  number = split.places[stripe.blocks[at]].stripe
+  prove split.stripes[number] == stripe
   prove every one: List<Int> {
     every other: List<Int> {
-      if look_alike(stripe.layout, flags_in(stripe, missing), one, other) { one == other }
+      if look_alike(stripe.layout, flags_in(stripe, missing), one, other) {
+        one.get(at) == other.get(at)
+      }
     }
   } by {
     a_stripe_can_vary_alone(layout, split, number, one)
@@ -157,9 +161,27 @@ pub proof fn a_safe_layout_has_safe_stripes(
       among_zeros(split, number, one),
       among_zeros(split, number, other),
     )
-    prove among_zeros(split, number, one) == among_zeros(split, number, other)
-    prove every at, block in stripe.blocks { one[at] == other[at] } by {
-      prove among_zeros(split, number, one)[block] == one[at]
+    prove among_zeros(split, number, one)[stripe.blocks[at]] == one[at]
+    prove among_zeros(split, number, other)[stripe.blocks[at]] == other[at]
+  }
+}
+
+pub proof fn a_safe_layout_has_safe_stripes(
+  layout: Layout,
+  split: Split,
+  stripe: Stripe,
+  missing: [Bool],
+) {
+  require is_split(layout, split), split.stripes.has(stripe), can_spare(layout, missing)
+  claim can_spare(stripe.layout, flags_in(stripe, missing))
+
+  prove every one: List<Int> {
+    every other: List<Int> {
+      if look_alike(stripe.layout, flags_in(stripe, missing), one, other) { one == other }
+    }
+  } by {
+    prove every at in 0..stripe.blocks.size { one[at] == other[at] } by {
+      the_stripe_determines_it(layout, split, stripe, missing, at)
     }
   }
 }

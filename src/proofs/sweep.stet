@@ -133,12 +133,12 @@ proof fn one_fatal_stripe_is_enough(layout: Layout, split: Split, racks: [Size])
   require is_split(layout, split), any stripe in split.stripes { is_fatal(stripe.layout, racks) }
   claim is_fatal(layout, racks)
 
-  prove every number, stripe in split.stripes {
+  prove every stripe in split.stripes {
     if can_spare(layout, blocks_in(layout, racks)) {
       can_spare(stripe.layout, blocks_in(stripe.layout, racks))
     }
   } by {
-    stripes.a_safe_layout_has_safe_stripes(layout, split, number, blocks_in(layout, racks))
+    stripes.a_safe_layout_has_safe_stripes(layout, split, stripe, blocks_in(layout, racks))
     prove flags_in(stripe, blocks_in(layout, racks)) == blocks_in(stripe.layout, racks)
   }
 }

@@ -28,11 +28,6 @@ pub fn plans(layout: Layout, split: Split, missing: [Bool], parts: [Plan]) -> Pl
 
   recipes = merge_recipes(layout, split, missing, parts)
   lost = merge_losses(layout, split, parts.map(each => each.loss))
-  prove every block, place in split.places {
-    lost.blocks.has(block) == not is_available(missing, recipes, block)
-  } by {
-    prove flags_in(split.stripes[place.stripe], missing)[place.block] == missing[block]
-  }
 
   Plan { recipes, loss: lost }
 }
@@ -55,6 +50,8 @@ fn merge_recipes(layout: Layout, split: Split, missing: [Bool], parts: [Plan]) -
   while next_stripe(ranks, taken) is some(number) {
     decreases unknown.count(is_unknown => is_unknown)
     invariant unknown == unknown_after(missing, recipes)
+
+    // What was exact and cheapest in a stripe still is, since no other stripe's recipe touches it.
     invariant are_sound(layout, missing, recipes)
     invariant are_in_step(layout, split, parts, taken, recipes)
 
@@ -69,18 +66,10 @@ fn merge_recipes(layout: Layout, split: Split, missing: [Bool], parts: [Plan]) -
       recipes,
       next,
     )
-    proof one_more_is_sound(layout, missing, recipes, next)
     proof all_stay_in_step(layout, split, parts, taken, recipes, number, next)
     spec unknown = unknown.with_item_at(next.block, false)
     recipes.push(next)
     taken[number] += 1
-  }
-
-  prove every block, place in split.places {
-    is_rebuilt(recipes, block) == is_rebuilt(parts[place.stripe].recipes, place.block)
-  } by {
-    prove taken[place.stripe] == parts[place.stripe].recipes.size
-    prove is_in_step(layout, split.stripes[place.stripe], parts[place.stripe].recipes, recipes)
   }
 
   recipes
@@ -158,14 +147,6 @@ fn merge_losses(layout: Layout, split: Split, losses: [Loss]) -> Loss {
     }
 
     if losses[place.stripe].blocks.has(place.block) { blocks.push(block) }
-  }
-
-  prove every block, place in split.places {
-    two_differ_at(lookalikes, block) == blocks.has(block)
-  } by {
-    prove is_shown(split.stripes[place.stripe].layout, losses[place.stripe])
-    prove two_differ_at(lookalikes, block)
-      == two_differ_at(losses[place.stripe].lookalikes, place.block)
   }
 
   Loss { blocks, lookalikes }

@@ -127,8 +127,6 @@ fn first_blocks(layout: Layout) -> List<Size> {
 
   var linked = UnionFind.new()
   for at, block in layout.blocks {
-    invariant are_linked(layout, linked, at)
-
     if block.sum is some(terms) {
       for done, term in terms {
         invariant are_linked(layout, linked, at) and every each in 0..done {

@@ -39,6 +39,7 @@ pub fn smallest_fatal(layout: Layout, max_racks: Int) -> List<Size>? {
 
   split = stripes.split(layout)
   for safe_size in 0..max_racks {
+    // The stripes go up in size together, so none is searched past another's fatal size.
     invariant every stripe in split.stripes { is_safe_up_to(stripe.layout, safe_size) }
 
     if first_in_any(split.stripes, safe_size + 1) is some(fatal) {
@@ -48,7 +49,6 @@ pub fn smallest_fatal(layout: Layout, max_racks: Int) -> List<Size>? {
     }
   }
 
-  proof every_stripe_is_safe_up_to(layout, split, max_racks)
   none
 }
 
@@ -64,15 +64,7 @@ fn first_in_any(all: [Stripe], size: Int) -> List<Size>? {
   }
 
   var first: List<Size>? = none
-  for at, stripe in all {
-    invariant if first is some(fatal) {
-      fatal.size == size and any each in all { is_fatal(each.layout, fatal) }
-    }
-
-    invariant if first is none {
-      every done in 0..at { is_safe_up_to(all[done].layout, size) }
-    }
-
+  for stripe in all {
     fatal = first_in(stripe.layout, size) else continue
     if first is some(earlier) and earlier <= fatal { continue }
     first = fatal

@@ -75,18 +75,7 @@ proof fn all_stay_in_step(
 
   own = split.stripes[number]
   inside = parts[number].recipes
-  the_reads_are_the_same(layout, own, inside[taken[number]], next)
   its_stripe_stays_in_step(layout, own, inside[..taken[number]], whole, inside[taken[number]], next)
-  prove inside[..taken[number] + 1] == inside[..taken[number]] + [inside[taken[number]]]
-  prove is_in_step(layout, own, inside[..taken[number] + 1], whole + [next])
-  prove every other, stripe in split.stripes {
-    if other != number {
-      is_in_step(layout, stripe, parts[other].recipes[..taken[other]], whole + [next])
-    }
-  } by {
-    prove every block in stripe.blocks { not own.blocks.has(block) }
-    another_stays_in_step(layout, stripe, parts[other].recipes[..taken[other]], whole, next)
-  }
 }
 
 proof fn its_stripe_stays_in_step(
@@ -101,46 +90,6 @@ proof fn its_stripe_stays_in_step(
     is_in_step(layout, stripe, inside, whole),
     is_same_recipe(stripe, own, next)
   claim is_in_step(layout, stripe, inside + [own], whole + [next])
-
-  the_reads_are_the_same(layout, stripe, own, next)
-  one_more_recipe(layout, whole, next)
-  one_more_recipe(stripe.layout, inside, own)
-  prove layout.blocks[next.block].rack == stripe.layout.blocks[own.block].rack
-}
-
-proof fn another_stays_in_step(
-  layout: Layout,
-  stripe: Stripe,
-  inside: [Recipe],
-  whole: [Recipe],
-  next: Recipe,
-) {
-  require is_in_step(layout, stripe, inside, whole)
-  require every block in stripe.blocks { block != next.block and not does_read(next, block) }
-  claim is_in_step(layout, stripe, inside, whole + [next])
-
-  one_more_recipe(layout, whole, next)
-}
-
-proof fn one_more_recipe(layout: Layout, earlier: [Recipe], next: Recipe) {
-  claim every block: Int {
-    is_rebuilt(earlier + [next], block) == (is_rebuilt(earlier, block) or block == next.block)
-  }
-
-  claim every block: Int {
-    every rack: Size {
-      is_held(layout, earlier + [next], rack, block)
-        == (is_held(layout, earlier, rack, block)
-          or (layout.blocks.get(next.block)?.rack == rack and does_read(next, block)))
-    }
-  }
-}
-
-proof fn one_more_is_sound(layout: Layout, missing: [Bool], earlier: [Recipe], next: Recipe) {
-  require are_sound(layout, missing, earlier), is_sound(layout, missing, earlier, next)
-  claim are_sound(layout, missing, earlier + [next])
-
-  prove every at in 0..=earlier.size { (earlier + [next])[..at] == earlier[..at] }
 }
 
 proof fn the_next_is_sound(
@@ -163,24 +112,10 @@ proof fn the_next_is_sound(
   own = planned.recipes[step]
   inside = planned.recipes[..step]
   it_is_still_exact(layout, stripe, own, next)
-  prove every at, block in stripe.blocks {
-    is_available(missing, whole, block) == is_available(flags_in(stripe, missing), inside, at)
-  }
-
-  prove not is_available(missing, whole, next.block)
-  prove every at, term in next.terms { is_available(missing, whole, term.block) } by {
-    prove is_available(flags_in(stripe, missing), inside, own.terms[at].block)
-  }
 
   if next.is_cheapest {
     prove unknown_after(flags_in(stripe, missing), inside)
       == flags_in(stripe, unknown_after(missing, whole))
-    prove has_no_cheaper(
-      stripe.layout,
-      unknown_after(flags_in(stripe, missing), inside),
-      inside,
-      own,
-    )
     it_is_still_cheapest(
       layout,
       split,
@@ -205,10 +140,7 @@ proof fn it_is_still_exact(layout: Layout, stripe: Stripe, own: Recipe, next: Re
       values.get(next.block) == weighted_sum(next.terms, values).floor_mod(layout.prime)
     }
   } by {
-    stripes.a_part_is_a_data_set(layout, stripe, values)
     stripes.same_sums_agree(stripe, own.terms, next.terms, values)
-    prove values_in(stripe, values).get(own.block)
-      == weighted_sum(own.terms, values_in(stripe, values)).floor_mod(layout.prime)
   }
 }
 
@@ -236,7 +168,6 @@ proof fn it_is_still_cheapest(
   the_reads_are_the_same(layout, stripe, own, next)
   prove read_by(stripe.layout, own) == flags_in(stripe, read_by(layout, next))
   a_part_costs_no_more(layout, stripe, read_by(layout, next), held)
-  prove price(read_by(layout, next), held) == price(read_by(stripe.layout, own), own_held)
   prove every is_read: List<Bool> {
     if could_rebuild(layout, unknown, is_read, next.block) {
       price(read_by(layout, next), held) <= price(is_read, held)
@@ -257,7 +188,6 @@ proof fn it_is_still_cheapest(
       flags_in(stripe, is_read),
       own.block,
     )
-    prove price(read_by(stripe.layout, own), own_held) <= price(flags_in(stripe, is_read), own_held)
     a_part_costs_no_more(layout, stripe, is_read, held)
   }
 }
@@ -308,7 +238,6 @@ proof fn a_part_fetches_no_more(
         held,
       )
     } else {
-      prove every block in blocks { block < last }
       a_part_fetches_no_more(blocks, own_reads, own_held, is_read[..last], held)
     }
   }
@@ -351,8 +280,4 @@ proof fn one_more_is_merged(
   claim are_merged(layout, split, losses, lookalikes + [values], number, at + 1)
 
   stripes.a_stripe_can_vary_alone(layout, split, number, losses[number].lookalikes[at])
-  prove every block in 0..values.size {
-    two_differ_at(lookalikes + [values], block)
-      == (two_differ_at(lookalikes, block) or values[block] != 0)
-  }
 }

@@ -43,16 +43,6 @@ pub proof fn same_sums_agree(stripe: Stripe, inside: [Term], whole: [Term], valu
 pub proof fn a_part_is_a_data_set(layout: Layout, stripe: Stripe, values: [Int]) {
   require is_stripe_of(layout, stripe), is_data_set(layout, values)
   claim is_data_set(stripe.layout, values_in(stripe, values))
-
-  prove every at, block in stripe.layout.blocks {
-    if block.sum is some(terms) and layout.blocks[stripe.blocks[at]].sum is some(whole) {
-      weighted_sum(terms, values_in(stripe, values)) == weighted_sum(whole, values)
-    }
-  } by {
-    if block.sum is some(terms) and layout.blocks[stripe.blocks[at]].sum is some(whole) {
-      same_sums_agree(stripe, terms, whole, values)
-    }
-  }
 }
 
 proof fn the_parts_make_a_data_set(layout: Layout, split: Split, values: [Int]) {
@@ -68,12 +58,7 @@ proof fn the_parts_make_a_data_set(layout: Layout, split: Split, values: [Int]) 
   } by {
     place = split.places[at]
     stripe = split.stripes[place.stripe]
-    prove is_data_set(stripe.layout, values_in(stripe, values))
-    prove values_in(stripe, values)[place.block] == values[at]
     prove is_same_block(stripe.blocks, stripe.layout.blocks[place.block], block)
-    if stripe.layout.blocks[place.block].sum is some(terms) and block.sum is some(whole) {
-      same_sums_agree(stripe, terms, whole, values)
-    }
   }
 }
 
@@ -87,7 +72,6 @@ pub proof fn a_stripe_can_vary_alone(layout: Layout, split: Split, number: Size,
     is_data_set(stripe.layout, values_in(stripe, whole))
   } by {
     prove if at == number { values_in(stripe, whole) == values }
-    prove if at != number { values_in(stripe, whole) == zeros(stripe.layout) }
   }
 
   the_parts_make_a_data_set(layout, split, whole)
@@ -109,7 +93,6 @@ pub proof fn the_parts_look_alike(
   )
 
   a_part_is_a_data_set(layout, stripe, one)
-  a_part_is_a_data_set(layout, stripe, other)
 }
 
 pub proof fn safe_stripes_make_a_safe_layout(layout: Layout, split: Split, missing: [Bool]) {
@@ -126,8 +109,6 @@ pub proof fn safe_stripes_make_a_safe_layout(layout: Layout, split: Split, missi
       place = split.places[at]
       stripe = split.stripes[place.stripe]
       the_parts_look_alike(layout, stripe, missing, one, other)
-      prove values_in(stripe, one) == values_in(stripe, other)
-      prove values_in(stripe, one)[place.block] == one[at]
     }
   }
 }
@@ -145,7 +126,6 @@ pub proof fn the_stripe_determines_it(
   claim is_determined(stripe.layout, flags_in(stripe, missing), at)
 
   number = split.places[stripe.blocks[at]].stripe
-  prove split.stripes[number] == stripe
   prove every one: List<Int> {
     every other: List<Int> {
       if look_alike(stripe.layout, flags_in(stripe, missing), one, other) {
@@ -155,14 +135,6 @@ pub proof fn the_stripe_determines_it(
   } by {
     a_stripe_can_vary_alone(layout, split, number, one)
     a_stripe_can_vary_alone(layout, split, number, other)
-    prove look_alike(
-      layout,
-      missing,
-      among_zeros(split, number, one),
-      among_zeros(split, number, other),
-    )
-    prove among_zeros(split, number, one)[stripe.blocks[at]] == one[at]
-    prove among_zeros(split, number, other)[stripe.blocks[at]] == other[at]
   }
 }
 

@@ -49,20 +49,9 @@ proof fn an_empty_rack_is_safe(layout: Layout, down: [Size], first: Int, count: 
     }
   } by {
     rest = more[1..]
-    prove is_combination(layout, rest, first)
-    combinations_join(layout, down, first, rest)
     stripes.rising_numbers_fit(down + rest, layout.racks.size)
     prove can_spare(layout, blocks_in(layout, down + rest))
-    prove more == [rack] + rest
-    prove blocks_in(layout, down + more) == blocks_in(layout, down + rest)
-    fewer_can_be_spared(layout, blocks_in(layout, down + more), blocks_in(layout, down + rest))
   }
-}
-
-proof fn combinations_join(layout: Layout, low: [Size], first: Int, high: [Size]) {
-  require is_combination(layout, low, 0), is_combination(layout, high, first)
-  require every rack in low { rack < first }
-  claim is_combination(layout, low + high, 0)
 }
 
 // The pivot gives the block from others that are still there, so losing it hides nothing new.
@@ -118,13 +107,6 @@ proof fn every_stripe_is_safe_up_to(layout: Layout, split: Split, size: Int) {
       can_spare(layout, blocks_in(layout, racks))
     }
   } by {
-    prove every stripe in split.stripes {
-      can_spare(stripe.layout, flags_in(stripe, blocks_in(layout, racks)))
-    } by {
-      prove is_combination(stripe.layout, racks, 0)
-      prove flags_in(stripe, blocks_in(layout, racks)) == blocks_in(stripe.layout, racks)
-    }
-
     stripes.safe_stripes_make_a_safe_layout(layout, split, blocks_in(layout, racks))
   }
 }

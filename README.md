@@ -80,7 +80,7 @@ Run the recipes in order, since a later one may read what an earlier one rebuilt
 
 At its turn, each recipe fetches as few blocks as it can, and then reads as few as it can. If its search ran out of tries, the report says that there may be a cheaper one. Blocks that are cheap to rebuild go first, which doesn't always give the least traffic in total.
 
-A code of 10 + 4 blocks takes milliseconds, and all four million combinations of 4 racks in 100 take about 5 seconds. Recipes for very wide codes are slower: a rack of a 200 + 50 code takes half a minute, unless you lower `--tries`.
+A stripe is a group of blocks that share no sum with any other, and each is checked by itself. One stripe of 10 + 4 blocks takes milliseconds, and 10,000 of them a few seconds. The time goes to wide stripes: all four million combinations of 4 racks for a 96 + 4 code in 100 racks take about 5 seconds, and a rack's recipes for a 200 + 50 code take half a minute, unless you lower `--tries`.
 
 ## How far to trust it
 
@@ -91,7 +91,7 @@ A code of 10 + 4 blocks takes milliseconds, and all four million combinations of
 - The combination of racks that's called fatal loses data, and no smaller one does. If none is called fatal, no combination up to `--max-racks` loses any.
 - The summary has a true verdict for each of the file's failures, then for the racks as far as `--max-racks` or the fatal combination, and for nothing else.
 - Apart from `--help`, exit code 0 means that all of those are safe, and 1 that one of them loses data.
-- Planning a repair and looking for the fatal combination always end with an answer, as long as the prime is one, and memory and the stack don't run out.
+- Planning a repair and looking for the fatal combination always end with an answer, as long as the file's prime really is prime, and memory and the stack don't run out.
 
 The proofs take the claims of Stet's own libraries as given.
 
@@ -100,9 +100,9 @@ The proofs take the claims of Stet's own libraries as given.
 **Only tested:**
 - Reading the options and the file, and the test for a prime. A failure is proved to keep every name that's looked up for it, but that those are the names on its line is only tested.
 - The order of repair, and which of several smallest fatal combinations is shown.
-- That a search with enough tries isn't marked as having run out.
+- That a search with enough tries isn't marked as having run out, and how long a run takes.
 - Adding up the traffic.
 - The report's text, including the summary's, and that all of it is printed.
 - That good input is accepted, and when the exit code is 2 or 3.
 
-The tests compare small random layouts with a model that lists every possible data set, from the file's text through to the printed verdicts and the exit code. A script, which needs python3, replays the printed reports for layouts of up to 1,104 blocks.
+The tests compare small random layouts with a model that lists every possible data set, from the file's text through to the printed verdicts and the exit code. Two scripts need python3. One replays the printed reports for layouts of up to 1,104 blocks, and the other times layouts of many stripes.

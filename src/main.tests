@@ -1,5 +1,6 @@
 // These tests run the real main on a simulated machine.
 import random
+import sim
 import server/scenarios { CommandResult, run_command, start_command }
 import ./model
 
@@ -119,6 +120,173 @@ test "a rack that's fatal by itself still gets recipes for what can be saved" wi
     """
   with_tool(() => {
     expect run_command("-", input: input) == CommandResult { exit_code: 1, stdout }
+  })
+}
+
+// Stripes of 4 + 2 blocks, which survive any one rack, and are all lost with r1 and r2.
+fn small_stripes(count: Int) -> Text {
+  var file = "prime 257\nracks r1 r2 r3\n"
+  for n in 1..=count {
+    file.add("data a{n} b{n} in r1\ndata c{n} d{n} in r2\n")
+    file.add("parity p{n} in r3 = a{n} + b{n} + c{n} + d{n}\n")
+    file.add("parity q{n} in r3 = a{n} + 2*b{n} + 3*c{n} + 4*d{n}\n")
+  }
+
+  file
+}
+
+test "each stripe that's lost has its own data sets" with scenarios {
+  input = small_stripes(2)
+  stdout = """
+    8 data blocks and 4 parity blocks in 3 racks. All sums are modulo 257.
+
+    Smallest fatal combination (racks r1, r2): LOSES DATA
+      Lost: a1, b1, c1, d1, a2, b2, c2, d2
+      The survivors can't tell these data sets apart:
+        every block = 0
+        a1 = 1, b1 = 255, c1 = 1, every other block = 0
+        a1 = 2, b1 = 254, d1 = 1, every other block = 0
+        a2 = 1, b2 = 255, c2 = 1, every other block = 0
+        a2 = 2, b2 = 254, d2 = 1, every other block = 0
+
+    Summary
+      safe        any 1 of the 3 racks
+      LOSES DATA  racks r1, r2
+    Nothing is claimed about any other failure.
+
+    """
+  with_tool(() => {
+    expect run_command("-", input: input) == CommandResult { exit_code: 1, stdout }
+  })
+}
+
+test "data sets go stripe by stripe, and lost blocks in the order that they were declared"
+    with scenarios {
+  input = """
+    prime 7
+    racks east west
+    data a x b y c in east
+    parity q in west = x + 2*y
+    parity p in west = a + b + c
+    """
+  stdout = """
+    5 data blocks and 2 parity blocks in 2 racks. All sums are modulo 7.
+
+    Smallest fatal combination (rack east): LOSES DATA
+      Lost: a, x, b, y, c
+      The survivors can't tell these data sets apart:
+        every block = 0
+        a = 6, b = 1, every other block = 0
+        a = 6, c = 1, every other block = 0
+        x = 5, y = 1, every other block = 0
+
+    Summary
+      LOSES DATA  rack east
+    Nothing is claimed about any other failure.
+
+    """
+  with_tool(() => {
+    expect run_command("-", input: input) == CommandResult { exit_code: 1, stdout }
+  })
+}
+
+test "one stripe is lost while another is rebuilt, and a third is untouched" with scenarios {
+  input = """
+    prime 5
+    racks r1 r2 r3
+    data a b in r1
+    data c in r3
+    parity pa in r2 = 2*a
+    parity pb in r2 = b
+    parity pc in r2 = c
+    failure storm = r1 pb
+    """
+  stdout = """
+    3 data blocks and 3 parity blocks in 3 racks. All sums are modulo 5.
+
+    Failure storm (rack r1, block pb): LOSES DATA
+      1. a = -2*pa
+         in rack r1, which fetches pa
+      Traffic: 1 block across racks, 0 reads within a rack
+        r2 -> r1: 1
+      Lost: b, pb
+      The survivors can't tell these data sets apart:
+        every block = 0
+        b = 1, pb = 1, every other block = 0
+
+    Summary
+      LOSES DATA  failure storm
+    Nothing is claimed about any other failure.
+
+    """
+  with_tool(() => {
+    expect run_command("- --max-racks 0", input: input) == CommandResult { exit_code: 1, stdout }
+  })
+}
+
+test "a data set that changes every block says nothing of any other" with scenarios {
+  input = """
+    prime 2
+    racks east west
+    data a in east
+    parity p in west = a
+    """
+  stdout = """
+    1 data block and 1 parity block in 2 racks. All sums are modulo 2.
+
+    Smallest fatal combination (racks east, west): LOSES DATA
+      Lost: a, p
+      The survivors can't tell these data sets apart:
+        every block = 0
+        a = 1, p = 1
+
+    Summary
+      safe        any 1 of the 2 racks
+      LOSES DATA  racks east, west
+    Nothing is claimed about any other failure.
+
+    """
+  with_tool(() => {
+    expect run_command("-", input: input) == CommandResult { exit_code: 1, stdout }
+  })
+}
+
+test "data with no parity has a data set for each block" with scenarios {
+  input = """
+    prime 3
+    racks spare full
+    data a b c in full
+    """
+  stdout = """
+    3 data blocks and 0 parity blocks in 2 racks. All sums are modulo 3.
+
+    Smallest fatal combination (rack full): LOSES DATA
+      Lost: a, b, c
+      The survivors can't tell these data sets apart:
+        every block = 0
+        a = 1, every other block = 0
+        b = 1, every other block = 0
+        c = 1, every other block = 0
+
+    Summary
+      LOSES DATA  rack full
+    Nothing is claimed about any other failure.
+
+    """
+  with_tool(() => {
+    expect run_command("-", input: input) == CommandResult { exit_code: 1, stdout }
+  })
+}
+
+// All the bytes that it takes to report a loss, even those that are freed, so the peak is no more.
+fn bytes_to_report(arguments: Str, input: Str) -> Int {
+  sim.bytes_allocated(() => { expect run_command(arguments, input: input).exit_code == 1 })
+}
+
+// That's 300 MB for 10,000 of them.
+test "a lost stripe of 4 + 2 blocks takes less than 30 KB" with scenarios {
+  with_tool(() => {
+    expect bytes_to_report("-", small_stripes(1000)) < 30_000_000
   })
 }
 

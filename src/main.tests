@@ -290,6 +290,23 @@ test "a lost stripe of 4 + 2 blocks takes less than 30 KB" with scenarios {
   })
 }
 
+test "twice the stripes take about twice the memory, whatever their shape" (seed: u64)
+    with scenarios {
+  var rng = random.new(seed)
+  shape = model.random_layout(edit rng)
+  failure = model.random_failure(edit rng, shape, "f")
+  take_turns = rng.chance(0.5)
+
+  with_tool(() => {
+    bytes = [256, 512].map(count => {
+      (layout, listed) = model.copies(shape, failure, count, take_turns)
+      bytes_to_report("- --max-racks {shape.racks.size}", model.file_for(layout, [listed]))
+    })
+
+    expect F64(bytes[1]) < 2.25 * F64(bytes[0])
+  })
+}
+
 fn summary_in(stdout: Str) -> Text {
   (_, some(summary)) = stdout.cut_text("\nSummary\n") else panic("there's no summary")
   summary.trim_suffix("Nothing is claimed about any other failure.\n")

@@ -66,6 +66,29 @@ fn random_positions(edit rng: Rng, count: Size, share: F64) -> List<Size> {
   positions
 }
 
+// Many copies of a layout in the same racks, and a failure that does the same to each. The copies
+// either follow one another, or take turns to declare a block.
+pub fn copies(
+  layout: Layout,
+  failure: Failure,
+  count: Size,
+  take_turns: Bool,
+) -> (Layout, Failure) {
+  (copy_step, block_step) = if take_turns { (1, count) } else { (layout.blocks.size, 1) }
+  var blocks = List.filled(count * layout.blocks.size, layout.blocks[0]), failed = List<Size>()
+  for number in 0..count {
+    places = List.filled_by(layout.blocks.size, at => Size(number * copy_step + at * block_step))
+    for at, block in layout.blocks {
+      sum = block.sum.map(terms => terms.map(term => Term { ..term, block: places[term.block] }))
+      blocks[places[at]] = Block { name: "{block.name}.{number}", rack: block.rack, sum }
+    }
+
+    failed += failure.blocks.map(block => places[block])
+  }
+
+  (Layout { ..layout, blocks }, Failure { ..failure, blocks: failed })
+}
+
 // The layout file that a user would write.
 pub fn file_for(layout: Layout, failures: [Failure]) -> Text {
   var out = "prime {layout.prime}\nracks {layout.racks.join(" ")}\n"

@@ -82,10 +82,10 @@ fn ranks_of(stripe: Stripe, recipes: [Recipe]) -> List<Rank> {
   proved require are_for(stripe.layout, recipes) and stripe.blocks.size == stripe.layout.blocks.size
   claim result.size == recipes.size
 
+  fetches = traffic.fetches(stripe.layout, recipes)
   List.filled_by(recipes.size, step => {
     recipe = recipes[step]
-    fetches = traffic.fetches(stripe.layout, recipes[..step], recipe)
-    (Cost { fetches: fetches.size, reads: recipe.terms.size }, stripe.blocks[recipe.block])
+    (Cost { fetches: fetches[step].size, reads: recipe.terms.size }, stripe.blocks[recipe.block])
   })
 }
 

@@ -30,17 +30,17 @@ pub fn of_smallest_fatal(layout: Layout, racks: [Size], plan: Plan) -> Text {
 
 fn of_plan(layout: Layout, plan: Plan) -> Text {
   var out: Text = if plan.loses_data() { "LOSES DATA\n" } else { "loses nothing\n" }
-  for step, recipe in plan.recipes { out.add(of_recipe(layout, plan.recipes[..step], recipe)) }
+  fetches = traffic.fetches(layout, plan.recipes)
+  for step, recipe in plan.recipes { out.add(of_recipe(layout, step, recipe, fetches[step])) }
   if not plan.recipes.is_empty() { out.add(of_traffic(layout, plan.recipes)) }
   if plan.loses_data() { out.add(of_loss(layout, plan.loss)) }
   out
 }
 
-fn of_recipe(layout: Layout, earlier: [Recipe], recipe: Recipe) -> Text {
+fn of_recipe(layout: Layout, step: Size, recipe: Recipe, fetches: [Size]) -> Text {
   block = layout.blocks[recipe.block]
-  fetches = traffic.fetches(layout, earlier, recipe)
   fetched: Text = if fetches.is_empty() { "nothing" } else { block_names(layout, fetches) }
-  var out = "  {earlier.size + 1}. {block.name} = {of_sum(layout, recipe.terms)}\n"
+  var out = "  {step + 1}. {block.name} = {of_sum(layout, recipe.terms)}\n"
   out.add("     in rack {layout.racks[block.rack]}, which fetches {fetched}\n")
   if not recipe.is_cheapest {
     out.add("     (exact, but more --tries may find a cheaper one)\n")

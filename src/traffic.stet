@@ -36,16 +36,44 @@ pub fn at_hand(layout: Layout, earlier: [Recipe], rack: Size) -> List<Bool> {
   is_at_hand
 }
 
-// The blocks that a recipe has to fetch from other racks.
-pub fn fetches(layout: Layout, earlier: [Recipe], recipe: Recipe) -> List<Size> {
-  claim every block: Size {
-    result.has(block)
-      == (does_read(recipe, block)
-        and not is_held(layout, earlier, layout.blocks[recipe.block].rack, block))
+// The recipe reads this block, and its rack doesn't hold it yet.
+pub spec fn does_fetch(layout: Layout, earlier: [Recipe], recipe: Recipe, block: Int) -> Bool {
+  rebuilt = layout.blocks.get(recipe.block) else return false
+  does_read(recipe, block) and not is_held(layout, earlier, rebuilt.rack, block)
+}
+
+// For each recipe in turn, the blocks that it has to fetch from other racks.
+pub fn fetches(layout: Layout, recipes: [Recipe]) -> List<List<Size>> {
+  claim result.size == recipes.size and every step, recipe in recipes {
+    every block: Size {
+      result[step].has(block) == does_fetch(layout, recipes[..step], recipe, block)
+    }
   }
 
-  is_at_hand = at_hand(layout, earlier, layout.blocks[recipe.block].rack)
-  recipe.terms.map(term => term.block).filter(block => not is_at_hand[block])
+  var fetched = List<List<Size>>(), kept = Set<(Size, Size)>()
+  for step, recipe in recipes {
+    invariant fetched.size == step and every done in 0..step {
+      every block: Size {
+        fetched[done].has(block) == does_fetch(layout, recipes[..done], recipes[done], block)
+      }
+    }
+
+    invariant every rack: Size {
+      every block: Size {
+        is_held(layout, recipes[..step], rack, block)
+          == (layout.blocks.get(block)?.rack == rack or kept.has((rack, block)))
+      }
+    }
+
+    rack = layout.blocks[recipe.block].rack
+    needed = recipe.terms
+      .map(term => term.block)
+      .filter(block => layout.blocks[block].rack != rack and not kept.has((rack, block)))
+    kept.extend(needed.map(block => (rack, block)))
+    fetched.push(needed)
+  }
+
+  fetched
 }
 
 // How many blocks one rack sends to another.
@@ -53,9 +81,9 @@ pub data Flow { from: Size, to: Size, blocks: Int }
 
 pub fn flows(layout: Layout, recipes: [Recipe]) -> List<Flow> {
   var counts = Map<(Size, Size), Int>()
-  for step, recipe in recipes {
-    for block in fetches(layout, recipes[..step], recipe) {
-      counts.increment((layout.blocks[block].rack, layout.blocks[recipe.block].rack))
+  for step, fetched in fetches(layout, recipes) {
+    for block in fetched {
+      counts.increment((layout.blocks[block].rack, layout.blocks[recipes[step].block].rack))
     }
   }
 

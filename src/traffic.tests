@@ -16,9 +16,7 @@ test "a block crosses once to each rack that reads it" {
 
   // a from c, d and f; then b from a, d and g; then e from a and f.
   recipes = [reading(0, [2, 3, 5]), reading(1, [0, 3, 6]), reading(4, [0, 5])]
-  expect fetches(layout, [], recipes[0]) == [3, 5]
-  expect fetches(layout, recipes[..1], recipes[1]) == [6]
-  expect fetches(layout, recipes[..2], recipes[2]) == [0, 5]
+  expect fetches(layout, recipes) == [[3, 5], [6], [0, 5]]
   expect flows(layout, recipes) == [
     Flow { from: 1, to: 0, blocks: 1 },
     Flow { from: 2, to: 0, blocks: 2 },

@@ -2,24 +2,27 @@
 import ./equations { Pivot, Reduced, is_reduced, is_solution, left_side, one_at, solves }
 import ./layout { Layout, is_data_set, look_alike, zeros }
 import ./modular
+import ./sparse { Sparse, in_full, is_tidy, value_at }
 
 part proofs/loss
 
 pub data Loss {
   blocks: List<Size>,
-  lookalikes: List<List<Int>>,  // data sets that differ only in those blocks
+  lookalikes: List<Sparse>,  // data sets that differ only in those blocks
 }
 
-pub spec fn two_differ_at(sets: [List<Int>], block: Int) -> Bool {
-  any other in sets { other.get(block) != sets[0].get(block) }
+pub spec fn two_differ_at(sets: [Sparse], block: Int) -> Bool {
+  any other in sets { value_at(other, block) != value_at(sets[0], block) }
 }
 
 // The lookalikes are real data sets, starting with the zeros. No block that's left tells them
 // apart, and each lost one would.
 pub spec fn is_shown(layout: Layout, loss: Loss) -> Bool {
-  loss.lookalikes.first() == zeros(layout)
+  loss.lookalikes.first() is some([])
     and (every block in loss.blocks { block < layout.blocks.size })
-    and (every values in loss.lookalikes { is_data_set(layout, values) })
+    and (every set in loss.lookalikes {
+      is_tidy(layout, set) and is_data_set(layout, in_full(layout, set))
+    })
     and every block in 0..layout.blocks.size {
       two_differ_at(loss.lookalikes, block) == loss.blocks.has(block)
     }
@@ -41,19 +44,26 @@ pub fn declare(layout: Layout, unknown: [Bool], reduced: Reduced) -> Loss {
   claim is_shown(layout, result)
   claim every block: Size { result.blocks.has(block) == (unknown.get(block) == true) }
 
-  var blocks = List<Size>(), lookalikes: List<List<Int>> = [List.filled(unknown.size, 0)]
+  var blocks = List<Size>(), lookalikes: List<Sparse> = [[]]
+  var varies = List.filled(unknown.size, false)
   for block, is_unknown in unknown {
     invariant every at: Size { blocks.has(at) == (at < block and unknown[at]) }
-    invariant every values in lookalikes { look_alike(layout, unknown, values, zeros(layout)) }
+    invariant lookalikes.first() is some([]) and every set in lookalikes {
+      is_tidy(layout, set) and look_alike(layout, unknown, in_full(layout, set), zeros(layout))
+    }
+
+    invariant every at, is_varied in varies { is_varied == two_differ_at(lookalikes, at) }
     invariant every at in 0..block {
       if unknown[at] { two_differ_at(lookalikes, at) }
     }
 
     if not is_unknown { continue }
     blocks.push(block)
-    if not varies(lookalikes, block) {
-      lookalikes.push(lookalike_of_zeros(layout, reduced, unknown, block))
-    }
+    if varies[block] { continue }
+
+    values = lookalike_of_zeros(layout, reduced, unknown, block)
+    varies = List.filled_by(values.size, at => varies[at] or values[at] != 0)
+    lookalikes.push(sparse.of(layout, values))
   }
 
   Loss { blocks, lookalikes }
@@ -93,10 +103,4 @@ fn free_unknown_behind(pivots: [Pivot], unknown: [Bool], block: Size) -> Size {
   }
 
   panic("a block that can be rebuilt was left unknown")
-}
-
-fn varies(sets: [List<Int>], block: Size) -> Bool {
-  claim result == two_differ_at(sets, block)
-
-  sets.any(other => other.get(block) != sets[0].get(block))
 }

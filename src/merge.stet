@@ -7,6 +7,7 @@ import ./repair {
   Plan, are_as_cheap_as_marked, can_run_in_order, could_rebuild, has_no_cheaper, is_available,
   is_plan_for, is_rebuilt, read_by, unknown_after,
 }
+import ./sparse { Entry, Sparse, in_full, is_tidy, value_at }
 import ./stripes {
   Split, Stripe, among_zeros, flags_in, is_same_sum, is_split, is_stripe_of, values_in,
 }
@@ -126,16 +127,16 @@ fn merge_losses(layout: Layout, split: Split, losses: [Loss]) -> Loss {
     result.blocks.has(block) == losses[place.stripe].blocks.has(place.block)
   }
 
-  var lookalikes: List<List<Int>> = [List.filled(layout.blocks.size, 0)]
+  var lookalikes: List<Sparse> = [[]]
   for number, lost in losses {
     invariant are_merged(layout, split, losses, lookalikes, number, 1)
 
     for at in 1..lost.lookalikes.size {
       invariant are_merged(layout, split, losses, lookalikes, number, at)
 
-      values = split.spread(number, lost.lookalikes[at])
-      proof one_more_is_merged(layout, split, losses, lookalikes, number, at, values)
-      lookalikes.push(values)
+      set = set_in_whole(split.stripes[number], lost.lookalikes[at])
+      proof one_more_is_merged(layout, split, losses, lookalikes, number, at, set)
+      lookalikes.push(set)
     }
   }
 
@@ -150,4 +151,12 @@ fn merge_losses(layout: Layout, split: Split, losses: [Loss]) -> Loss {
   }
 
   Loss { blocks, lookalikes }
+}
+
+// A stripe's data set, in the numbers of the whole layout.
+fn set_in_whole(stripe: Stripe, inside: [Entry]) -> Sparse {
+  proved require every entry in inside { entry.block < stripe.blocks.size }
+  claim is_same_set(stripe, inside, result)
+
+  inside.map(entry => Entry { ..entry, block: stripe.blocks[entry.block] })
 }

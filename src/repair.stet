@@ -8,6 +8,7 @@ import ./loss { Loss }
 import ./merge
 import ./modular
 import ./recipe { Recipe, are_for, does_read, is_exact }
+import ./sparse
 import ./stripes { flags_in }
 import ./traffic
 

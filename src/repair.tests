@@ -44,7 +44,12 @@ test "a plan rebuilds what the survivors determine, and shows the rest to be los
     expect stored == List.filled_by(values.size, at => if can_know[at] { values[at] } else { -1 })
   }
 
-  lookalikes = planned.loss.lookalikes
+  lookalikes = planned.loss.lookalikes.map(set => {
+    var values = List.filled(missing.size, 0)
+    for entry in set { values[entry.block] = entry.value }
+    values
+  })
+
   expect lookalikes.all(values => sets.has(values))
   for block, is_known in can_know {
     expect planned.loss.blocks.has(block) == not is_known
@@ -158,6 +163,10 @@ test "each step rebuilds the cheapest block, and the first of those that tie" (s
   }
 }
 
+fn sorted_sets(lost: Loss) -> List<List<(Size, Int)>> {
+  lost.lookalikes.map(set => set.map(entry => (entry.block, entry.value))).sorted()
+}
+
 test "planning stripe by stripe gives what planning them all at once would" (seed: u64) {
   var rng = random.new(seed)
   layout = model.random_stripes(edit rng, 16)
@@ -166,5 +175,5 @@ test "planning stripe by stripe gives what planning them all at once would" (see
   at_once = plan_stripe(layout, missing, 10_000)
 
   expect planned.recipes == at_once.recipes and planned.loss.blocks == at_once.loss.blocks
-  expect planned.loss.lookalikes.sorted() == at_once.loss.lookalikes.sorted()
+  expect sorted_sets(planned.loss) == sorted_sets(at_once.loss)
 }

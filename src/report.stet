@@ -4,6 +4,7 @@ import ./layout { Failure, Layout, Term, taken_out }
 import ./loss { Loss }
 import ./recipe { Recipe }
 import ./repair { Plan, is_plan_for }
+import ./sparse { Entry }
 import ./sweep { blocks_in }
 import ./traffic
 
@@ -86,18 +87,15 @@ fn of_sum(layout: Layout, terms: [Term]) -> Text {
 fn of_loss(layout: Layout, loss: Loss) -> Text {
   var out = "  Lost: {block_names(layout, loss.blocks)}\n"
   out.add("  The survivors can't tell these data sets apart:\n")
-  for values in loss.lookalikes { out.add("    {of_data_set(layout, values)}\n") }
+  for set in loss.lookalikes { out.add("    {of_data_set(layout, set)}\n") }
   out
 }
 
-fn of_data_set(layout: Layout, values: [Int]) -> Text {
-  var parts = List<Text>()
-  for block, value in values {
-    if value != 0 { parts.push("{layout.blocks[block].name} = {value}") }
-  }
+fn of_data_set(layout: Layout, entries: [Entry]) -> Text {
+  if entries.is_empty() { return "every block = 0" }
 
-  if parts.is_empty() { return "every block = 0" }
-  if parts.size < values.size { parts.push("every other block = 0") }
+  var parts = entries.map(entry => "{layout.blocks[entry.block].name} = {entry.value}")
+  if parts.size < layout.blocks.size { parts.push("every other block = 0") }
   parts.join(", ")
 }
 

@@ -35,13 +35,6 @@ pub spec fn among_zeros(split: Split, stripe: Int, values: [Int]) -> [Int] {
   split.places.map(place => if place.stripe == stripe { values.get(place.block) else 0 } else { 0 })
 }
 
-pub fn Split.spread(self, stripe: Size, values: [Int]) -> List<Int> {
-  proved require every place in @places { place.stripe != stripe or place.block < values.size }
-  claim result == among_zeros(self, stripe, values)
-
-  @places.map(place => if place.stripe == stripe { values[place.block] } else { 0 })
-}
-
 // They're the same sum, in the numbers of a stripe with these blocks and in those of the whole.
 pub spec fn is_same_sum(blocks: [Size], inside: [Term], whole: [Term]) -> Bool {
   inside.size == whole.size and every at in 0..inside.size {

@@ -243,22 +243,51 @@ proof fn a_part_fetches_no_more(
   }
 }
 
+spec fn is_same_set(stripe: Stripe, inside: [Entry], whole: [Entry]) -> Bool {
+  inside.size == whole.size and every at in 0..inside.size {
+    inside[at].value == whole[at].value and stripe.blocks.get(inside[at].block) == whole[at].block
+  }
+}
+
+proof fn the_other_stripes_are_zero(
+  layout: Layout,
+  split: Split,
+  number: Size,
+  inside: [Entry],
+  whole: [Entry],
+) {
+  require is_split(layout, split), number < split.stripes.size
+
+  spec stripe = split.stripes[number]
+
+  require is_tidy(stripe.layout, inside), is_same_set(stripe, inside, whole)
+
+  claim is_tidy(layout, whole)
+  claim in_full(layout, whole) == among_zeros(split, number, in_full(stripe.layout, inside))
+
+  prove every block, place in split.places {
+    value_at(whole, block) == if place.stripe == number { value_at(inside, place.block) } else { 0 }
+  }
+}
+
 // The lookalikes stand for those of the stripes before `number`, and the first `count` of its own.
 spec fn are_merged(
   layout: Layout,
   split: Split,
   losses: [Loss],
-  lookalikes: [List<Int>],
+  lookalikes: [Sparse],
   number: Int,
   count: Int,
 ) -> Bool {
-  lookalikes.first() == zeros(layout)
-    and (every values in lookalikes { is_data_set(layout, values) })
+  lookalikes.first() is some([])
+    and (every set in lookalikes {
+      is_tidy(layout, set) and is_data_set(layout, in_full(layout, set))
+    })
     and every block, place in split.places {
       losses.get(place.stripe) is some(own)
-        and two_differ_at(lookalikes, block) == any at, values in own.lookalikes {
+        and two_differ_at(lookalikes, block) == any at, set in own.lookalikes {
           (place.stripe < number or (place.stripe == number and at < count))
-            and values.get(place.block) != 0
+            and value_at(set, place.block) != 0
         }
     }
 }
@@ -267,17 +296,24 @@ proof fn one_more_is_merged(
   layout: Layout,
   split: Split,
   losses: [Loss],
-  lookalikes: [List<Int>],
+  lookalikes: [Sparse],
   number: Size,
   at: Size,
-  values: List<Int>,
+  set: Sparse,
 ) {
   require is_split(layout, split), losses.size == split.stripes.size, number < losses.size
   require is_shown(split.stripes[number].layout, losses[number]),
     at < losses[number].lookalikes.size
-  require values == among_zeros(split, number, losses[number].lookalikes[at])
+  require is_same_set(split.stripes[number], losses[number].lookalikes[at], set)
   require are_merged(layout, split, losses, lookalikes, number, at)
-  claim are_merged(layout, split, losses, lookalikes + [values], number, at + 1)
+  claim are_merged(layout, split, losses, lookalikes + [set], number, at + 1)
 
-  stripes.a_stripe_can_vary_alone(layout, split, number, losses[number].lookalikes[at])
+  inside = losses[number].lookalikes[at]
+  the_other_stripes_are_zero(layout, split, number, inside, set)
+  stripes.a_stripe_can_vary_alone(
+    layout,
+    split,
+    number,
+    in_full(split.stripes[number].layout, inside),
+  )
 }

@@ -30,8 +30,8 @@ proof fn a_plan_saves_all_that_can_be(layout: Layout, missing: [Bool], planned: 
   claim can_spare(layout, missing) == planned.loss.blocks.is_empty()
 
   the_rebuilt_are_determined(layout, missing, planned, planned.recipes.size)
-  prove every values in planned.loss.lookalikes {
-    look_alike(layout, missing, values, planned.loss.lookalikes[0])
+  prove every set in planned.loss.lookalikes {
+    look_alike(layout, missing, sparse.in_full(layout, set), zeros(layout))
   }
 
   if planned.loss.blocks.first() is some(lost) { prove not is_determined(layout, missing, lost) }

@@ -62,6 +62,28 @@ def check_mix():
     assert f"any {min_parities} of the {rack_count} racks" in together
 
 
+def check_all_lost(count):
+    """Two racks take all the data of every stripe, and each stripe gets its own evidence."""
+    lines, lost, sets = [], [], ["every block = 0"]
+    for n in range(1, count + 1):
+        lines += [
+            f"data a{n} b{n} in r0",
+            f"data c{n} d{n} in r1",
+            f"parity p{n} in r2 = a{n} + b{n} + c{n} + d{n}",
+            f"parity q{n} in r2 = a{n} + 2*b{n} + 3*c{n} + 4*d{n}",
+        ]
+        lost += [f"{name}{n}" for name in "abcd"]
+        sets.append(f"a{n} = 1, b{n} = 255, c{n} = 1, every other block = 0")
+        sets.append(f"a{n} = 2, b{n} = 254, d{n} = 1, every other block = 0")
+
+    assert run(lines, rack_count=3, max_racks=2).split("\n\n")[2].splitlines() == [
+        "Smallest fatal combination (racks r0, r1): LOSES DATA",
+        f"  Lost: {', '.join(lost)}",
+        "  The survivors can't tell these data sets apart:",
+        *(f"    {each}" for each in sets),
+    ]
+
+
 random.seed(1)
 for _ in range(8):
     check_mix()
@@ -70,3 +92,7 @@ assert "Traffic: 1,000 blocks across" in run_alike(100, 10, 4, rack_count=14, ma
 assert "Traffic: 1,000 blocks across" in run_alike(1000, 1, 2, rack_count=3, max_racks=2)
 assert "any 4 of the 100 racks" in run_alike(100, 10, 4, rack_count=100, max_racks=4)
 assert "any 4 of the 300 racks" in run_alike(1, 10, 4, rack_count=300, max_racks=5)
+
+check_all_lost(10_000)
+no_parity = run([f"data d{n} in r0" for n in range(40_000)], rack_count=1, max_racks=0)
+assert re.findall(r"d(\d+) = 1, every other", no_parity) == [str(n) for n in range(40_000)]

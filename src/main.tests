@@ -385,6 +385,21 @@ test "a search that stops early says so" with scenarios {
   })
 }
 
+test "the help is printed in full, with exit code 0" with scenarios {
+  stdout = """
+    usage: rackcheck [options] LAYOUT
+    Checks a storage layout against failures, and prints how to rebuild each block that can be.
+    Exits with 1 if a failure that it checked loses data.
+      --max-racks N  check every combination of up to N racks (at least 0) (2 by default)
+      --tries N      how many cheaper recipes to try for each block (at least 0) (100000 by default)
+      -h, --help
+
+    """
+  with_tool(() => {
+    expect run_command(each("--help", "-h", "mild --help")) == CommandResult { stdout }
+  })
+}
+
 test "the options' defaults are those in README.md" with scenarios {
   with_tool(() => {
     help = run_command("--help").stdout
@@ -416,9 +431,9 @@ test "a failure after a comment that ends with a lone CR isn't passed over" with
   })
 }
 
-test "a report that can't be written gets exit code 3" with scenarios {
+test "a report or help that can't be written gets exit code 3" with scenarios {
   with_tool(() => {
-    process = start_command("mild")
+    process = start_command(each("mild", "--help", "-h", "mild --help"))
     process.close_output()
     expect process.wait_for_exit(1m) == 3
   })

@@ -37,3 +37,12 @@ expect_text err 'no such file or folder'
 
 expect_exit 0 "$PROGRAM" --help
 expect_text out usage
+
+to_full_disk() { "$PROGRAM" "$@" > /dev/full; }
+
+if [ -c /dev/full ]; then
+  for argument in mirror --help -h; do
+    expect_exit 3 to_full_disk "$argument"
+    expect_text err 'the output is incomplete'
+  done
+fi

@@ -85,6 +85,16 @@ fn report_error(exit_code: u8, message: Str) -> u8 {
   io.report(exit_code, "rackcheck: {system.unquoted_line(message)}")
 }
 
+fn report_lost_output(reason: io.Error) -> u8 {
+  report_error(3, "the output is incomplete: {reason}")
+}
+
+// If cli printed the help and that failed, the exit code wouldn't be ours to choose.
+fn print_help(lines: [LogLine]) -> u8 {
+  io.write_stdout(lines.map(line => "{line}\n").join("")) catch e { return report_lost_output(e) }
+  0
+}
+
 fn main() -> u8 {
   // Once the file is read, 0 means that all that was asked about is safe, and 1 that it isn't.
   claim every cli.read<Options>(_, _, _, _, _) returned asked {
@@ -100,7 +110,10 @@ fn main() -> u8 {
   claim if check_and_print returned _ { result <= 1 }
   claim if read_description failed _ { result == 2 }
 
-  options = cli.read<Options>("rackcheck") catch e { return cli.report(e) }
+  options = cli.read<Options>("rackcheck", prints_help: false) catch e {
+    return if e.reason is :help { print_help(e.help) } else { cli.report(e) }
+  }
+
   description = read_description(options.layout) catch e {
     return match e {
       Mistake(mistake) => report_error(2, mistake.message)
@@ -112,9 +125,6 @@ fn main() -> u8 {
     return report_error(2, "nothing to check: the layout lists no failure, and --max-racks is 0")
   }
 
-  loses_data = check_and_print(description, options) catch e {
-    return report_error(3, "the output is incomplete: {e}")
-  }
-
+  loses_data = check_and_print(description, options) catch e { return report_lost_output(e) }
   if loses_data { 1 } else { 0 }
 }

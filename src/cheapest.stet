@@ -168,7 +168,6 @@ fn Search.explore(
     layout, goal, equation, spares, branch, kept.is_kept, @best_cost,
   )
   for done, read in reads {
-    invariant holds(layout, @best) and @knows_cost(goal)
     invariant @best_cost.pair() <= cost.pair() and @best_cost.pair() <= (old @best_cost).pair()
     invariant is_priced(kept, goal)
       and are_left(reads, done, reads_of(equation, goal.block), kept.is_kept)

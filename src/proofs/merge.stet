@@ -72,24 +72,6 @@ proof fn all_stay_in_step(
     taken.with_item_at(number, taken[number] + 1),
     whole + [next],
   )
-
-  own = split.stripes[number]
-  inside = parts[number].recipes
-  its_stripe_stays_in_step(layout, own, inside[..taken[number]], whole, inside[taken[number]], next)
-}
-
-proof fn its_stripe_stays_in_step(
-  layout: Layout,
-  stripe: Stripe,
-  inside: [Recipe],
-  whole: [Recipe],
-  own: Recipe,
-  next: Recipe,
-) {
-  require is_stripe_of(layout, stripe),
-    is_in_step(layout, stripe, inside, whole),
-    is_same_recipe(stripe, own, next)
-  claim is_in_step(layout, stripe, inside + [own], whole + [next])
 }
 
 proof fn the_next_is_sound(
@@ -264,10 +246,6 @@ proof fn the_other_stripes_are_zero(
 
   claim is_tidy(layout, whole)
   claim in_full(layout, whole) == among_zeros(split, number, in_full(stripe.layout, inside))
-
-  prove every block, place in split.places {
-    value_at(whole, block) == if place.stripe == number { value_at(inside, place.block) } else { 0 }
-  }
 }
 
 // The lookalikes stand for those of the stripes before `number`, and the first `count` of its own.

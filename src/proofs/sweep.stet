@@ -50,7 +50,6 @@ proof fn an_empty_rack_is_safe(layout: Layout, down: [Size], first: Int, count: 
   } by {
     rest = more[1..]
     stripes.rising_numbers_fit(down + rest, layout.racks.size)
-    prove can_spare(layout, blocks_in(layout, down + rest))
   }
 }
 

@@ -1,12 +1,7 @@
 # Notes
 
 ## Open questions
-- **Where does a rebuilt block go?** SPEC.md doesn't say. It goes back to its own rack, or to a replacement in that rack's place, and traffic is counted to there.
-- **May a rack add up its own blocks and send just the sum?** Assumed not: whole blocks travel. A system that does send sums needs less traffic than is printed.
-- **How strong is "preferring reads within a rack"?** It comes first: a recipe takes any number of reads within the rack to save one block from crossing racks.
-- **Should the order of repair give the least traffic in total?** Assumed not: the cheapest block goes next, and the report doesn't say when another order would do better. With `a` and `p = a + c` in one rack, `c` and `q = a + b + 2*c` in a second, and `b` in a third, losing `a` and `c` takes 4 fetches where 3 would do. The best order would need a search over all of them.
-- **Should the report say when `--tries` ran out while settling the order?** It doesn't: only a recipe's own search is marked. With very few tries, a report can have no mark and still more traffic than the default gives. A mark would also appear on many large repairs whose order makes no difference.
-- **May parities be defined in a circle?** Assumed not: a parity sums blocks that are declared above it, which may be parities. So the data always fixes every parity.
+None.
 
 ## Rules that must always hold
 1. A recipe gives me back exactly the block that I lost, whatever my data was.
@@ -18,10 +13,11 @@
 7. A recipe doesn't bring more blocks across racks than it has to, unless I'm told that its search stopped early.
 8. A failure is checked with every rack and block that I listed for it.
 9. A check ends with exit code 0 only if nothing that I asked about loses data.
+10. For stripes of a given width, memory grows in step with their number, however many are lost.
 
 ## Other rules
 - Of several smallest fatal combinations, the first in the order that the racks were declared is shown.
-- The block that's cheapest to rebuild goes next, and of those that cost the same, the one that was declared first. The blocks of a stripe share `--tries` to find their costs, so if that runs out, the order follows the cheapest recipes found by then.
+- The block that's cheapest to rebuild goes next, and of those that cost the same, the one that was declared first. There's no search over orders. The blocks of a stripe share `--tries` to find their costs, so if that runs out, the order follows the cheapest recipes found by then, and the report has no mark for that.
 - A recipe's weights are printed as the values nearest to 0, so 256 modulo 257 is -1. A data set's values run from 0 to one below the prime.
 - The evidence of a loss starts with the all-zero data set. Each later set changes just one stripe, and a lost block that no earlier set did. Fewer sets might have been enough.
 - A block that's named twice in a sum has its weights added, and a weight may be 0 or above the prime.

@@ -58,9 +58,9 @@ And the report is:
 
 - `LAYOUT` is a file, or `-` for standard input.
 - `--max-racks` (2) checks every combination of up to N racks, smallest first, and stops at the first fatal one. With 0, only the file's failures are checked.
-- `--tries` (100000) limits the search for each block's cheapest recipe. It changes the time taken and the traffic, but never what can be rebuilt.
+- `--tries` (100000) limits the search for each block's cheapest recipe. It changes the time taken and the traffic, but never what can be rebuilt. It also limits the search for which block goes next, so a low `--tries` can cost traffic even where no recipe is marked as having run out.
 
-It exits with 0 if nothing that it checked loses data, 1 if something does, 2 for bad input or options, and 3 if the report couldn't be written.
+It exits with 0 if nothing that it checked loses data, 1 if something does, 2 for bad input or options, and 3 if the report or the help couldn't be written.
 
 ## The layout file
 
@@ -72,15 +72,19 @@ It exits with 0 if nothing that it checked loses data, 1 if something does, 2 fo
 | `parity p in west = a - 2*b` | Declares a parity, as a sum of data blocks or other parities. |
 | `failure storm = west a` | Racks and single blocks that go down together. |
 
-Declare a name above the lines that use it. A name is an ASCII letter, and then letters, digits, `_`, `.` or `-`, so put a space before a minus. Numbers are below 2^63. `#` starts a comment. Lines end with LF or CR LF, and any other line break between two pieces of text is refused, even in a comment.
+Declare a name above the lines that use it, so parities can't be defined in a circle. A name is an ASCII letter, and then letters, digits, `_`, `.` or `-`, so put a space before a minus. Numbers are below 2^63. `#` starts a comment. Lines end with LF or CR LF, and any other line break between two pieces of text is refused, even in a comment.
+
+The file has no end marker. One that's cut short, and still reads as a layout, is checked as it stands.
 
 ## Recipes and traffic
 
 Run the recipes in order, since a later one may read what an earlier one rebuilt. A block is rebuilt in its own rack, which fetches whole blocks from other racks, and keeps them for its later recipes. Traffic is counted in blocks.
 
-At its turn, each recipe fetches as few blocks as it can, and then reads as few as it can. If its search ran out of tries, the report says that there may be a cheaper one. Blocks that are cheap to rebuild go first, which doesn't always give the least traffic in total.
+At its turn, each recipe fetches as few blocks as it can, and then reads as few as it can, so one fetch outweighs any number of reads within a rack. If its search ran out of tries, the report says that there may be a cheaper one. Blocks that are cheap to rebuild go first, which doesn't always give the least traffic in total.
 
 A stripe is a group of blocks that share no sum with any other, and each is checked by itself. One stripe of 10 + 4 blocks takes milliseconds, and 10,000 of them a few seconds. The time goes to wide stripes: all four million combinations of 4 racks for a 96 + 4 code in 100 racks take about 5 seconds, and a rack's recipes for a 200 + 50 code take half a minute, unless you lower `--tries`.
+
+For stripes of a given width, memory grows in step with their number, however many are lost. Losing 10,000 stripes of 4 + 2 blocks takes about 22 MB, and 10,000 of 10 + 4 about 85 MB.
 
 ## How far to trust it
 
@@ -100,9 +104,9 @@ The proofs take the claims of Stet's own libraries as given.
 **Only tested:**
 - Reading the options and the file, and the test for a prime. A failure is proved to keep every name that's looked up for it, but that those are the names on its line is only tested.
 - The order of repair, and which of several smallest fatal combinations is shown.
-- That a search with enough tries isn't marked as having run out, and how long a run takes.
+- That a search with enough tries isn't marked as having run out, and the time and memory that a run takes.
 - Adding up the traffic.
 - The report's text, including the summary's, and that all of it is printed.
 - That good input is accepted, and when the exit code is 2 or 3.
 
-The tests compare small random layouts with a model that lists every possible data set, from the file's text through to the printed verdicts and the exit code. Two scripts need python3. One replays the printed reports for layouts of up to 1,104 blocks, and the other times layouts of many stripes.
+The tests compare small random layouts with a model that lists every possible data set, from the file's text through to the printed verdicts and the exit code. Another counts the bytes that are allocated as the stripes double. Two scripts need python3. One replays the printed reports for layouts of up to 1,104 blocks, and the other times layouts of many stripes, and checks the report when 10,000 are lost.

@@ -1,7 +1,7 @@
 # Notes
 
 ## Open questions
-None.
+- `--layout-after` "keeps the order of declaration". Within one failure's line, its racks, and then its blocks, stay in the order that the line first named them, as in a report's titles. Should they be sorted by where each was declared instead? The failure is the same either way.
 
 ## Rules that must always hold
 1. A recipe gives me back exactly the block that I lost, whatever my data was.
@@ -14,6 +14,9 @@ None.
 8. A failure is checked with every rack and block that I listed for it.
 9. A check ends with exit code 0 only if nothing that I asked about loses data.
 10. For stripes of a given width, memory grows in step with their number, however many are lost.
+11. With `--move`, while any rack is up, no recipe runs in a down rack or fetches from one.
+12. Moving never changes which blocks a failure loses, and the rules above hold for the new homes too.
+13. What I'm told about the next failure is true of the layout that `--layout-after` prints, which has the same blocks and equations as mine.
 
 ## Other rules
 - Of several smallest fatal combinations, the first in the order that the racks were declared is shown.
@@ -23,3 +26,7 @@ None.
 - A block that's named twice in a sum has its weights added, and a weight may be 0 or above the prime.
 - A rack and a block can't share a name, and nothing can be named `in`. A rack may be empty, and still counts in combinations.
 - A layout needs a data block. A run that would check nothing (no failures, and `--max-racks 0`) is refused, so that it can't pass for a safe one.
+- With `--move`, each block of a down rack that can be rebuilt gets a new home, in the order of declaration: the rack that's up with the fewest blocks of its stripe, then the fewest in all, then the first declared. The counts include failed blocks, and those moved so far. No other block moves, and none does if no rack is up.
+- A term puts its block in the parity's stripe even if its weight is 0, so it counts when homes are chosen.
+- With `--move`, a listed failure that takes down a rack, even an empty one, and loses nothing is followed by a check of the racks that are left, which counts toward the exit code.
+- `--layout-after` checks only the failure that it names, whatever the other options are. It exits with 1 if that loses data, and with 2 if there's none of that name. After a failure of single blocks, nothing has moved.

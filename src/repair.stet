@@ -122,6 +122,19 @@ pub fn plan(layout: Layout, missing: [Bool], tries: Int) -> Plan {
   whole
 }
 
+// For each block, whether it survived or can be rebuilt. That doesn't depend on what a recipe
+// costs, so this spends no tries.
+pub fn recoverable(layout: Layout, missing: [Bool]) -> List<Bool> {
+  require missing.size == layout.blocks.size
+  claim result.size == missing.size
+    and every block, is_saved in result { is_saved == is_determined(layout, missing, block) }
+
+  split = stripes.split(layout)
+  lost =
+    split.stripes.map(stripe => plan_stripe(stripe.layout, stripe.part_of(missing), 0).loss.blocks)
+  split.places.map(place => not lost[place.stripe].has(place.block))
+}
+
 // This is right for any layout, but each of its steps works through every equation.
 fn plan_stripe(layout: Layout, missing: [Bool], tries: Int) -> Plan {
   proved require missing.size == layout.blocks.size

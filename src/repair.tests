@@ -57,6 +57,21 @@ test "a plan rebuilds what the survivors determine, and shows the rest to be los
   }
 }
 
+test "just the blocks that the survivors determine are recoverable" (seed: u64) {
+  var rng = random.new(seed)
+  layout = if each(false, true) {
+    model.random_stripes(edit rng, 9)
+  } else {
+    model.random_layout(edit rng)
+  }
+
+  missing = layout.blocks.map(_ => rng.chance(0.4))
+  survives = missing.map(is_missing => not is_missing)
+  sets = model.all_data_sets(layout)
+  expect recoverable(layout, missing)
+    == List.filled_by(missing.size, block => model.determines(sets, survives, block))
+}
+
 fn reads(step: Recipe) -> List<Size> { step.terms.map(term => term.block) }
 
 test "three reads within the rack beat one from outside" {

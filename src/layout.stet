@@ -93,3 +93,22 @@ pub fn Layout.missing_after(self, failure: Failure) -> List<Bool> {
 
   List.filled_by(@blocks.size, at => failure.racks.has(@blocks[at].rack) or failure.blocks.has(at))
 }
+
+// They have the same blocks and sums, though a block may be in a different rack.
+pub spec fn has_same_equations(one: Layout, other: Layout) -> Bool {
+  one.prime == other.prime
+    and one.blocks.size == other.blocks.size
+    and every at, block in one.blocks {
+      other.blocks[at].name == block.name and other.blocks[at].sum == block.sum
+    }
+}
+
+// The same blocks in these racks. `homes` has a rack for each block.
+pub fn Layout.rearranged(self, racks: Frozen<List<Text>>, homes: [Size]) -> Layout {
+  require homes.size == @blocks.size
+  claim has_same_equations(self, result) and result.racks == racks
+  claim every at, home in homes { result.blocks[at].rack == home }
+
+  blocks = List.filled_by(homes.size, at => Block { ..@blocks[at], rack: homes[at] })
+  Layout { prime: @prime, racks, blocks }
+}

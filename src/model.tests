@@ -171,3 +171,41 @@ pub fn fatal_combinations(layout: Layout) -> List<List<Size>> {
 
   fatal.sorted_by(racks => (racks.size, racks))
 }
+
+// The blocks that a chain of sums links to this one.
+fn stripe_of(layout: Layout, start: Size) -> Set<Size> {
+  var stripe = Set.of([start])
+  for _ in layout.blocks {
+    for at, block in layout.blocks {
+      some(terms) = block.sum else continue
+      linked = terms.map(term => term.block) + [at]
+      if linked.any(each => stripe.has(each)) { stripe.extend(linked) }
+    }
+  }
+
+  stripe
+}
+
+// The layout once the blocks of the down racks have their new homes.
+pub fn moved(layout: Layout, failure: Failure) -> Layout {
+  sets = all_data_sets(layout)
+  var survives = layout.blocks.map(block => not failure.racks.has(block.rack))
+  for block in failure.blocks { survives[block] = false }
+
+  var blocks = copy layout.blocks
+  for at, block in layout.blocks {
+    if not failure.racks.has(block.rack) or not determines(sets, survives, at) { continue }
+
+    stripe = stripe_of(layout, at)
+    var offers = List<(Int, Int, Size)>()
+    for rack in 0..layout.racks.size {
+      if failure.racks.has(rack) { continue }
+      of_stripe = stripe.count(each => blocks[each].rack == rack)
+      offers.push((of_stripe, blocks.count(each => each.rack == rack), rack))
+    }
+
+    if offers.min() is some((_, _, home)) { blocks[at].rack = home }
+  }
+
+  Layout { ..layout, blocks }
+}

@@ -1,0 +1,61 @@
+// Finds new homes for the blocks of racks that stay down.
+import ./layout { Failure, Layout, has_same_equations, is_determined, taken_out }
+import ./repair
+import ./stripes
+
+pub spec fn is_up(layout: Layout, failure: Failure, rack: Int) -> Bool {
+  0 <= rack < layout.racks.size and not failure.racks.has(rack)
+}
+
+pub spec fn is_any_up(layout: Layout, failure: Failure) -> Bool {
+  any rack in 0..layout.racks.size { is_up(layout, failure, rack) }
+}
+
+// Each block of a down rack that can be rebuilt is now in a rack that's up, if there is one.
+// Nothing else has changed.
+pub spec fn is_moved(layout: Layout, failure: Failure, moved: Layout) -> Bool {
+  has_same_equations(layout, moved)
+    and moved.racks == layout.racks
+    and every at, block in layout.blocks {
+      if failure.racks.has(block.rack)
+          and is_determined(layout, taken_out(layout, failure), at)
+          and is_any_up(layout, failure) {
+        is_up(layout, failure, moved.blocks[at].rack)
+      } else {
+        moved.blocks[at].rack == block.rack
+      }
+    }
+}
+
+// The layout with those blocks in their new homes. It still has the down racks, and the lost blocks
+// are still in them.
+pub fn rehome(layout: Layout, failure: Failure) -> Layout {
+  claim is_moved(layout, failure, result)
+
+  is_saved = repair.recoverable(layout, layout.missing_after(failure))
+  split = stripes.split(layout)
+  up = racks_up(layout, failure)
+  var homes = layout.blocks.map(block => block.rack)
+  var in_all = count_by_rack(layout, homes)
+  for at, block in layout.blocks {
+    if not (is_saved[at] and failure.racks.has(block.rack)) { continue }
+
+    stripe = split.stripes[split.places[at].stripe]
+    in_stripe = count_by_rack(layout, stripe.blocks.map(each => homes[each]))
+    home = up.min_by(rack => (in_stripe[rack], in_all[rack], rack)) else continue
+    homes[at] = home
+    in_all[home] += 1
+  }
+
+  layout.rearranged(layout.racks, homes)
+}
+
+fn racks_up(layout: Layout, failure: Failure) -> List<Size> {
+  List.filled_by(layout.racks.size, rack => Size(rack)).filter(rack => not failure.racks.has(rack))
+}
+
+fn count_by_rack(layout: Layout, homes: [Size]) -> List<Int> {
+  var counts = List.filled(layout.racks.size, 0)
+  for home in homes { counts[home] += 1 }
+  counts
+}

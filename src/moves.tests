@@ -1,0 +1,74 @@
+import random
+import ./model
+import ./parser
+
+// The rack of each block, once a file's first failure has moved them.
+fn homes_for(text: Str) -> Text {
+  description = parser.parse(text)
+  moved = rehome(description.layout, description.failures[0])
+  moved.blocks.map(block => "{block.name}:{moved.racks[block.rack]}").join(" ")
+}
+
+test "a home has the fewest of the stripe, then the fewest in all, and then comes first" {
+  (others, home) = each(("x y in r3", "r4"), ("x y in r4", "r3"), ("x y in r2", "r3"))
+  expect homes_for("""
+    prime 7
+    racks r1 r2 r3 r4
+    data a in r1
+    parity p in r2 = a
+    data {others}
+    failure storm = r1
+    """)
+    .starts_with("a:{home} p:r2")
+}
+
+test "a full rack beats one that has a block of the stripe, even by a weight of 0" {
+  expect homes_for("""
+    prime 7
+    racks r1 r2 r3 r4
+    data a in r1
+    data b in r3
+    data x y z in r4
+    parity p in r2 = a + 0*b
+    failure storm = r1
+    """)
+    == "a:r4 b:r3 x:r4 y:r4 z:r4 p:r2"
+}
+
+test "failed blocks count, but only those that can be rebuilt leave a down rack" {
+  expect homes_for("""
+    prime 7
+    racks r1 r2 r3 r4
+    data alone a in r1
+    data x in r3
+    parity p in r2 = a
+    parity q in r2 = a
+    failure storm = r1 x q
+    """)
+    == "alone:r1 a:r4 x:r3 p:r2 q:r2"
+}
+
+test "nothing moves if no rack is up" {
+  expect homes_for("prime 7\nracks r1 r2\ndata a in r1\nparity zero in r2 = 0*a\nfailure f = r1 r2")
+    == "a:r1 zero:r2"
+}
+
+fn random_case(seed: u64) -> (Layout, Failure) {
+  var rng = random.new(seed)
+  layout = if rng.chance(0.5) {
+    model.random_stripes(edit rng, 10)
+  } else {
+    model.random_layout(edit rng)
+  }
+
+  failure = model.random_failure(edit rng, layout, "storm")
+  if rng.chance(0.5) { return (layout, failure) }
+
+  // The loss of one rack is the likeliest to leave blocks to move.
+  (layout, Failure { ..failure, racks: [rng.below(layout.racks.size)], blocks: [] })
+}
+
+test "the homes are the model's" (seed: u64) {
+  (layout, failure) = random_case(seed)
+  expect rehome(layout, failure) == model.moved(layout, failure)
+}

@@ -3,6 +3,7 @@ import io
 import system
 import ./finding { Finding, cover_racks, is_all_safe, is_summary, is_true }
 import ./layout { Failure, Layout }
+import ./moves
 import ./parser { Description, Mistake }
 import ./repair
 import ./report
@@ -14,6 +15,7 @@ data Options {
   layout: cli.FileOrDash,
   max_racks: Count = 2,    // check every combination of up to N racks
   tries: Count = 100_000,  // how many cheaper recipes to try for each block
+  move: Bool,              // failed racks stay down, so rebuild their blocks in the others
 }
 
 type Count = Int where it >= 0
@@ -47,8 +49,9 @@ fn check_and_print(description: Description, options: Options) -> Bool {
         and listed == description.failures[done]
     }
 
-    plan = repair.plan(layout, layout.missing_after(failure), options.tries)
-    io.write_stdout(report.of_failure(layout, failure, plan))
+    moved = if options.move { moves.rehome(layout, failure) } else { layout }
+    plan = repair.plan(moved, layout.missing_after(failure), options.tries)
+    io.write_stdout(report.of_failure(layout, failure, moved, plan))
     findings.push(:listed(failure, plan.loses_data()))
   }
 
@@ -73,8 +76,9 @@ fn check_racks(layout: Layout, options: Options) -> List<Finding> {
   if safe_size > 0 { findings.push(:safe_racks(safe_size)) }
   if fatal is some(racks) {
     failure = Failure { name: "smallest fatal", racks, blocks: [] }
-    plan = repair.plan(layout, layout.missing_after(failure), options.tries)
-    io.write_stdout(report.of_smallest_fatal(layout, racks, plan))
+    moved = if options.move { moves.rehome(layout, failure) } else { layout }
+    plan = repair.plan(moved, layout.missing_after(failure), options.tries)
+    io.write_stdout(report.of_smallest_fatal(layout, racks, moved, plan))
     findings.push(:fatal_racks(racks))
   }
 

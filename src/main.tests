@@ -392,6 +392,7 @@ test "the help is printed in full, with exit code 0" with scenarios {
     Exits with 1 if a failure that it checked loses data.
       --max-racks N  check every combination of up to N racks (at least 0) (2 by default)
       --tries N      how many cheaper recipes to try for each block (at least 0) (100000 by default)
+      --move         failed racks stay down, so rebuild their blocks in the others
       -h, --help
 
     """
@@ -436,5 +437,126 @@ test "a report or help that can't be written gets exit code 3" with scenarios {
     process = start_command(each("mild", "--help", "-h", "mild --help"))
     process.close_output()
     expect process.wait_for_exit(1m) == 3
+  })
+}
+
+test "each move counts toward the next block's home" with scenarios {
+  input = """
+    prime 7
+    racks r1 r2 r3 r4
+    data a b c in r1
+    parity a2 in r2 = a
+    parity b2 in r2 = 2*b
+    parity c2 in r3 = c
+    failure storm = r1
+    """
+  stdout = """
+    3 data blocks and 3 parity blocks in 4 racks. All sums are modulo 7.
+
+    Failure storm (rack r1): loses nothing
+      1. a = a2
+         in rack r4 instead of r1, which fetches a2
+      2. b = -3*b2
+         in rack r3 instead of r1, which fetches b2
+      3. c = c2
+         in rack r4 instead of r1, which fetches c2
+      Traffic: 3 blocks across racks, 0 reads within a rack
+        r2 -> r3: 1
+        r2 -> r4: 1
+        r3 -> r4: 1
+
+    Summary
+      safe        failure storm
+    Nothing is claimed about any other failure.
+
+    """
+  with_tool(() => {
+    expect run_command("- --move --max-racks 0", input: input) == CommandResult { stdout }
+  })
+}
+
+test "a later recipe fetches a moved block from its new home" with scenarios {
+  input = """
+    prime 11
+    racks r1 r2 r3 r4
+    data a b in r1
+    data c in r2
+    parity p in r2 = a + c
+    parity q in r3 = a + b
+    failure storm = r1
+    """
+  stdout = """
+    3 data blocks and 2 parity blocks in 4 racks. All sums are modulo 11.
+
+    Failure storm (rack r1): loses nothing
+      1. a = -c + p
+         in rack r4 instead of r1, which fetches c, p
+      2. b = -a + q
+         in rack r3 instead of r1, which fetches a
+      Traffic: 3 blocks across racks, 1 read within a rack
+        r4 -> r3: 1
+        r2 -> r4: 2
+
+    Summary
+      safe        failure storm
+    Nothing is claimed about any other failure.
+
+    """
+  with_tool(() => {
+    expect run_command("- --move --max-racks 0", input: input) == CommandResult { stdout }
+  })
+}
+
+test "a lost block gets no home, and a failed block whose rack is up stays there" with scenarios {
+  input = """
+    prime 5
+    racks r1 r2 r3 r4
+    data b a in r1
+    data c in r2
+    parity pa in r2 = 2*a
+    parity pb in r2 = b
+    parity pc in r3 = c
+    failure storm = r1 pb c
+    """
+  stdout = """
+    3 data blocks and 3 parity blocks in 4 racks. All sums are modulo 5.
+
+    Failure storm (rack r1, block pb, block c): LOSES DATA
+      1. a = -2*pa
+         in rack r4 instead of r1, which fetches pa
+      2. c = pc
+         in rack r2, which fetches pc
+      Traffic: 2 blocks across racks, 0 reads within a rack
+        r3 -> r2: 1
+        r2 -> r4: 1
+      Lost: b, pb
+      The survivors can't tell these data sets apart:
+        every block = 0
+        b = 1, pb = 1, every other block = 0
+
+    Summary
+      LOSES DATA  failure storm
+    Nothing is claimed about any other failure.
+
+    """
+  with_tool(() => {
+    expect run_command("- --move --max-racks 0", input: input)
+      == CommandResult { exit_code: 1, stdout }
+  })
+}
+
+test "a fatal combination moves its blocks, unless no rack is up" with scenarios {
+  (racks, place) = each(("east", "east"), ("east west", "west instead of east"))
+  input = "prime 3\nracks {racks}\ndata a in east\nparity zero in east = 3*a"
+  stdout = """
+    Smallest fatal combination (rack east): LOSES DATA
+      1. zero = 0
+         in rack {place}, which fetches nothing
+      Traffic: 0 blocks across racks, 0 reads within a rack
+      Lost: a
+    """
+  with_tool(() => {
+    run = run_command("- --move", input: input)
+    expect run.stdout.contains(stdout) and run.exit_code == 1
   })
 }

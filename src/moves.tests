@@ -72,3 +72,19 @@ test "the homes are the model's" (seed: u64) {
   (layout, failure) = random_case(seed)
   expect rehome(layout, failure) == model.moved(layout, failure)
 }
+
+test "a plan in the new homes loses the same blocks, and keeps out of the down racks" (seed: u64) {
+  (layout, failure) = random_case(seed)
+  missing = layout.missing_after(failure)
+  moved = rehome(layout, failure)
+  tries = each(0, 1000)
+  planned = repair.plan(moved, missing, tries)
+  expect planned.loss == repair.plan(layout, missing, tries).loss
+
+  for step in planned.recipes {
+    for block in step.terms.map(term => term.block) + [step.block] {
+      expect failure.racks.has(moved.blocks[block].rack)
+        == (failure.racks.size == layout.racks.size)
+    }
+  }
+}

@@ -1,6 +1,6 @@
 // Words the results.
 import ./finding { Finding }
-import ./layout { Failure, Layout, Term, taken_out }
+import ./layout { Failure, Layout, Term, has_same_equations, taken_out }
 import ./loss { Loss }
 import ./recipe { Recipe }
 import ./repair { Plan, is_plan_for }
@@ -15,34 +15,43 @@ pub fn heading(layout: Layout) -> Text {
   "{data_blocks} and {parities} in {racks}. All sums are modulo {layout.prime}.\n"
 }
 
-pub fn of_failure(layout: Layout, failure: Failure, plan: Plan) -> Text {
-  proved require is_plan_for(layout, taken_out(layout, failure), plan)
+// `moved` is the layout with each block in the rack where it's rebuilt.
+pub fn of_failure(layout: Layout, failure: Failure, moved: Layout, plan: Plan) -> Text {
+  proved require has_same_equations(layout, moved)
+  proved require is_plan_for(moved, taken_out(layout, failure), plan)
 
   parts = failure.racks.map(rack => "rack {layout.racks[rack]}")
     + failure.blocks.map(block => "block {layout.blocks[block].name}")
-  "\nFailure {failure.name} ({parts.join(", ")}): " + of_plan(layout, plan)
+  "\nFailure {failure.name} ({parts.join(", ")}): " + of_plan(layout, moved, plan)
 }
 
-pub fn of_smallest_fatal(layout: Layout, racks: [Size], plan: Plan) -> Text {
-  proved require is_plan_for(layout, blocks_in(layout, racks), plan) and plan.loses_data()
+pub fn of_smallest_fatal(layout: Layout, racks: [Size], moved: Layout, plan: Plan) -> Text {
+  proved require has_same_equations(layout, moved)
+  proved require is_plan_for(moved, blocks_in(layout, racks), plan) and plan.loses_data()
 
-  "\nSmallest fatal combination ({rack_names(layout, racks)}): " + of_plan(layout, plan)
+  "\nSmallest fatal combination ({rack_names(layout, racks)}): " + of_plan(layout, moved, plan)
 }
 
-fn of_plan(layout: Layout, plan: Plan) -> Text {
+fn of_plan(layout: Layout, moved: Layout, plan: Plan) -> Text {
   var out: Text = if plan.loses_data() { "LOSES DATA\n" } else { "loses nothing\n" }
-  fetches = traffic.fetches(layout, plan.recipes)
-  for step, recipe in plan.recipes { out.add(of_recipe(layout, step, recipe, fetches[step])) }
-  if not plan.recipes.is_empty() { out.add(of_traffic(layout, plan.recipes)) }
+  fetches = traffic.fetches(moved, plan.recipes)
+  for step, recipe in plan.recipes {
+    out.add(of_recipe(layout, moved, step, recipe, fetches[step]))
+  }
+
+  if not plan.recipes.is_empty() { out.add(of_traffic(moved, plan.recipes)) }
   if plan.loses_data() { out.add(of_loss(layout, plan.loss)) }
   out
 }
 
-fn of_recipe(layout: Layout, step: Size, recipe: Recipe, fetches: [Size]) -> Text {
+fn of_recipe(layout: Layout, moved: Layout, step: Size, recipe: Recipe, fetches: [Size]) -> Text {
   block = layout.blocks[recipe.block]
   fetched: Text = if fetches.is_empty() { "nothing" } else { block_names(layout, fetches) }
   var out = "  {step + 1}. {block.name} = {of_sum(layout, recipe.terms)}\n"
-  out.add("     in rack {layout.racks[block.rack]}, which fetches {fetched}\n")
+  home = moved.blocks[recipe.block].rack
+  out.add("     in rack {layout.racks[home]}")
+  if home != block.rack { out.add(" instead of {layout.racks[block.rack]}") }
+  out.add(", which fetches {fetched}\n")
   if not recipe.is_cheapest {
     out.add("     (exact, but more --tries may find a cheaper one)\n")
   }

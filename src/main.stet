@@ -1,7 +1,7 @@
 import cli
 import io
 import system
-import ./finding { Finding, cover_racks, is_all_safe, is_summary, is_true }
+import ./finding { Finding, cover_racks, is_all_safe, is_safe, is_summary, is_true }
 import ./layout { Failure, Layout }
 import ./moves
 import ./parser { Description, Mistake }
@@ -16,11 +16,12 @@ data Options {
   max_racks: Count = 2,    // check every combination of up to N racks
   tries: Count = 100_000,  // how many cheaper recipes to try for each block
   move: Bool,              // failed racks stay down, so rebuild their blocks in the others
+  layout_after: Text?,     // print the layout that this failure leaves, in place of the report
 }
 
 type Count = Int where it >= 0
 
-Options is cli.Cli { layout as "LAYOUT" }
+Options is cli.Cli { layout as "LAYOUT", layout_after as "--layout-after NAME" }
 
 fn read_description(file: cli.FileOrDash) -> Description {
   // Bytes that aren't UTF-8 are harmless in a comment, and the parser refuses them elsewhere.
@@ -85,6 +86,23 @@ fn check_racks(layout: Layout, options: Options) -> List<Finding> {
   findings
 }
 
+// Returns the exit code.
+fn print_layout_after(description: Description, name: Str) -> u8 {
+  claim if result <= 1 {
+    description.failures.first_where(each => each.name == name) is some(failure)
+      and (result == 0) == is_safe(description.layout, failure)
+  }
+
+  failure = description.failures.first_where(each => each.name == name)
+    else return report_error(2, "there's no failure named {name}")
+  left = moves.layout_after(description.layout, failure)
+    else return report_error(1, "failure {name} loses data, so it leaves no layout")
+
+  others = moves.failures_after(description.layout, failure, description.failures)
+  io.write_stdout(report.layout_file(left, others)) catch e { return report_lost_output(e) }
+  0
+}
+
 fn report_error(exit_code: u8, message: Str) -> u8 {
   io.report(exit_code, "rackcheck: {system.unquoted_line(message)}")
 }
@@ -99,13 +117,19 @@ fn print_help(lines: [LogLine]) -> u8 {
   0
 }
 
+spec fn is_safe_as_asked(file: Description, asked: Options) -> Bool {
+  match asked.layout_after {
+    some(name) => file.failures.first_where(each => each.name == name) is some(failure)
+      and is_safe(file.layout, failure)
+    none => is_all_safe(file.layout, file.failures, asked.max_racks)
+  }
+}
+
 fn main() -> u8 {
   // Once the file is read, 0 means that all that was asked about is safe, and 1 that it isn't.
   claim every cli.read<Options>(_, _, _, _, _) returned asked {
     every read_description(_) returned file {
-      if result <= 1 {
-        (result == 0) == is_all_safe(file.layout, file.failures, asked.max_racks)
-      }
+      if result <= 1 { (result == 0) == is_safe_as_asked(file, asked) }
     }
   }
 
@@ -124,6 +148,8 @@ fn main() -> u8 {
       io.Error(reason) => report_error(2, "{reason}")
     }
   }
+
+  if options.layout_after is some(name) { return print_layout_after(description, name) }
 
   if description.failures.is_empty() and options.max_racks == 0 {
     return report_error(2, "nothing to check: the layout lists no failure, and --max-racks is 0")

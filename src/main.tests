@@ -390,9 +390,10 @@ test "the help is printed in full, with exit code 0" with scenarios {
     usage: rackcheck [options] LAYOUT
     Checks a storage layout against failures, and prints how to rebuild each block that can be.
     Exits with 1 if a failure that it checked loses data.
-      --max-racks N  check every combination of up to N racks (at least 0) (2 by default)
-      --tries N      how many cheaper recipes to try for each block (at least 0) (100000 by default)
-      --move         failed racks stay down, so rebuild their blocks in the others
+      --max-racks N        check every combination of up to N racks (at least 0) (2 by default)
+      --tries N            how many cheaper recipes to try for each block (at least 0) (100000 by default)
+      --move               failed racks stay down, so rebuild their blocks in the others
+      --layout-after NAME  print the layout that this failure leaves, in place of the report
       -h, --help
 
     """
@@ -434,7 +435,8 @@ test "a failure after a comment that ends with a lone CR isn't passed over" with
 
 test "a report or help that can't be written gets exit code 3" with scenarios {
   with_tool(() => {
-    process = start_command(each("mild", "--help", "-h", "mild --help"))
+    process =
+      start_command(each("mild", "mild --layout-after power", "--help", "-h", "mild --help"))
     process.close_output()
     expect process.wait_for_exit(1m) == 3
   })
@@ -558,5 +560,104 @@ test "a fatal combination moves its blocks, unless no rack is up" with scenarios
   with_tool(() => {
     run = run_command("- --move", input: input)
     expect run.stdout.contains(stdout) and run.exit_code == 1
+  })
+}
+
+test "the layout after a failure is printed as a file, whatever the other options" with scenarios {
+  input = """
+    # Two stripes.
+    prime 257
+    racks r1 r2
+    racks r3 r4
+    data a b in r1
+    data c in r2
+    parity p in r3 = 256*a + 2*c + a + a
+    parity q in r2 = 258*b + 0*b
+    failure storm = r1
+    failure flood = q r1 r3 r3
+    failure again = r1
+    """
+  stdout = """
+    prime 257
+    racks r2 r3 r4
+    data a in r4
+    data b in r3
+    data c in r2
+    parity p in r3 = -a + 2*c + a + a
+    parity q in r2 = b + 0*b
+    failure flood = r3 q
+
+    """
+  with_tool(() => {
+    expect run_command(
+      "- --layout-after storm" + each("", " --move", " --max-racks 0 --tries 0"),
+      input: input,
+    ) == CommandResult { stdout }
+  })
+}
+
+test "after a failure of single blocks, the layout is as it was" with scenarios {
+  input = pair + "failure disk = b\nfailure flood = q north a east q"
+  stdout = """
+    prime 7
+    racks east west north
+    data a in east
+    data b in east
+    parity p in west = a + b
+    parity q in north = a + 2*b
+    failure flood = north east q a
+
+    """
+  with_tool(() => {
+    expect run_command("- --layout-after disk", input: input) == CommandResult { stdout }
+  })
+}
+
+test "there's no layout after a failure that loses data, or that isn't listed" with scenarios {
+  input = """
+    prime 257
+    racks r1 r2 r3
+    data a in r1
+    data b in r2
+    parity p in r3 = a + b
+    failure storm = r2
+    failure flood = r1 r2
+    """
+  lost = CommandResult {
+    exit_code: 1,
+    stderr: "rackcheck: failure flood loses data, so it leaves no layout\n",
+  }
+
+  unknown = CommandResult { exit_code: 2, stderr: "rackcheck: there's no failure named quake\n" }
+  with_tool(() => {
+    expect run_command("- --layout-after flood", input: input) == lost
+    expect run_command("- --layout-after quake", input: input) == unknown
+    expect run_command("- --layout-after quake --max-racks 0", input: pair) == unknown
+  })
+}
+
+test "the printed layout reads back as the model's" (seed: u64) with scenarios {
+  var rng = random.new(seed)
+  (layout, storm) = model.random_outage(edit rng)
+  others = List.filled_by(rng.below(4), at => model.random_failure(edit rng, layout, "f{at}"))
+  input = model.file_for(layout, others + [storm])
+
+  with_tool(() => {
+    run = run_command("- --layout-after storm", input: input)
+    if model.loses_data(layout, model.all_data_sets(layout), storm) {
+      expect run.exit_code == 1 and run.stdout == ""
+      return
+    }
+
+    printed = parser.parse(run.stdout)
+    expect run.exit_code == 0
+    expect model.reduced(printed.layout) == model.reduced(model.left_by(layout, storm))
+
+    down = storm.racks.map(rack => layout.racks[rack])
+    expected = others
+      .map(other => (other.name, model.names_in(layout, other).filter(name => not down.has(name))))
+      .filter(((_, names)) => not names.is_empty())
+    expect printed.failures.map(other => (other.name, model.names_in(printed.layout, other)))
+      == expected
   })
 }

@@ -56,6 +56,15 @@ pub fn random_failure(edit rng: Rng, layout: Layout, name: Str) -> Failure {
   Failure { name, racks, blocks }
 }
 
+// A layout and a failure named storm. Half are the loss of one rack, which is the likeliest to
+// leave blocks to move.
+pub fn random_outage(edit rng: Rng) -> (Layout, Failure) {
+  layout = if rng.chance(0.5) { random_stripes(edit rng, 10) } else { random_layout(edit rng) }
+  failure = random_failure(edit rng, layout, "storm")
+  if rng.chance(0.5) { return (layout, failure) }
+  (layout, Failure { ..failure, racks: [rng.below(layout.racks.size)], blocks: [] })
+}
+
 fn random_positions(edit rng: Rng, count: Size, share: F64) -> List<Size> {
   var positions = List<Size>()
   for at in 0..count {
@@ -107,12 +116,15 @@ pub fn file_for(layout: Layout, failures: [Failure]) -> Text {
   }
 
   for failure in failures {
-    names = failure.racks.map(rack => layout.racks[rack])
-      + failure.blocks.map(block => layout.blocks[block].name)
-    out.add("failure {failure.name} = {names.join(" ")}\n")
+    out.add("failure {failure.name} = {names_in(layout, failure).join(" ")}\n")
   }
 
   out
+}
+
+pub fn names_in(layout: Layout, failure: Failure) -> List<Text> {
+  failure.racks.map(rack => layout.racks[rack])
+    + failure.blocks.map(block => layout.blocks[block].name)
 }
 
 pub fn total(terms: [Term], values: [Int], prime: Int) -> Int {
@@ -206,6 +218,33 @@ pub fn moved(layout: Layout, failure: Failure) -> Layout {
 
     if offers.min() is some((_, _, home)) { blocks[at].rack = home }
   }
+
+  Layout { ..layout, blocks }
+}
+
+// The layout after a failure that loses nothing, without the down racks.
+pub fn left_by(layout: Layout, failure: Failure) -> Layout {
+  var racks = List<Text>()
+  for rack, name in layout.racks {
+    if not failure.racks.has(rack) { racks.push(name) }
+  }
+
+  blocks = moved(layout, failure).blocks.map(block => {
+    Block { ..block, rack: block.rack - failure.racks.count(down => down < block.rack) }
+  })
+
+  Layout { prime: layout.prime, racks: Frozen.of(racks), blocks }
+}
+
+// The same layout, with each weight from 0 to one below the prime.
+pub fn reduced(layout: Layout) -> Layout {
+  blocks = layout.blocks.map(block => {
+    sum = block.sum.map(terms => {
+      terms.map(term => Term { ..term, weight: term.weight.floor_mod(layout.prime) })
+    })
+
+    Block { ..block, sum }
+  })
 
   Layout { ..layout, blocks }
 }

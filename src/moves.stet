@@ -1,5 +1,5 @@
 // Finds new homes for the blocks of racks that stay down.
-import ./layout { Failure, Layout, has_same_equations, is_determined, taken_out }
+import ./layout { Failure, Layout, can_spare, has_same_equations, is_determined, taken_out }
 import ./repair
 import ./stripes
 
@@ -48,6 +48,49 @@ pub fn rehome(layout: Layout, failure: Failure) -> Layout {
   }
 
   layout.rearranged(layout.racks, homes)
+}
+
+// It has the same blocks and sums, in just the racks that are up.
+pub spec fn is_left_by(layout: Layout, failure: Failure, left: Layout) -> Bool {
+  up = range_list(0, layout.racks.size).filter(rack => is_up(layout, failure, rack))
+  has_same_equations(layout, left)
+    and left.racks.size == up.size
+    and (every number, rack in up { layout.racks.get(rack) == left.racks[number] })
+    and every at, block in layout.blocks {
+      up.get(left.blocks[at].rack) is some(home)
+        and (home == block.rack or failure.racks.has(block.rack))
+    }
+}
+
+// The layout once everything is rebuilt and the down racks are gone, or none if data is lost.
+pub fn layout_after(layout: Layout, failure: Failure) -> Layout? {
+  claim (result is not none) == can_spare(layout, taken_out(layout, failure))
+  claim if result is some(left) { is_left_by(layout, failure, left) }
+
+  if repair.recoverable(layout, layout.missing_after(failure)).has(false) { return none }
+
+  numbers = numbers_after(layout, failure)
+  homes = rehome(layout, failure).blocks.map(block => {
+    numbers[block.rack] else panic("no data survives the loss of every rack")
+  })
+
+  layout.rearranged(Frozen.of(racks_up(layout, failure).map(rack => layout.racks[rack])), homes)
+}
+
+// The failures that can follow this one, in the numbers of the layout that it leaves.
+pub fn failures_after(layout: Layout, failure: Failure, all: [Failure]) -> List<Failure> {
+  numbers = numbers_after(layout, failure)
+  all
+    .filter(other => other.name != failure.name)
+    .map(other => Failure { ..other, racks: other.racks.filter_map(rack => numbers[rack]) })
+    .filter(other => not (other.racks.is_empty() and other.blocks.is_empty()))
+}
+
+// Each rack's number once the down racks are gone, or none if it's one of them.
+fn numbers_after(layout: Layout, failure: Failure) -> List<Size?> {
+  var numbers = List<Size?>.filled(layout.racks.size, none)
+  for number, rack in racks_up(layout, failure) { numbers[rack] = number }
+  numbers
 }
 
 fn racks_up(layout: Layout, failure: Failure) -> List<Size> {

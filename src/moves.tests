@@ -53,28 +53,15 @@ test "nothing moves if no rack is up" {
     == "a:r1 zero:r2"
 }
 
-fn random_case(seed: u64) -> (Layout, Failure) {
-  var rng = random.new(seed)
-  layout = if rng.chance(0.5) {
-    model.random_stripes(edit rng, 10)
-  } else {
-    model.random_layout(edit rng)
-  }
-
-  failure = model.random_failure(edit rng, layout, "storm")
-  if rng.chance(0.5) { return (layout, failure) }
-
-  // The loss of one rack is the likeliest to leave blocks to move.
-  (layout, Failure { ..failure, racks: [rng.below(layout.racks.size)], blocks: [] })
-}
-
 test "the homes are the model's" (seed: u64) {
-  (layout, failure) = random_case(seed)
+  var rng = random.new(seed)
+  (layout, failure) = model.random_outage(edit rng)
   expect rehome(layout, failure) == model.moved(layout, failure)
 }
 
 test "a plan in the new homes loses the same blocks, and keeps out of the down racks" (seed: u64) {
-  (layout, failure) = random_case(seed)
+  var rng = random.new(seed)
+  (layout, failure) = model.random_outage(edit rng)
   missing = layout.missing_after(failure)
   moved = rehome(layout, failure)
   tries = each(0, 1000)

@@ -134,3 +134,23 @@ fn subject_of(layout: Layout, finding: Finding) -> Text {
     :fatal_racks(racks) => rack_names(layout, racks)
   }
 }
+
+// A layout file, with a line for each block.
+pub fn layout_file(layout: Layout, failures: [Failure]) -> Text {
+  var out = "prime {layout.prime}\nracks {layout.racks.join(" ")}\n"
+  for block in layout.blocks {
+    place = "{block.name} in {layout.racks[block.rack]}"
+    out.add(match block.sum {
+      some(terms) => "parity {place} = {of_sum(layout, terms)}\n"
+      none => "data {place}\n"
+    })
+  }
+
+  for failure in failures {
+    names = failure.racks.map(rack => layout.racks[rack])
+      + failure.blocks.map(block => layout.blocks[block].name)
+    out.add("failure {failure.name} = {names.join(" ")}\n")
+  }
+
+  out
+}

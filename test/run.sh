@@ -45,4 +45,7 @@ if [ -c /dev/full ]; then
     expect_exit 3 to_full_disk "$argument"
     expect_text err 'the output is incomplete'
   done
+
+  expect_exit 3 to_full_disk mirror --layout-after power
+  expect_text err 'the output is incomplete'
 fi

@@ -1,7 +1,7 @@
 import cli
 import io
 import system
-import ./finding { Finding, cover_racks, is_all_safe, is_safe, is_summary, is_true }
+import ./finding { Finding, Verdict, are_findings, is_all_safe, is_safe, is_summary, is_verdict_on }
 import ./layout { Failure, Layout }
 import ./moves
 import ./parser { Description, Mistake }
@@ -30,9 +30,9 @@ fn read_description(file: cli.FileOrDash) -> Description {
 
 // Prints each result as soon as it's known, and returns whether anything loses data.
 fn check_and_print(description: Description, options: Options) -> Bool {
-  claim before report.summary(shown, findings) {
+  claim before report.summary(shown, verdicts, findings) {
     shown == description.layout
-      and is_summary(shown, description.failures, options.max_racks, findings)
+      and is_summary(shown, description.failures, options.max_racks, verdicts, findings)
   }
 
   claim if succeeds {
@@ -42,30 +42,25 @@ fn check_and_print(description: Description, options: Options) -> Bool {
   layout = description.layout
   io.write_stdout(report.heading(layout))
 
-  var findings = List<Finding>()
+  var verdicts = List<Verdict>()
   for at, failure in description.failures {
-    invariant findings.size == at and every done, found in findings {
-      is_true(layout, found)
-        and found is :listed(listed, _)
-        and listed == description.failures[done]
+    invariant verdicts.size == at and every done, verdict in verdicts {
+      is_verdict_on(layout, description.failures[done], verdict)
     }
 
     moved = if options.move { moves.rehome(layout, failure) } else { layout }
     plan = repair.plan(moved, layout.missing_after(failure), options.tries)
     io.write_stdout(report.of_failure(layout, failure, moved, plan))
-    findings.push(:listed(failure, plan.loses_data()))
+    verdicts.push(Verdict { failure, loses_data: plan.loses_data() })
   }
 
-  findings += check_racks(layout, options)
-  io.write_stdout(report.summary(layout, findings))
-  findings.any(finding => finding.loses_data())
+  findings = check_racks(layout, options)
+  io.write_stdout(report.summary(layout, verdicts, findings))
+  verdicts.any(verdict => verdict.loses_data) or findings.any(finding => finding.loses_data())
 }
 
 fn check_racks(layout: Layout, options: Options) -> List<Finding> {
-  claim if succeeds {
-    cover_racks(result, options.max_racks) and every found in result { is_true(layout, found) }
-  }
-
+  claim if succeeds { are_findings(layout, options.max_racks, result) }
   claim if succeeds {
     result.any(found => found.loses_data()) == not sweep.is_safe_up_to(layout, options.max_racks)
   }

@@ -1,5 +1,5 @@
 // Words the results.
-import ./finding { Finding }
+import ./finding { Finding, Verdict }
 import ./layout { Failure, Layout, Term, has_same_equations, taken_out }
 import ./loss { Loss }
 import ./recipe { Recipe }
@@ -117,19 +117,26 @@ fn rack_names(layout: Layout, racks: [Size]) -> Text {
   "{noun} {racks.map(rack => layout.racks[rack]).join(", ")}"
 }
 
-pub fn summary(layout: Layout, findings: [Finding]) -> Text {
+pub fn summary(layout: Layout, verdicts: [Verdict], findings: [Finding]) -> Text {
   var out = "\nSummary\n"
+  for verdict in verdicts {
+    out.add(row(verdict.loses_data, "failure {verdict.failure.name}"))
+  }
+
   for finding in findings {
-    verdict = if finding.loses_data() { "LOSES DATA" } else { "safe" }
-    out.add("  {verdict.pad_end(10)}  {subject_of(layout, finding)}\n")
+    out.add(row(finding.loses_data(), subject_of(layout, finding)))
   }
 
   out + "Nothing is claimed about any other failure.\n"
 }
 
+fn row(loses_data: Bool, subject: Str) -> Text {
+  label = if loses_data { "LOSES DATA" } else { "safe" }
+  "  {label.pad_end(10)}  {subject}\n"
+}
+
 fn subject_of(layout: Layout, finding: Finding) -> Text {
   match finding {
-    :listed(failure, _) => "failure {failure.name}"
     :safe_racks(size) => "any {size} of the {layout.racks.size} racks"
     :fatal_racks(racks) => rack_names(layout, racks)
   }

@@ -1,14 +1,25 @@
 // The lines of the summary, and what it takes for them to be true.
 import ./layout { Failure, Layout, can_spare, taken_out }
+import ./moves
 import ./sweep { is_fatal, is_safe_up_to }
 
 // What was found for one of the file's failures.
-pub data Verdict { failure: Failure, loses_data: Bool }
+pub data Verdict { failure: Failure, loses_data: Bool, next: NextFailure? }
+
+// What was found in the racks that a failure left, which the findings number afresh.
+pub data NextFailure { racks: Frozen<List<Text>>, findings: List<Finding> }
+
+pub fn Verdict.is_all_safe(self) -> Bool {
+  not @loses_data and not (@next is some(next) and next.findings.any(found => found.loses_data()))
+}
 
 // What was found for combinations of racks.
 pub type Finding = safe_racks(size: Int) | fatal_racks(racks: List<Size>)
 
 pub fn Finding.loses_data(self) -> Bool { self is :fatal_racks(_) }
+
+// The options that decide what's checked.
+pub spec data Scope { max_racks: Int, move: Bool }
 
 pub spec fn is_safe(layout: Layout, failure: Failure) -> Bool {
   can_spare(layout, taken_out(layout, failure))
@@ -36,23 +47,52 @@ pub spec fn are_findings(layout: Layout, max_racks: Int, findings: [Finding]) ->
   cover_racks(findings, max_racks) and every finding in findings { is_true(layout, finding) }
 }
 
-pub spec fn is_verdict_on(layout: Layout, failure: Failure, verdict: Verdict) -> Bool {
-  verdict.failure == failure and verdict.loses_data == not is_safe(layout, failure)
+// The layout in which the next failure is checked, if it is.
+pub spec fn next_layout(layout: Layout, failure: Failure, scope: Scope) -> Layout? {
+  if scope.move and not failure.racks.is_empty() {
+    moves.layout_after(layout, failure)
+  } else {
+    none
+  }
+}
+
+pub spec fn is_verdict_on(
+  layout: Layout,
+  failure: Failure,
+  scope: Scope,
+  verdict: Verdict,
+) -> Bool {
+  verdict.failure == failure
+    and verdict.loses_data == not is_safe(layout, failure)
+    and match next_layout(layout, failure, scope) {
+      some(left) => verdict.next is some(next)
+        and next.racks == left.racks
+        and are_findings(left, scope.max_racks, next.findings)
+      none => verdict.next is none
+    }
 }
 
 // There's a true verdict for each failure in turn, and then the findings for the racks.
 pub spec fn is_summary(
   layout: Layout,
   failures: [Failure],
-  max_racks: Int,
+  scope: Scope,
   verdicts: [Verdict],
   findings: [Finding],
 ) -> Bool {
   verdicts.size == failures.size
-    and (every at, failure in failures { is_verdict_on(layout, failure, verdicts[at]) })
-    and are_findings(layout, max_racks, findings)
+    and (every at, failure in failures { is_verdict_on(layout, failure, scope, verdicts[at]) })
+    and are_findings(layout, scope.max_racks, findings)
 }
 
-pub spec fn is_all_safe(layout: Layout, failures: [Failure], max_racks: Int) -> Bool {
-  is_safe_up_to(layout, max_racks) and every failure in failures { is_safe(layout, failure) }
+pub spec fn stays_safe(layout: Layout, failure: Failure, scope: Scope) -> Bool {
+  is_safe(layout, failure)
+    and if next_layout(layout, failure, scope) is some(left) {
+      is_safe_up_to(left, scope.max_racks)
+    }
+}
+
+pub spec fn is_all_safe(layout: Layout, failures: [Failure], scope: Scope) -> Bool {
+  is_safe_up_to(layout, scope.max_racks)
+    and every failure in failures { stays_safe(layout, failure, scope) }
 }

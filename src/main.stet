@@ -1,7 +1,10 @@
 import cli
 import io
 import system
-import ./finding { Finding, Verdict, are_findings, is_all_safe, is_safe, is_summary, is_verdict_on }
+import ./finding {
+  Finding, NextFailure, Scope, Verdict, are_findings, is_all_safe, is_safe, is_summary,
+  is_verdict_on, stays_safe,
+}
 import ./layout { Failure, Layout }
 import ./moves
 import ./parser { Description, Mistake }
@@ -23,6 +26,8 @@ type Count = Int where it >= 0
 
 Options is cli.Cli { layout as "LAYOUT", layout_after as "--layout-after NAME" }
 
+spec fn Options.scope(self) -> Scope { Scope { max_racks: @max_racks, move: @move } }
+
 fn read_description(file: cli.FileOrDash) -> Description {
   // Bytes that aren't UTF-8 are harmless in a comment, and the parser refuses them elsewhere.
   parser.parse(io.reader_or_stdin(file.path()).read_all().utf8_lossy())
@@ -32,11 +37,11 @@ fn read_description(file: cli.FileOrDash) -> Description {
 fn check_and_print(description: Description, options: Options) -> Bool {
   claim before report.summary(shown, verdicts, findings) {
     shown == description.layout
-      and is_summary(shown, description.failures, options.max_racks, verdicts, findings)
+      and is_summary(shown, description.failures, options.scope(), verdicts, findings)
   }
 
   claim if succeeds {
-    result == not is_all_safe(description.layout, description.failures, options.max_racks)
+    result == not is_all_safe(description.layout, description.failures, options.scope())
   }
 
   layout = description.layout
@@ -45,21 +50,43 @@ fn check_and_print(description: Description, options: Options) -> Bool {
   var verdicts = List<Verdict>()
   for at, failure in description.failures {
     invariant verdicts.size == at and every done, verdict in verdicts {
-      is_verdict_on(layout, description.failures[done], verdict)
+      is_verdict_on(layout, description.failures[done], options.scope(), verdict)
     }
 
-    moved = if options.move { moves.rehome(layout, failure) } else { layout }
-    plan = repair.plan(moved, layout.missing_after(failure), options.tries)
-    io.write_stdout(report.of_failure(layout, failure, moved, plan))
-    verdicts.push(Verdict { failure, loses_data: plan.loses_data() })
+    verdicts.push(check_failure(layout, failure, options))
   }
 
   findings = check_racks(layout, options)
   io.write_stdout(report.summary(layout, verdicts, findings))
-  verdicts.any(verdict => verdict.loses_data) or findings.any(finding => finding.loses_data())
+  not verdicts.all(verdict => verdict.is_all_safe())
+    or findings.any(finding => finding.loses_data())
 }
 
-fn check_racks(layout: Layout, options: Options) -> List<Finding> {
+fn check_failure(layout: Layout, failure: Failure, options: Options) -> Verdict {
+  claim if succeeds { is_verdict_on(layout, failure, options.scope(), result) }
+  claim if succeeds {
+    result.is_all_safe() == stays_safe(layout, failure, options.scope())
+  }
+
+  moved = if options.move { moves.rehome(layout, failure) } else { layout }
+  plan = repair.plan(moved, layout.missing_after(failure), options.tries)
+  io.write_stdout(report.of_failure(layout, failure, moved, plan))
+
+  var next: NextFailure? = none
+  if options.move
+      and not failure.racks.is_empty()
+      and moves.layout_after(layout, failure) is some(left) {
+    next = NextFailure {
+      racks: left.racks,
+      findings: check_racks(left, options, after: failure.name),
+    }
+  }
+
+  Verdict { failure, loses_data: plan.loses_data(), next }
+}
+
+// `after` names the failure that left this layout, if it isn't the file's own.
+fn check_racks(layout: Layout, options: Options, after: Str? = none) -> List<Finding> {
   claim if succeeds { are_findings(layout, options.max_racks, result) }
   claim if succeeds {
     result.any(found => found.loses_data()) == not sweep.is_safe_up_to(layout, options.max_racks)
@@ -74,7 +101,7 @@ fn check_racks(layout: Layout, options: Options) -> List<Finding> {
     failure = Failure { name: "smallest fatal", racks, blocks: [] }
     moved = if options.move { moves.rehome(layout, failure) } else { layout }
     plan = repair.plan(moved, layout.missing_after(failure), options.tries)
-    io.write_stdout(report.of_smallest_fatal(layout, racks, moved, plan))
+    io.write_stdout(report.of_smallest_fatal(layout, after, racks, moved, plan))
     findings.push(:fatal_racks(racks))
   }
 
@@ -116,7 +143,7 @@ spec fn is_safe_as_asked(file: Description, asked: Options) -> Bool {
   match asked.layout_after {
     some(name) => file.failures.first_where(each => each.name == name) is some(failure)
       and is_safe(file.layout, failure)
-    none => is_all_safe(file.layout, file.failures, asked.max_racks)
+    none => is_all_safe(file.layout, file.failures, asked.scope())
   }
 }
 

@@ -330,7 +330,12 @@ test "one fatal failure gives exit code 1, wherever it's listed" with scenarios 
 }
 
 // The first line of each section of a report, and its summary, by the model.
-fn expected_verdicts(layout: Layout, failures: [Failure], max_racks: Int) -> (List<Text>, Text) {
+fn expected_verdicts(
+  layout: Layout,
+  failures: [Failure],
+  max_racks: Int,
+  move: Bool,
+) -> (List<Text>, Text) {
   sets = model.all_data_sets(layout)
   var titles = List<Text>(), summary = ""
   for failure in failures {
@@ -341,19 +346,35 @@ fn expected_verdicts(layout: Layout, failures: [Failure], max_racks: Int) -> (Li
     titles.push("Failure {failure.name} ({parts.join(", ")}): {verdict}")
     summary.add(if is_fatal { "  LOSES DATA  " } else { "  safe        " })
     summary.add("failure {failure.name}\n")
+    if move and not is_fatal and not failure.racks.is_empty() {
+      (title, rows) = expected_for_racks(model.left_by(layout, failure), max_racks, failure.name)
+      titles += title
+      summary += rows
+    }
   }
 
+  (title, rows) = expected_for_racks(layout, max_racks, "")
+  (titles + title, summary + rows)
+}
+
+// The same for combinations of racks, after the failure with this name if there is one.
+fn expected_for_racks(layout: Layout, max_racks: Int, name: Str) -> (List<Text>, Text) {
+  opening: Text = if name == "" { "Smallest" } else { "After {name}, smallest" }
+  after: Text = if name == "" { "" } else { "after {name}, " }
+  left = if name == "" { "" } else { " left" }
+
+  var titles = List<Text>(), summary = ""
   fatal = model.fatal_combinations(layout)[0]
   safe_size = min(max_racks, fatal.size - 1)
   if safe_size > 0 {
-    summary.add("  safe        any {safe_size} of the {layout.racks.size} racks\n")
+    summary.add("  safe        {after}any {safe_size} of the {layout.racks.size} racks{left}\n")
   }
 
   if fatal.size <= max_racks {
     noun = if fatal.size == 1 { "rack" } else { "racks" }
-    racks = "{noun} {fatal.map(rack => "r{rack}").join(", ")}"
-    titles.push("Smallest fatal combination ({racks}): LOSES DATA")
-    summary.add("  LOSES DATA  {racks}\n")
+    racks = "{noun} {fatal.map(rack => layout.racks[rack]).join(", ")}"
+    titles.push("{opening} fatal combination ({racks}): LOSES DATA")
+    summary.add("  LOSES DATA  {after}{racks}\n")
   }
 
   (titles, summary)
@@ -365,9 +386,10 @@ test "the printed verdicts and the exit code agree with the model" (seed: u64) w
   failures =
     List.filled_by(rng.between(1, 5), at => model.random_failure(edit rng, layout, "f{at}"))
   max_racks = rng.below(4)
-  (titles, summary) = expected_verdicts(layout, failures, max_racks)
+  move = each(false, true)
+  (titles, summary) = expected_verdicts(layout, failures, max_racks, move)
 
-  arguments = "- --max-racks {max_racks} --tries {each(0, 1000)}"
+  arguments = "- --max-racks {max_racks} --tries {each(0, 1000)}{if move { " --move" } else { "" }}"
   with_tool(() => {
     run = run_command(arguments, input: model.file_for(layout, failures))
     expect run.stdout.lines().filter(line => line.contains("): ")).join("\n") == titles.join("\n")
@@ -659,5 +681,139 @@ test "the printed layout reads back as the model's" (seed: u64) with scenarios {
       .filter(((_, names)) => not names.is_empty())
     expect printed.failures.map(other => (other.name, model.names_in(printed.layout, other)))
       == expected
+  })
+}
+
+test "the next failure is checked after a rack's, but not after a block's" with scenarios {
+  input = """
+    prime 257
+    racks r1 r2 r3 spare
+    data a in r1
+    data b in r2
+    parity p in r3 = a + b
+    failure storm = r2
+    failure disk = a
+    """
+  stdout = """
+    2 data blocks and 1 parity block in 4 racks. All sums are modulo 257.
+
+    Failure storm (rack r2): loses nothing
+      1. b = -a + p
+         in rack spare instead of r2, which fetches a, p
+      Traffic: 2 blocks across racks, 0 reads within a rack
+        r1 -> spare: 1
+        r3 -> spare: 1
+
+    Failure disk (block a): loses nothing
+      1. a = -b + p
+         in rack r1, which fetches b, p
+      Traffic: 2 blocks across racks, 0 reads within a rack
+        r2 -> r1: 1
+        r3 -> r1: 1
+
+    Summary
+      safe        failure storm
+      safe        after storm, any 1 of the 3 racks left
+      safe        failure disk
+      safe        any 1 of the 4 racks
+    Nothing is claimed about any other failure.
+
+    """
+  with_tool(() => {
+    expect run_command("- --move --max-racks 1", input: input) == CommandResult { stdout }
+  })
+}
+
+test "the next fatal combination gets a section, with its own moves" with scenarios {
+  input = """
+    prime 257
+    racks r1 r2 r3
+    data a in r1
+    data b in r2
+    parity p in r3 = a + b
+    data c in r1
+    parity m in r3 = c
+    failure storm = r2
+    """
+  stdout = """
+    3 data blocks and 2 parity blocks in 3 racks. All sums are modulo 257.
+
+    Failure storm (rack r2): loses nothing
+      1. b = -a + p
+         in rack r1 instead of r2, which fetches p
+      Traffic: 1 block across racks, 1 read within a rack
+        r3 -> r1: 1
+
+    After storm, smallest fatal combination (rack r1): LOSES DATA
+      1. c = m
+         in rack r3 instead of r1, which fetches nothing
+      Traffic: 0 blocks across racks, 1 read within a rack
+      Lost: a, b
+      The survivors can't tell these data sets apart:
+        every block = 0
+        a = 256, b = 1, every other block = 0
+
+    Smallest fatal combination (racks r1, r2): LOSES DATA
+      1. c = m
+         in rack r3 instead of r1, which fetches nothing
+      Traffic: 0 blocks across racks, 1 read within a rack
+      Lost: a, b
+      The survivors can't tell these data sets apart:
+        every block = 0
+        a = 256, b = 1, every other block = 0
+
+    Summary
+      safe        failure storm
+      LOSES DATA  after storm, rack r1
+      safe        any 1 of the 3 racks
+      LOSES DATA  racks r1, r2
+    Nothing is claimed about any other failure.
+
+    """
+  with_tool(() => {
+    expect run_command("- --move", input: input) == CommandResult { exit_code: 1, stdout }
+  })
+}
+
+test "a next failure that loses data is enough for exit code 1" with scenarios {
+  input = "prime 2\nracks east west\ndata a in east\nparity p in west = a\nfailure storm = east"
+  summary = """
+      safe        failure storm
+      LOSES DATA  after storm, rack west
+      safe        any 1 of the 2 racks
+
+    """
+  with_tool(() => {
+    run = run_command("- --move --max-racks 1", input: input)
+    expect summary_in(run.stdout) == summary and run.exit_code == 1
+    expect run_command("- --max-racks 1", input: input).exit_code == 0
+  })
+}
+
+fn sections_in(stdout: Str, opening: Str) -> List<Text> {
+  stdout.split_text("\n\n").filter_map(part => part.strip_prefix(opening)).map(rest => "{rest}")
+}
+
+test "what's said of the next failure is what a check of the printed layout says" (seed: u64)
+    with scenarios {
+  var rng = random.new(seed)
+  (layout, storm) = model.random_outage(edit rng)
+  input = model.file_for(layout, [storm])
+  arguments = "- --move --max-racks {rng.between(1, 4)}"
+
+  with_tool(() => {
+    told = run_command(arguments, input: input).stdout
+    left = run_command("- --layout-after storm", input: input)
+    if storm.racks.is_empty() or left.exit_code == 1 {
+      expect not told.lower_ascii().contains("after storm")
+      return
+    }
+
+    checked = run_command(arguments, input: left.stdout).stdout
+    expect sections_in(told, "After storm, smallest") == sections_in(checked, "Smallest")
+
+    rows = summary_in(told).lines().filter(row => row.contains("after storm, "))
+    expect rows.map(row => row.replace("after storm, ", "").replace(" left", "") + "\n").join("")
+      == summary_in(checked)
   })
 }

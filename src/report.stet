@@ -25,11 +25,19 @@ pub fn of_failure(layout: Layout, failure: Failure, moved: Layout, plan: Plan) -
   "\nFailure {failure.name} ({parts.join(", ")}): " + of_plan(layout, moved, plan)
 }
 
-pub fn of_smallest_fatal(layout: Layout, racks: [Size], moved: Layout, plan: Plan) -> Text {
+pub fn of_smallest_fatal(
+  layout: Layout,
+  after: Str?,
+  racks: [Size],
+  moved: Layout,
+  plan: Plan,
+) -> Text {
   proved require has_same_equations(layout, moved)
   proved require is_plan_for(moved, blocks_in(layout, racks), plan) and plan.loses_data()
 
-  "\nSmallest fatal combination ({rack_names(layout, racks)}): " + of_plan(layout, moved, plan)
+  opening: Text = if after is some(name) { "After {name}, smallest" } else { "Smallest" }
+  "\n{opening} fatal combination ({rack_names(layout.racks, racks)}): "
+    + of_plan(layout, moved, plan)
 }
 
 fn of_plan(layout: Layout, moved: Layout, plan: Plan) -> Text {
@@ -112,19 +120,25 @@ fn block_names(layout: Layout, blocks: [Size]) -> Text {
   blocks.map(block => layout.blocks[block].name).join(", ")
 }
 
-fn rack_names(layout: Layout, racks: [Size]) -> Text {
+fn rack_names(names: [Text], racks: [Size]) -> Text {
   noun = if racks.size == 1 { "rack" } else { "racks" }
-  "{noun} {racks.map(rack => layout.racks[rack]).join(", ")}"
+  "{noun} {racks.map(rack => names[rack]).join(", ")}"
 }
 
 pub fn summary(layout: Layout, verdicts: [Verdict], findings: [Finding]) -> Text {
   var out = "\nSummary\n"
   for verdict in verdicts {
-    out.add(row(verdict.loses_data, "failure {verdict.failure.name}"))
+    name = verdict.failure.name
+    out.add(row(verdict.loses_data, "failure {name}"))
+    next = verdict.next else continue
+    for finding in next.findings {
+      subject = subject_of(next.racks, "racks left", finding)
+      out.add(row(finding.loses_data(), "after {name}, {subject}"))
+    }
   }
 
   for finding in findings {
-    out.add(row(finding.loses_data(), subject_of(layout, finding)))
+    out.add(row(finding.loses_data(), subject_of(layout.racks, "racks", finding)))
   }
 
   out + "Nothing is claimed about any other failure.\n"
@@ -135,10 +149,10 @@ fn row(loses_data: Bool, subject: Str) -> Text {
   "  {label.pad_end(10)}  {subject}\n"
 }
 
-fn subject_of(layout: Layout, finding: Finding) -> Text {
+fn subject_of(names: [Text], noun: Str, finding: Finding) -> Text {
   match finding {
-    :safe_racks(size) => "any {size} of the {layout.racks.size} racks"
-    :fatal_racks(racks) => rack_names(layout, racks)
+    :safe_racks(size) => "any {size} of the {names.size} {noun}"
+    :fatal_racks(racks) => rack_names(names, racks)
   }
 }
 

@@ -307,6 +307,16 @@ test "twice the stripes take about twice the memory, whatever their shape" (seed
   })
 }
 
+test "with --move, twice the stripes take about twice the memory too" with scenarios {
+  with_tool(() => {
+    bytes = [256, 512].map(count => {
+      bytes_to_report("- --move", small_stripes(count) + "failure storm = r1")
+    })
+
+    expect F64(bytes[1]) < 2.25 * F64(bytes[0])
+  })
+}
+
 fn summary_in(stdout: Str) -> Text {
   (_, some(summary)) = stdout.cut_text("\nSummary\n") else panic("there's no summary")
   summary.trim_suffix("Nothing is claimed about any other failure.\n")

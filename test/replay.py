@@ -33,19 +33,35 @@ def total(terms, values, prime):
     return sum(weight * values[name] for weight, name in terms) % prime
 
 
-def replay(section, prime, data, sums, homes):
+def rehome(homes, down, lost):
+    """These layouts are one stripe, so its blocks in a rack are all of that rack's."""
+    moved = dict(homes)
+    up = sorted(set(homes.values()) - set(down), key=lambda rack: int(rack[1:]))
+    for name in homes:
+        if homes[name] in down and name not in lost:
+            moved[name] = min(up, key=Counter(moved.values()).get)
+    return moved
+
+
+def replay(section, move, prime, data, sums, homes):
+    """Returns the blocks' homes once the recipes have run."""
     truth = {name: random.randrange(prime) for name in data}
     for name, terms in sums.items():
         truth[name] = total(terms, truth, prime)
 
     down = re.findall(r"[rd]\d+", section.splitlines()[0])
     stored = {name: truth[name] for name in truth if name not in down and homes[name] not in down}
+    old_homes = homes
+    if move:
+        homes = rehome(homes, down, re.findall(r"\w+", "".join(re.findall(r"Lost: (.*)", section))))
+
     held, flows, local_reads = set(homes.items()), Counter(), 0
-    recipes = re.findall(r"\d+\. (\w+) = (.*)\n +in rack (\w+), which fetches (.*)", section)
-    for name, written, rack, fetched in recipes:
+    recipes = re.findall(r"\d+\. (\w+) = (.*)\n +in rack (\w+)(.*), which fetches (.*)", section)
+    for name, written, rack, instead, fetched in recipes:
         parts = re.findall(r"(-?) ?(?:(\d+)\*)?([a-z]\d+)", written)
         terms = [(int(sign + (weight or "1")), block) for sign, weight, block in parts]
         assert name not in stored and rack == homes[name]
+        assert instead == ("" if rack == old_homes[name] else f" instead of {old_homes[name]}")
         stored[name] = total(terms, stored, prime)
         assert stored[name] == truth[name]
 
@@ -62,7 +78,7 @@ def replay(section, prime, data, sums, homes):
     lost = [name for name in truth if name not in stored]
     assert bool(lost) == ("LOSES DATA" in section)
     if not lost:
-        return
+        return homes
 
     assert f"  Lost: {', '.join(lost)}\n" in section
     zeros, *others = section.split("apart:\n")[1].splitlines()
@@ -74,6 +90,7 @@ def replay(section, prime, data, sums, homes):
         assert all(values[name] == total(terms, values, prime) for name, terms in sums.items())
         changed |= {name for name in values if values[name] % prime != 0}
     assert changed == set(lost)
+    return homes
 
 
 def check(prime, data_count, global_count, group_count, rack_count, safe_size):
@@ -84,8 +101,22 @@ def check(prime, data_count, global_count, group_count, rack_count, safe_size):
 
     _, disk, row, fatal, summary = run.stdout.split("\n\n")
     for section in [disk, row, fatal]:
-        replay(section, prime, *layout)
+        replay(section, False, prime, *layout)
     assert f"any {safe_size} of the {rack_count} racks" in summary, summary
+
+
+def check_moves(prime, data_count, global_count, group_count, rack_count):
+    data, sums, homes = make_layout(prime, data_count, global_count, group_count, rack_count)
+    command = [os.environ["PROGRAM"], "-", "--move", "--max-racks", "9", "--tries", "1000"]
+    text = describe(prime, data, sums, homes)
+    run = subprocess.run(command, input=text, capture_output=True, text=True)
+    assert run.returncode == 1, run.stderr
+
+    _, disk, row, after_row, fatal, _ = run.stdout.split("\n\n")
+    for section in [disk, fatal]:
+        replay(section, True, prime, data, sums, homes)
+    left = replay(row, True, prime, data, sums, homes)
+    replay(after_row, True, prime, data, sums, left)
 
 
 def stops_early(*options):
@@ -104,3 +135,5 @@ check(257, data_count=10, global_count=4, group_count=0, rack_count=7, safe_size
 check(2**63 - 25, data_count=96, global_count=4, group_count=0, rack_count=100, safe_size=4)
 check(65537, data_count=96, global_count=5, group_count=4, rack_count=35, safe_size=2)
 check(65537, data_count=1000, global_count=4, group_count=100, rack_count=50, safe_size=1)
+check_moves(257, data_count=10, global_count=4, group_count=0, rack_count=7)
+check_moves(65537, data_count=96, global_count=5, group_count=4, rack_count=35)

@@ -4,6 +4,7 @@ import os
 import random
 import re
 import subprocess
+from collections import Counter
 
 
 def make_stripe(name, data_count, parity_count, rack_count):
@@ -16,11 +17,11 @@ def make_stripe(name, data_count, parity_count, rack_count):
     return lines
 
 
-def run(lines, rack_count, max_racks):
+def run(lines, rack_count, max_racks, *options):
     """The report for these blocks and the loss of rack r0, which has to come within seconds."""
     racks = " ".join(f"r{rack}" for rack in range(rack_count))
     text = "\n".join(["prime 257", f"racks {racks}", *lines, "failure power = r0"])
-    command = [os.environ["PROGRAM"], "-", "--max-racks", str(max_racks)]
+    command = [os.environ["PROGRAM"], "-", "--max-racks", str(max_racks), *options]
     done = subprocess.run(command, input=text, capture_output=True, text=True, timeout=20)
     assert done.returncode == int("LOSES DATA" in done.stdout), done.stderr
     return done.stdout
@@ -84,6 +85,28 @@ def check_all_lost(count):
     ]
 
 
+def homes_in(lines):
+    return dict(re.findall(r"^(?:data|parity) (\w+) in (\w+)", "\n".join(lines), re.MULTILINE))
+
+
+def check_moves(count):
+    """The report and the printed layout both give the homes that the counts call for."""
+    stripes = [make_stripe(f"s{at}", 10, 4, rack_count=20) for at in range(count)]
+    lines = sum(stripes, [])
+    homes, moves = homes_in(lines), {}
+    up, in_all = [f"r{rack}" for rack in range(1, 20)], Counter(homes.values())
+    for stripe in map(homes_in, stripes):
+        for name in [name for name in stripe if stripe[name] == "r0"]:
+            in_stripe = Counter(stripe.values())
+            moves[name] = stripe[name] = min(up, key=lambda rack: (in_stripe[rack], in_all[rack]))
+            in_all[moves[name]] += 1
+
+    report = run(lines, 20, 2, "--move")
+    assert dict(re.findall(r"\d+\. (\w+) = .*\n +in rack (\w+) instead of r0,", report)) == moves
+    assert "safe        after power, any 2 of the 19 racks left" in report
+    assert homes_in([run(lines, 20, 2, "--layout-after", "power")]) == {**homes, **moves}
+
+
 random.seed(1)
 for _ in range(8):
     check_mix()
@@ -96,3 +119,5 @@ assert "any 4 of the 300 racks" in run_alike(1, 10, 4, rack_count=300, max_racks
 check_all_lost(10_000)
 no_parity = run([f"data d{n} in r0" for n in range(40_000)], rack_count=1, max_racks=0)
 assert re.findall(r"d(\d+) = 1, every other", no_parity) == [str(n) for n in range(40_000)]
+
+check_moves(10_000)

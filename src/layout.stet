@@ -103,6 +103,16 @@ pub spec fn has_same_equations(one: Layout, other: Layout) -> Bool {
     }
 }
 
+pub proof fn homes_do_not_matter(one: Layout, other: Layout, missing: [Bool]) {
+  require has_same_equations(one, other)
+  claim every values: List<Int> { is_data_set(one, values) == is_data_set(other, values) }
+  claim every block: Int {
+    is_determined(one, missing, block) == is_determined(other, missing, block)
+  }
+
+  claim can_spare(one, missing) == can_spare(other, missing)
+}
+
 // The same blocks in these racks. `homes` has a rack for each block.
 pub fn Layout.rearranged(self, racks: Frozen<List<Text>>, homes: [Size]) -> Layout {
   require homes.size == @blocks.size

@@ -28,6 +28,16 @@ Options is cli.Cli { layout as "LAYOUT", layout_after as "--layout-after NAME" }
 
 spec fn Options.scope(self) -> Scope { Scope { max_racks: @max_racks, move: @move } }
 
+// With --move, the down racks' blocks have new homes. Without it, every block is where it was.
+spec fn is_placed_as_asked(
+  layout: Layout,
+  failure: Failure,
+  options: Options,
+  moved: Layout,
+) -> Bool {
+  if options.move { moves.is_moved(layout, failure, moved) } else { moved == layout }
+}
+
 fn read_description(file: cli.FileOrDash) -> Description {
   // Bytes that aren't UTF-8 are harmless in a comment, and the parser refuses them elsewhere.
   parser.parse(io.reader_or_stdin(file.path()).read_all().utf8_lossy())
@@ -63,6 +73,10 @@ fn check_and_print(description: Description, options: Options) -> Bool {
 }
 
 fn check_failure(layout: Layout, failure: Failure, options: Options) -> Verdict {
+  claim before report.of_failure(shown, named, moved, _) {
+    shown == layout and named == failure and is_placed_as_asked(layout, failure, options, moved)
+  }
+
   claim if succeeds { is_verdict_on(layout, failure, options.scope(), result) }
   claim if succeeds {
     result.is_all_safe() == stays_safe(layout, failure, options.scope())
@@ -87,6 +101,16 @@ fn check_failure(layout: Layout, failure: Failure, options: Options) -> Verdict 
 
 // `after` names the failure that left this layout, if it isn't the file's own.
 fn check_racks(layout: Layout, options: Options, after: Str? = none) -> List<Finding> {
+  claim before report.of_smallest_fatal(shown, _, racks, moved, _) {
+    shown == layout
+      and is_placed_as_asked(
+        layout,
+        Failure { name: "smallest fatal", racks, blocks: [] },
+        options,
+        moved,
+      )
+  }
+
   claim if succeeds { are_findings(layout, options.max_racks, result) }
   claim if succeeds {
     result.any(found => found.loses_data()) == not sweep.is_safe_up_to(layout, options.max_racks)
@@ -110,6 +134,11 @@ fn check_racks(layout: Layout, options: Options, after: Str? = none) -> List<Fin
 
 // Returns the exit code.
 fn print_layout_after(description: Description, name: Str) -> u8 {
+  claim before report.layout_file(shown, _) {
+    description.failures.first_where(each => each.name == name) is some(failure)
+      and moves.layout_after(description.layout, failure) == shown
+  }
+
   claim if result <= 1 {
     description.failures.first_where(each => each.name == name) is some(failure)
       and (result == 0) == is_safe(description.layout, failure)

@@ -1,6 +1,10 @@
 // Finds new homes for the blocks of racks that stay down.
-import ./layout { Failure, Layout, can_spare, has_same_equations, is_determined, taken_out }
-import ./repair
+import ./layout {
+  Failure, Layout, can_spare, has_same_equations, homes_do_not_matter, is_determined, taken_out,
+}
+import ./loss { is_shown }
+import ./recipe { does_read, is_exact }
+import ./repair { Plan, is_plan_for }
 import ./stripes
 
 pub spec fn is_up(layout: Layout, failure: Failure, rack: Int) -> Bool {
@@ -50,9 +54,47 @@ pub fn rehome(layout: Layout, failure: Failure) -> Layout {
   layout.rearranged(layout.racks, homes)
 }
 
+// A plan that's made for the new homes is as true of the layout as it was, and loses the same
+// blocks.
+pub proof fn moving_changes_no_verdict(layout: Layout, missing: [Bool], moved: Layout, plan: Plan) {
+  require has_same_equations(layout, moved), missing.size == layout.blocks.size
+  require is_plan_for(moved, missing, plan)
+  claim (every recipe in plan.recipes { is_exact(layout, recipe) }) and is_shown(layout, plan.loss)
+  claim every block in 0..missing.size {
+    plan.loss.blocks.has(block) == not is_determined(layout, missing, block)
+  }
+
+  claim plan.loses_data() == not can_spare(layout, missing)
+
+  repair.a_plan_saves_all_that_can_be(moved, missing, plan)
+  homes_do_not_matter(layout, moved, missing)
+}
+
+// While any rack is up, no recipe runs in a down rack or reads from one.
+pub proof fn no_recipe_uses_a_down_rack(
+  layout: Layout,
+  failure: Failure,
+  moved: Layout,
+  plan: Plan,
+) {
+  require is_moved(layout, failure, moved), is_any_up(layout, failure)
+  require is_plan_for(moved, taken_out(layout, failure), plan)
+  claim every recipe in plan.recipes {
+    every at, block in moved.blocks {
+      if at == recipe.block or does_read(recipe, at) { not failure.racks.has(block.rack) }
+    }
+  }
+
+  moving_changes_no_verdict(layout, taken_out(layout, failure), moved, plan)
+}
+
+pub spec fn up_until(layout: Layout, failure: Failure, end: Int) -> [Int] {
+  range_list(0, end).filter(rack => is_up(layout, failure, rack))
+}
+
 // It has the same blocks and sums, in just the racks that are up.
 pub spec fn is_left_by(layout: Layout, failure: Failure, left: Layout) -> Bool {
-  up = range_list(0, layout.racks.size).filter(rack => is_up(layout, failure, rack))
+  up = up_until(layout, failure, layout.racks.size)
   has_same_equations(layout, left)
     and left.racks.size == up.size
     and (every number, rack in up { layout.racks.get(rack) == left.racks[number] })
@@ -88,13 +130,28 @@ pub fn failures_after(layout: Layout, failure: Failure, all: [Failure]) -> List<
 
 // Each rack's number once the down racks are gone, or none if it's one of them.
 fn numbers_after(layout: Layout, failure: Failure) -> List<Size?> {
+  claim every rack, found in result {
+    if found is some(number) {
+      up_until(layout, failure, layout.racks.size).get(number) == rack
+    }
+  }
+
   var numbers = List<Size?>.filled(layout.racks.size, none)
   for number, rack in racks_up(layout, failure) { numbers[rack] = number }
   numbers
 }
 
 fn racks_up(layout: Layout, failure: Failure) -> List<Size> {
-  List.filled_by(layout.racks.size, rack => Size(rack)).filter(rack => not failure.racks.has(rack))
+  claim result == up_until(layout, failure, layout.racks.size)
+
+  var up = List<Size>()
+  for rack in 0..layout.racks.size {
+    invariant up == up_until(layout, failure, rack)
+
+    if not failure.racks.has(rack) { up.push(rack) }
+  }
+
+  up
 }
 
 fn count_by_rack(layout: Layout, homes: [Size]) -> List<Int> {

@@ -130,9 +130,19 @@ pub fn recoverable(layout: Layout, missing: [Bool]) -> List<Bool> {
     and every block, is_saved in result { is_saved == is_determined(layout, missing, block) }
 
   split = stripes.split(layout)
-  lost =
-    split.stripes.map(stripe => plan_stripe(stripe.layout, stripe.part_of(missing), 0).loss.blocks)
-  split.places.map(place => not lost[place.stripe].has(place.block))
+  saved = split.stripes.map(stripe => recoverable_in_stripe(stripe.layout, stripe.part_of(missing)))
+  proof stripes.each_stripe_decides_for_its_blocks(layout, split, missing)
+  split.places.map(place => saved[place.stripe][place.block])
+}
+
+fn recoverable_in_stripe(layout: Layout, missing: [Bool]) -> List<Bool> {
+  proved require missing.size == layout.blocks.size
+  claim result.size == missing.size
+    and every block, is_saved in result { is_saved == is_determined(layout, missing, block) }
+
+  planned = plan_stripe(layout, missing, 0)
+  proof a_plan_saves_all_that_can_be(layout, missing, planned)
+  List.filled_by(missing.size, block => not planned.loss.blocks.has(block))
 }
 
 // This is right for any layout, but each of its steps works through every equation.

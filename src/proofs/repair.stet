@@ -21,7 +21,7 @@ proof fn the_rebuilt_are_determined(layout: Layout, missing: [Bool], planned: Pl
   }
 }
 
-proof fn a_plan_saves_all_that_can_be(layout: Layout, missing: [Bool], planned: Plan) {
+pub proof fn a_plan_saves_all_that_can_be(layout: Layout, missing: [Bool], planned: Plan) {
   require missing.size == layout.blocks.size, is_plan_for(layout, missing, planned)
   claim every block in 0..missing.size {
     is_available(missing, planned.recipes, block) == is_determined(layout, missing, block)

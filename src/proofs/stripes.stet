@@ -138,6 +138,40 @@ pub proof fn the_stripe_determines_it(
   }
 }
 
+pub proof fn each_stripe_decides_for_its_blocks(layout: Layout, split: Split, missing: [Bool]) {
+  require is_split(layout, split)
+  claim every block, place in split.places {
+    stripe = split.stripes[place.stripe]
+    is_determined(layout, missing, block)
+      == is_determined(stripe.layout, flags_in(stripe, missing), place.block)
+  } by {
+    stripe = split.stripes[place.stripe]
+    if is_determined(layout, missing, block) {
+      the_stripe_determines_it(layout, split, stripe, missing, place.block)
+    }
+
+    if is_determined(stripe.layout, flags_in(stripe, missing), place.block) {
+      the_layout_determines_it(layout, stripe, missing, place.block)
+    }
+  }
+}
+
+proof fn the_layout_determines_it(layout: Layout, stripe: Stripe, missing: [Bool], at: Size) {
+  require is_stripe_of(layout, stripe), at < stripe.blocks.size
+  require is_determined(stripe.layout, flags_in(stripe, missing), at)
+  claim is_determined(layout, missing, stripe.blocks[at])
+
+  prove every one: List<Int> {
+    every other: List<Int> {
+      if look_alike(layout, missing, one, other) {
+        one.get(stripe.blocks[at]) == other.get(stripe.blocks[at])
+      }
+    }
+  } by {
+    the_parts_look_alike(layout, stripe, missing, one, other)
+  }
+}
+
 pub proof fn a_safe_layout_has_safe_stripes(
   layout: Layout,
   split: Split,

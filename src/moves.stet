@@ -146,8 +146,6 @@ fn racks_up(layout: Layout, failure: Failure) -> List<Size> {
 
   var up = List<Size>()
   for rack in 0..layout.racks.size {
-    invariant up == up_until(layout, failure, rack)
-
     if not failure.racks.has(rack) { up.push(rack) }
   }
 

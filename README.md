@@ -54,13 +54,15 @@ And the report is:
 
 ## Options
 
-    rackcheck LAYOUT [--max-racks N] [--tries N]
+    rackcheck LAYOUT [--max-racks N] [--tries N] [--move] [--layout-after NAME]
 
 - `LAYOUT` is a file, or `-` for standard input.
 - `--max-racks` (2) checks every combination of up to N racks, smallest first, and stops at the first fatal one. With 0, only the file's failures are checked.
 - `--tries` (100000) limits the search for each block's cheapest recipe. It changes the time taken and the traffic, but never what can be rebuilt. It also limits the search for which block goes next, so a low `--tries` can cost traffic even where no recipe is marked as having run out.
+- `--move` says that failed racks stay down, so their blocks are rebuilt in the others, and the next failure is checked too. See [Racks that stay down](#racks-that-stay-down).
+- `--layout-after NAME` prints the layout that one listed failure leaves, in place of the report.
 
-It exits with 0 if nothing that it checked loses data, 1 if something does, 2 for bad input or options, and 3 if the report or the help couldn't be written.
+It exits with 0 if nothing that it checked loses data, 1 if something does, 2 for bad input or options, and 3 if the report, the layout or the help couldn't be written.
 
 ## The layout file
 
@@ -78,13 +80,34 @@ The file has no end marker. One that's cut short, and still reads as a layout, i
 
 ## Recipes and traffic
 
-Run the recipes in order, since a later one may read what an earlier one rebuilt. A block is rebuilt in its own rack, which fetches whole blocks from other racks, and keeps them for its later recipes. Traffic is counted in blocks.
+Run the recipes in order, since a later one may read what an earlier one rebuilt. A block is rebuilt in its own rack, or with `--move` in its new home. That rack fetches whole blocks from other racks, and keeps them for its later recipes. Traffic is counted in blocks.
 
 At its turn, each recipe fetches as few blocks as it can, and then reads as few as it can, so one fetch outweighs any number of reads within a rack. If its search ran out of tries, the report says that there may be a cheaper one. Blocks that are cheap to rebuild go first, which doesn't always give the least traffic in total.
 
 A stripe is a group of blocks that share no sum with any other, and each is checked by itself. One stripe of 10 + 4 blocks takes milliseconds, and 10,000 of them a few seconds. The time goes to wide stripes: all four million combinations of 4 racks for a 96 + 4 code in 100 racks take about 5 seconds, and a rack's recipes for a 200 + 50 code take half a minute, unless you lower `--tries`.
 
 For stripes of a given width, memory grows in step with their number, however many are lost. Losing 10,000 stripes of 4 + 2 blocks takes about 22 MB, and 10,000 of 10 + 4 about 85 MB.
+
+## Racks that stay down
+
+`--move` applies to each listed failure separately, and to every fatal combination that's shown. Each block of a down rack that can be rebuilt gets a new home, in the order that the blocks were declared. Of the racks still up, even empty ones, it goes to the one with the fewest blocks of its stripe, then the fewest blocks in all, then the first declared. Both counts include every block that the layout puts there, failed or not, and those moved there so far. A lost block gets no home, a failed block whose rack is up stays there, and if no rack is up, nothing moves.
+
+**Homes go by these counts, and aren't always the safest.** The counts don't look at which blocks can stand in for which, so other homes might survive a next failure that these don't.
+
+A moved block is rebuilt in its new home, and later recipes read it from there. With `--move`, the example's first recipe is:
+
+      1. d = -e - f + def
+         in rack r1 instead of r2, which fetches e, f
+
+If a listed failure takes down a rack and loses nothing, the layout that it leaves is checked against combinations of up to `--max-racks` of the racks left. The smallest fatal one gets a section, with its own moves, and the results count toward the exit code:
+
+      safe        failure power-cut
+      safe        after power-cut, any 1 of the 3 racks left
+      LOSES DATA  after power-cut, racks r1, r3
+
+`--layout-after power-cut` prints that layout as a layout file: everything rebuilt, moved blocks in their new homes, and the down racks gone. It has a line for each block, and then the other failures, without the down racks or any failure that this leaves empty. Only the named failure is checked, and the other options change nothing. If it loses data, nothing is printed and the exit code is 1. If there's no such failure, it's 2.
+
+One rack's failure among 10,000 stripes of 10 + 4 in 20 racks takes under 2 seconds and about 70 MB with `--move`, and less with `--layout-after`.
 
 ## How far to trust it
 
@@ -93,8 +116,10 @@ For stripes of a given width, memory grows in step with their number, however ma
 - Every missing block that the survivors determine gets one recipe. Just the others are declared lost, with data sets that satisfy the parities, agree on every survivor and disagree on that block. Such sets always disagree on a data block.
 - Unless it's marked as having run out of tries, a recipe is the cheapest at its turn: no blocks that could rebuild it take fewer fetches, or as many fetches and fewer reads. It fetches just what it reads and its rack doesn't yet hold.
 - The combination of racks that's called fatal loses data, and no smaller one does. If none is called fatal, no combination up to `--max-racks` loses any.
-- The summary has a true verdict for each of the file's failures, then for the racks as far as `--max-racks` or the fatal combination, and for nothing else.
-- Apart from `--help`, exit code 0 means that all of those are safe, and 1 that one of them loses data.
+- With `--move`, all of that holds in the new homes, and a failure loses the same blocks as without it. While any rack is up, just the down racks' blocks that can be rebuilt move, each to a rack that's up, and no recipe runs in a down rack or reads from one.
+- A failure leaves a layout just if it loses nothing. That has the same blocks and sums, in just the racks that are up, and blocks of those racks are where they were. The next failure is checked in the very layout that `--layout-after` is given to print.
+- The summary has a true verdict for each of the file's failures, then for the racks as far as `--max-racks` or the fatal combination. With `--move`, it has the same for the racks left after each failure that takes down a rack and loses nothing. It has no others.
+- Apart from `--help`, exit code 0 means that all of those are safe, and 1 that one of them loses data. With `--layout-after`, they say that of the named failure.
 - Planning a repair and looking for the fatal combination always end with an answer, as long as the file's prime really is prime, and memory and the stack don't run out.
 
 The proofs take the claims of Stet's own libraries as given.
@@ -104,9 +129,11 @@ The proofs take the claims of Stet's own libraries as given.
 **Only tested:**
 - Reading the options and the file, and the test for a prime. A failure is proved to keep every name that's looked up for it, but that those are the names on its line is only tested.
 - The order of repair, and which of several smallest fatal combinations is shown.
+- Which of the racks that are up a block moves to, that the report and the layout after it agree on that, and that finding the homes always ends with an answer.
+- The other failures in the file that `--layout-after` prints, and that its text reads back as the same layout.
 - That a search with enough tries isn't marked as having run out, and the time and memory that a run takes.
 - Adding up the traffic.
 - The report's text, including the summary's, and that all of it is printed.
 - That good input is accepted, and when the exit code is 2 or 3.
 
-The tests compare small random layouts with a model that lists every possible data set, from the file's text through to the printed verdicts and the exit code. Another counts the bytes that are allocated as the stripes double. Two scripts need python3. One replays the printed reports for layouts of up to 1,104 blocks, and the other times layouts of many stripes, and checks the report when 10,000 are lost.
+The tests compare small random layouts with a model that lists every possible data set, from the file's text through to the printed verdicts and the exit code. Others compare the new homes with the model's, and check the printed layout to see that it gets the report of the next failure. Some count the bytes that are allocated as the stripes double. Two scripts need python3. One replays the printed reports for layouts of up to 1,104 blocks, and the other times layouts of many stripes, and checks the report when 10,000 are lost, and the homes when they lose a rack.

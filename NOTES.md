@@ -1,7 +1,7 @@
 # Notes
 
 ## Open questions
-- `--layout-after` "keeps the order of declaration". Within one failure's line, its racks, and then its blocks, stay in the order that the line first named them, as in a report's titles. Should they be sorted by where each was declared instead? The failure is the same either way.
+- Where should a block go when every rack that's up is full? "Full racks are passed over" would leave it to be rebuilt in its down rack, against rule 11, and with no place in the layout of rule 13. So in just that case the full racks take the blocks, by the usual counts and ties, and they stay marked as full. Nothing in the output warns of it. Is that right, or should there be a warning?
 
 ## Rules that must always hold
 1. A recipe gives me back exactly the block that I lost, whatever my data was.
@@ -17,6 +17,9 @@
 11. With `--move`, while any rack is up, no recipe runs in a down rack or fetches from one.
 12. Moving never changes which blocks a failure loses, and the rules above hold for the new homes too.
 13. What I'm told about the next failure is true of the layout that `--layout-after` prints, which has the same blocks and equations as mine.
+14. A layout with no `full` line gets the same report and printed layout as it did before racks could be full.
+15. Without `--move` or `--layout-after`, marking racks as full changes nothing in the report or the exit code.
+16. A full rack that's still up is still marked full in the layout that `--layout-after` prints.
 
 ## Other rules
 - Of several smallest fatal combinations, the first in the order that the racks were declared is shown.
@@ -26,7 +29,8 @@
 - A block that's named twice in a sum has its weights added, and a weight may be 0 or above the prime.
 - A rack and a block can't share a name, and nothing can be named `in`. A rack may be empty, and still counts in combinations.
 - A layout needs a data block. A run that would check nothing (no failures, and `--max-racks 0`) is refused, so that it can't pass for a safe one.
-- With `--move`, each block of a down rack that can be rebuilt gets a new home, in the order of declaration: the rack that's up with the fewest blocks of its stripe, then the fewest in all, then the first declared. The counts include failed blocks, and those moved so far. No other block moves, and none does if no rack is up.
+- With `--move`, each block of a down rack that can be rebuilt gets a new home, in the order of declaration: the rack that's up with the fewest blocks of its stripe, then the fewest in all, then the first declared. Full racks are passed over, unless every rack that's up is full. The counts include failed blocks, and those moved so far. No other block moves, and none does if no rack is up.
 - A term puts its block in the parity's stripe even if its weight is 0, so it counts when homes are chosen.
 - With `--move`, a listed failure that takes down a rack, even an empty one, and loses nothing is followed by a check of the racks that are left, which counts toward the exit code.
 - `--layout-after` checks only the failure that it names, whatever the other options are. It exits with 1 if that loses data, and with 2 if there's none of that name. After a failure of single blocks, nothing has moved.
+- In a printed `failure` line, the racks, and then the blocks, stay in the order that the line first named them.

@@ -1,5 +1,5 @@
 // The lines of the summary, and what it takes for them to be true.
-import ./layout { Failure, Layout, can_spare, taken_out }
+import ./layout { Failure, Layout, Rack, can_spare, taken_out }
 import ./moves
 import ./sweep { is_fatal, is_safe_up_to }
 
@@ -7,7 +7,7 @@ import ./sweep { is_fatal, is_safe_up_to }
 pub data Verdict { failure: Failure, loses_data: Bool, next: NextFailure? }
 
 // What was found in the racks that a failure left, which the findings number afresh.
-pub data NextFailure { racks: Frozen<List<Text>>, findings: List<Finding> }
+pub data NextFailure { racks: Frozen<List<Rack>>, findings: List<Finding> }
 
 pub fn Verdict.is_all_safe(self) -> Bool {
   not @loses_data and not (@next is some(next) and next.findings.any(found => found.loses_data()))

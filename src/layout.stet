@@ -4,12 +4,14 @@ import ./modular { Modulus }
 
 // A parity sums only blocks that come before it. The limit on blocks is that of graph.UnionFind,
 // and `racks` is frozen so that each stripe can share it.
-pub data Layout { prime: Modulus, racks: Frozen<List<Text>>, blocks: List<Block> }
+pub data Layout { prime: Modulus, racks: Frozen<List<Rack>>, blocks: List<Block> }
   where blocks.size <= 1 << 32 and every at, block in blocks {
     if block.sum is some(terms) {
       every term in terms { term.block < at }
     }
   }
+
+pub data Rack { name: Text }
 
 // A parity block holds the sum of its terms. A data block has no sum, and may hold anything.
 pub data Block { name: Text, rack: Size, sum: List<Term>? }
@@ -114,7 +116,7 @@ pub proof fn homes_do_not_matter(one: Layout, other: Layout, missing: [Bool]) {
 }
 
 // The same blocks in these racks. `homes` has a rack for each block.
-pub fn Layout.rearranged(self, racks: Frozen<List<Text>>, homes: [Size]) -> Layout {
+pub fn Layout.rearranged(self, racks: Frozen<List<Rack>>, homes: [Size]) -> Layout {
   require homes.size == @blocks.size
   claim has_same_equations(self, result) and result.racks == racks
   claim every at, home in homes { result.blocks[at].rack == home }

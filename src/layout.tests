@@ -8,7 +8,8 @@ fn sample() -> Layout {
     Block { name: "p", rack: 0, sum: p },
     Block { name: "q", rack: 1, sum: q },
   ]
-  Layout { prime: 7, racks: Frozen.of(["east", "west"]), blocks }
+  racks: List<Rack> = [Rack { name: "east" }, Rack { name: "west" }]
+  Layout { prime: 7, racks: Frozen.of(racks), blocks }
 }
 
 test "a data set has a reduced value for each block, and the right parities" {

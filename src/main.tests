@@ -382,7 +382,7 @@ fn expected_for_racks(layout: Layout, max_racks: Int, name: Str) -> (List<Text>,
 
   if fatal.size <= max_racks {
     noun = if fatal.size == 1 { "rack" } else { "racks" }
-    racks = "{noun} {fatal.map(rack => layout.racks[rack]).join(", ")}"
+    racks = "{noun} {fatal.map(rack => layout.racks[rack].name).join(", ")}"
     titles.push("{opening} fatal combination ({racks}): LOSES DATA")
     summary.add("  LOSES DATA  {after}{racks}\n")
   }
@@ -685,7 +685,7 @@ test "the printed layout reads back as the model's" (seed: u64) with scenarios {
     expect run.exit_code == 0
     expect model.reduced(printed.layout) == model.reduced(model.left_by(layout, storm))
 
-    down = storm.racks.map(rack => layout.racks[rack])
+    down = storm.racks.map(rack => layout.racks[rack].name)
     expected = others
       .map(other => (other.name, model.names_in(layout, other).filter(name => not down.has(name))))
       .filter(((_, names)) => not names.is_empty())

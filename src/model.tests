@@ -1,13 +1,13 @@
 // A slow model for tests. It does no algebra: it lists all that a small layout could store, and
 // compares.
 import random { Rng }
-import ./layout { Block, Failure, Layout, Term }
+import ./layout { Block, Failure, Layout, Rack, Term }
 
 // A layout of up to 4 data and 4 parity blocks. Its sums may repeat a block, cancel out, or have
 // weights that the prime divides, and its racks may be empty.
 pub fn random_layout(edit rng: Rng) -> Layout {
   prime = [2, 3, 5][rng.below(3)]
-  racks = List.filled_by(rng.between(1, 6), at => "r{at}")
+  racks = List.filled_by(rng.between(1, 6), at => Rack { name: "r{at}" })
   var data_left = rng.between(1, if prime == 5 { 3 } else { 4 }), parities_left = rng.between(0, 4)
   var blocks = List<Block>()
   while data_left + parities_left > 0 {
@@ -29,7 +29,7 @@ pub fn random_layout(edit rng: Rng) -> Layout {
 
 // A layout whose blocks are dealt out to three groups, and whose sums stay within a group.
 pub fn random_stripes(edit rng: Rng, block_count: Size) -> Layout {
-  racks = List.filled_by(rng.between(3, 6), at => "r{at}")
+  racks = List.filled_by(rng.between(3, 6), at => Rack { name: "r{at}" })
   var groups = List.filled(3, List<Size>()), blocks = List<Block>()
   for at in 0..block_count {
     edit group = groups[rng.below(3)]
@@ -100,9 +100,9 @@ pub fn copies(
 
 // The layout file that a user would write.
 pub fn file_for(layout: Layout, failures: [Failure]) -> Text {
-  var out = "prime {layout.prime}\nracks {layout.racks.join(" ")}\n"
+  var out = "prime {layout.prime}\nracks {layout.racks.map(rack => rack.name).join(" ")}\n"
   for block in layout.blocks {
-    place = "{block.name} in {layout.racks[block.rack]}"
+    place = "{block.name} in {layout.racks[block.rack].name}"
     if block.sum is some(terms) {
       parts = terms.map(term => {
         sign = if term.weight < 0 { "-" } else { "+" }
@@ -123,7 +123,7 @@ pub fn file_for(layout: Layout, failures: [Failure]) -> Text {
 }
 
 pub fn names_in(layout: Layout, failure: Failure) -> List<Text> {
-  failure.racks.map(rack => layout.racks[rack])
+  failure.racks.map(rack => layout.racks[rack].name)
     + failure.blocks.map(block => layout.blocks[block].name)
 }
 
@@ -224,9 +224,9 @@ pub fn moved(layout: Layout, failure: Failure) -> Layout {
 
 // The layout after a failure that loses nothing, without the down racks.
 pub fn left_by(layout: Layout, failure: Failure) -> Layout {
-  var racks = List<Text>()
-  for rack, name in layout.racks {
-    if not failure.racks.has(rack) { racks.push(name) }
+  var racks = List<Rack>()
+  for at, rack in layout.racks {
+    if not failure.racks.has(at) { racks.push(rack) }
   }
 
   blocks = moved(layout, failure).blocks.map(block => {

@@ -6,7 +6,7 @@ import ./parser
 fn homes_for(text: Str) -> Text {
   description = parser.parse(text)
   moved = rehome(description.layout, description.failures[0])
-  moved.blocks.map(block => "{block.name}:{moved.racks[block.rack]}").join(" ")
+  moved.blocks.map(block => "{block.name}:{moved.racks[block.rack].name}").join(" ")
 }
 
 test "a home has the fewest of the stripe, then the fewest in all, and then comes first" {

@@ -1,6 +1,6 @@
 // Reads a layout file, whose format is in README.md.
 import scan { Scanner }
-import ./layout { Block, Failure, Layout, Term }
+import ./layout { Block, Failure, Layout, Rack, Term }
 import ./modular { Modulus }
 
 pub data Description { layout: Layout, failures: List<Failure> }
@@ -30,7 +30,7 @@ type Named = rack(Size) | block(Size)
 // What the lines so far have declared.
 type Draft {
   prime: Modulus? = none,
-  racks: List<Text> = [],
+  racks: List<Rack> = [],
   blocks: List<Block> = [],
   failures: List<Failure> = [],
   names: Map<Text, Named> = Map(),
@@ -85,7 +85,7 @@ fn Draft.read_prime(edit self, edit line: Scanner) {
 fn Draft.read_racks(edit self, edit line: Scanner) {
   loop {
     name = @declare(edit line, :rack(@racks.size))
-    @racks.push(name)
+    @racks.push(Rack { name })
     if line.skip_to_token() is none { break }
   }
 }

@@ -28,7 +28,8 @@ test "reads every kind of line" {
     Block { name: "p", rack: 1, sum: p },
     Block { name: "q", rack: 0, sum: q },
   ]
-  expect description.layout == Layout { prime: 7, racks: Frozen.of(["east", "rack-2.b"]), blocks }
+  racks: List<Rack> = [Rack { name: "east" }, Rack { name: "rack-2.b" }]
+  expect description.layout == Layout { prime: 7, racks: Frozen.of(racks), blocks }
   expect description.failures == [Failure { name: "storm", racks: [1], blocks: [0] }]
 }
 

@@ -1,6 +1,6 @@
 // Words the results.
 import ./finding { Finding, Verdict }
-import ./layout { Failure, Layout, Term, has_same_equations, taken_out }
+import ./layout { Failure, Layout, Rack, Term, has_same_equations, taken_out }
 import ./loss { Loss }
 import ./recipe { Recipe }
 import ./repair { Plan, is_plan_for }
@@ -20,7 +20,7 @@ pub fn of_failure(layout: Layout, failure: Failure, moved: Layout, plan: Plan) -
   proved require has_same_equations(layout, moved)
   proved require is_plan_for(moved, taken_out(layout, failure), plan)
 
-  parts = failure.racks.map(rack => "rack {layout.racks[rack]}")
+  parts = failure.racks.map(rack => "rack {layout.racks[rack].name}")
     + failure.blocks.map(block => "block {layout.blocks[block].name}")
   "\nFailure {failure.name} ({parts.join(", ")}): " + of_plan(layout, moved, plan)
 }
@@ -57,8 +57,8 @@ fn of_recipe(layout: Layout, moved: Layout, step: Size, recipe: Recipe, fetches:
   fetched: Text = if fetches.is_empty() { "nothing" } else { block_names(layout, fetches) }
   var out = "  {step + 1}. {block.name} = {of_sum(layout, recipe.terms)}\n"
   home = moved.blocks[recipe.block].rack
-  out.add("     in rack {layout.racks[home]}")
-  if home != block.rack { out.add(" instead of {layout.racks[block.rack]}") }
+  out.add("     in rack {layout.racks[home].name}")
+  if home != block.rack { out.add(" instead of {layout.racks[block.rack].name}") }
   out.add(", which fetches {fetched}\n")
   if not recipe.is_cheapest {
     out.add("     (exact, but more --tries may find a cheaper one)\n")
@@ -73,7 +73,7 @@ fn of_traffic(layout: Layout, recipes: [Recipe]) -> Text {
   within = recipes.sum(recipe => recipe.terms.size) - across
   var out = "  Traffic: {across.with_noun("block")} across racks, {within.with_noun("read")} within a rack\n"
   for flow in flows {
-    out.add("    {layout.racks[flow.from]} -> {layout.racks[flow.to]}: {flow.blocks}\n")
+    out.add("    {layout.racks[flow.from].name} -> {layout.racks[flow.to].name}: {flow.blocks}\n")
   }
 
   out
@@ -120,9 +120,9 @@ fn block_names(layout: Layout, blocks: [Size]) -> Text {
   blocks.map(block => layout.blocks[block].name).join(", ")
 }
 
-fn rack_names(names: [Text], racks: [Size]) -> Text {
+fn rack_names(all: [Rack], racks: [Size]) -> Text {
   noun = if racks.size == 1 { "rack" } else { "racks" }
-  "{noun} {racks.map(rack => names[rack]).join(", ")}"
+  "{noun} {racks.map(rack => all[rack].name).join(", ")}"
 }
 
 pub fn summary(layout: Layout, verdicts: [Verdict], findings: [Finding]) -> Text {
@@ -149,18 +149,18 @@ fn row(loses_data: Bool, subject: Str) -> Text {
   "  {label.pad_end(10)}  {subject}\n"
 }
 
-fn subject_of(names: [Text], noun: Str, finding: Finding) -> Text {
+fn subject_of(all: [Rack], noun: Str, finding: Finding) -> Text {
   match finding {
-    :safe_racks(size) => "any {size} of the {names.size} {noun}"
-    :fatal_racks(racks) => rack_names(names, racks)
+    :safe_racks(size) => "any {size} of the {all.size} {noun}"
+    :fatal_racks(racks) => rack_names(all, racks)
   }
 }
 
 // A layout file, with a line for each block.
 pub fn layout_file(layout: Layout, failures: [Failure]) -> Text {
-  var out = "prime {layout.prime}\nracks {layout.racks.join(" ")}\n"
+  var out = "prime {layout.prime}\nracks {layout.racks.map(rack => rack.name).join(" ")}\n"
   for block in layout.blocks {
-    place = "{block.name} in {layout.racks[block.rack]}"
+    place = "{block.name} in {layout.racks[block.rack].name}"
     out.add(match block.sum {
       some(terms) => "parity {place} = {of_sum(layout, terms)}\n"
       none => "data {place}\n"
@@ -168,7 +168,7 @@ pub fn layout_file(layout: Layout, failures: [Failure]) -> Text {
   }
 
   for failure in failures {
-    names = failure.racks.map(rack => layout.racks[rack])
+    names = failure.racks.map(rack => layout.racks[rack].name)
       + failure.blocks.map(block => layout.blocks[block].name)
     out.add("failure {failure.name} = {names.join(" ")}\n")
   }

@@ -11,7 +11,7 @@ pub data Layout { prime: Modulus, racks: Frozen<List<Rack>>, blocks: List<Block>
     }
   }
 
-pub data Rack { name: Text }
+pub data Rack { name: Text, is_full: Bool = false }
 
 // A parity block holds the sum of its terms. A data block has no sum, and may hold anything.
 pub data Block { name: Text, rack: Size, sum: List<Term>? }

@@ -827,3 +827,90 @@ test "what's said of the next failure is what a check of the printed layout says
       == summary_in(checked)
   })
 }
+
+test "a rack and a failure can be named full" with scenarios {
+  input = """
+    prime 7
+    racks r1 full
+    full full
+    data a in full
+    parity m in r1 = 2*a
+    failure full = full
+    """
+  stdout = """
+    1 data block and 1 parity block in 2 racks. All sums are modulo 7.
+
+    Failure full (rack full): loses nothing
+      1. a = -3*m
+         in rack full, which fetches m
+      Traffic: 1 block across racks, 0 reads within a rack
+        r1 -> full: 1
+
+    Summary
+      safe        failure full
+      safe        any 1 of the 2 racks
+    Nothing is claimed about any other failure.
+
+    """
+  with_tool(() => {
+    expect run_command("- --max-racks 1", input: input) == CommandResult { stdout }
+  })
+}
+
+test "a full line has to name racks that are declared above it" with scenarios {
+  (arguments, lines, message) = each(
+    (
+      "- --move",
+      "data a in r1\nparity m in r2 = a\nfull m\n",
+      "line 5, column 6: expected a rack, not a block",
+    ),
+    (
+      "-",
+      "full r3\nracks r3\ndata a in r1\nparity m in r2 = a\n",
+      "line 3, column 6: r3 isn't declared above",
+    ),
+    (
+      "-",
+      "data a in r1\nfull # none yet\nparity m in r2 = a\n",
+      "line 4, column 16: expected a name that starts with a letter",
+    ),
+  )
+  with_tool(() => {
+    expect run_command(arguments, input: "prime 7\nracks r1 r2\n{lines}")
+      == CommandResult { exit_code: 2, stderr: "rackcheck: {message}\n" }
+  })
+}
+
+test "no full line is printed once the full racks are down" with scenarios {
+  input = """
+    prime 7
+    racks r1 r2 r3
+    full r1
+    data a in r1
+    parity m in r3 = a
+    failure storm = r1
+    """
+  stdout = """
+    prime 7
+    racks r2 r3
+    data a in r2
+    parity m in r3 = a
+
+    """
+  with_tool(() => {
+    expect run_command("- --layout-after storm", input: input) == CommandResult { stdout }
+  })
+}
+
+test "without --move, marking racks as full changes nothing" (seed: u64) with scenarios {
+  var rng = random.new(seed)
+  (layout, storm) = model.random_outage(edit rng)
+  marked = model.file_for(layout, [storm]) + "full r{rng.below(layout.racks.size)}"
+  unmarked = marked.lines().filter(line => not line.starts_with("full ")).join("\n")
+  arguments = "- --max-racks {rng.below(4)}"
+
+  with_tool(() => {
+    run = run_command(arguments, input: marked)
+    expect run.exit_code <= 1 and run == run_command(arguments, input: unmarked)
+  })
+}

@@ -7,7 +7,7 @@ import ./layout { Block, Failure, Layout, Rack, Term }
 // weights that the prime divides, and its racks may be empty.
 pub fn random_layout(edit rng: Rng) -> Layout {
   prime = [2, 3, 5][rng.below(3)]
-  racks = List.filled_by(rng.between(1, 6), at => Rack { name: "r{at}" })
+  racks = random_racks(edit rng, at_least: 1)
   var data_left = rng.between(1, if prime == 5 { 3 } else { 4 }), parities_left = rng.between(0, 4)
   var blocks = List<Block>()
   while data_left + parities_left > 0 {
@@ -29,7 +29,7 @@ pub fn random_layout(edit rng: Rng) -> Layout {
 
 // A layout whose blocks are dealt out to three groups, and whose sums stay within a group.
 pub fn random_stripes(edit rng: Rng, block_count: Size) -> Layout {
-  racks = List.filled_by(rng.between(3, 6), at => Rack { name: "r{at}" })
+  racks = random_racks(edit rng, at_least: 3)
   var groups = List.filled(3, List<Size>()), blocks = List<Block>()
   for at in 0..block_count {
     edit group = groups[rng.below(3)]
@@ -45,6 +45,12 @@ pub fn random_stripes(edit rng: Rng, block_count: Size) -> Layout {
   }
 
   Layout { prime: [2, 3][rng.below(2)], racks: Frozen.of(racks), blocks }
+}
+
+// Up to 6 racks, of which none, some or nearly all are full.
+fn random_racks(edit rng: Rng, at_least: Size) -> List<Rack> {
+  share = [0.0, 0.4, 0.9][rng.below(3)]
+  List.filled_by(rng.between(at_least, 6), at => Rack { name: "r{at}", is_full: rng.chance(share) })
 }
 
 // From one rack or block up to all of them, in any order.
@@ -101,6 +107,10 @@ pub fn copies(
 // The layout file that a user would write.
 pub fn file_for(layout: Layout, failures: [Failure]) -> Text {
   var out = "prime {layout.prime}\nracks {layout.racks.map(rack => rack.name).join(" ")}\n"
+  for rack in reverse layout.racks {
+    if rack.is_full { out.add("full {rack.name}\n") }
+  }
+
   for block in layout.blocks {
     place = "{block.name} in {layout.racks[block.rack].name}"
     if block.sum is some(terms) {

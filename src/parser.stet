@@ -45,10 +45,11 @@ fn Draft.read_line(edit self, edit line: Scanner) {
   match line.eat_word(name_bytes) {
     "prime" => @read_prime(edit line)
     "racks" => @read_racks(edit line)
+    "full" => @read_full(edit line)
     "data" => @read_data(edit line)
     "parity" => @read_parity(edit line)
     "failure" => @read_failure(edit line)
-    else => fail line.error_at(start, "expected prime, racks, data, parity or failure")
+    else => fail line.error_at(start, "expected prime, racks, full, data, parity or failure")
   }
 
   if line.skip_to_token() is not none { fail line.error("expected the end of the line") }
@@ -86,6 +87,15 @@ fn Draft.read_racks(edit self, edit line: Scanner) {
   loop {
     name = @declare(edit line, :rack(@racks.size))
     @racks.push(Rack { name })
+    if line.skip_to_token() is none { break }
+  }
+}
+
+// full east west
+fn Draft.read_full(edit self, edit line: Scanner) {
+  loop {
+    rack = @read_rack(edit line)
+    @racks[rack].is_full = true
     if line.skip_to_token() is none { break }
   }
 }

@@ -14,6 +14,7 @@ test "reads every kind of line" {
 
     prime 7
     racks east rack-2.b
+    full rack-2.b
     data a b in east  # Two at once.
     parity p in rack-2.b = a+2*b
     parity q in east = -3 * p - a
@@ -28,7 +29,7 @@ test "reads every kind of line" {
     Block { name: "p", rack: 1, sum: p },
     Block { name: "q", rack: 0, sum: q },
   ]
-  racks: List<Rack> = [Rack { name: "east" }, Rack { name: "rack-2.b" }]
+  racks: List<Rack> = [Rack { name: "east" }, Rack { name: "rack-2.b", is_full: true }]
   expect description.layout == Layout { prime: 7, racks: Frozen.of(racks), blocks }
   expect description.failures == [Failure { name: "storm", racks: [1], blocks: [0] }]
 }
@@ -47,6 +48,17 @@ test "a long failure keeps every rack and block, however they're mixed or repeat
   mixed = all.map(at => "b{at} r0\tr{at} b0").join("  ")
   description = parse("prime 2\nracks {racks}\ndata {blocks} in r0\nfailure all = {mixed}")
   expect description.failures == [Failure { name: "all", racks: all, blocks: all }]
+}
+
+test "full lines add up, and naming a rack twice is the same as once" {
+  marks = each("full east north", "full north\nfull east", "full north east north\nfull east")
+  racks = parse(opening + "racks north\n{marks}\nracks south").layout.racks
+  expect racks.map(rack => rack.is_full) == [true, false, true, false]
+}
+
+test "a block can be named full" {
+  layout = parse(opening + "data full in east\nparity p in west = full").layout
+  expect layout.blocks[2].name == "full" and not layout.racks.any(rack => rack.is_full)
 }
 
 test "a file that was saved on Windows reads the same" {
@@ -91,11 +103,15 @@ test "however its lines end, a file is read in full or refused" (seed: u64) {
 
 test "a mistake is reported where it is" {
   (line, column, message) = each(
-    ("disk c", 1, "expected prime, racks, data, parity or failure"),
+    ("disk c", 1, "expected prime, racks, full, data, parity or failure"),
     ("prime 7", 7, "the prime is already given"),
     ("racks", 6, "expected a name that starts with a letter"),
     ("racks north\rracks south", 12, "a line has to end with LF or CR LF"),
     ("racks a", 7, "a is already declared"),
+    ("full", 5, "expected a name that starts with a letter"),
+    ("full east north", 11, "north isn't declared above"),
+    ("full east a", 11, "expected a rack, not a block"),
+    ("full east, west", 10, "expected a name that starts with a letter"),
     ("data c c in east", 8, "c is already declared"),
     ("data in east", 6, "`in` can't be a name"),
     ("data c", 7, "expected `in` and a rack"),

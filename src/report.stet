@@ -159,6 +159,9 @@ fn subject_of(all: [Rack], noun: Str, finding: Finding) -> Text {
 // A layout file, with a line for each block.
 pub fn layout_file(layout: Layout, failures: [Failure]) -> Text {
   var out = "prime {layout.prime}\nracks {layout.racks.map(rack => rack.name).join(" ")}\n"
+  full = layout.racks.filter(rack => rack.is_full).map(rack => rack.name)
+  if not full.is_empty() { out.add("full {full.join(" ")}\n") }
+
   for block in layout.blocks {
     place = "{block.name} in {layout.racks[block.rack].name}"
     out.add(match block.sum {

@@ -11,6 +11,7 @@ pub data Layout { prime: Modulus, racks: Frozen<List<Rack>>, blocks: List<Block>
     }
   }
 
+// A full rack is passed over when new homes are chosen, and is otherwise like the rest.
 pub data Rack { name: Text, is_full: Bool = false }
 
 // A parity block holds the sum of its terms. A data block has no sum, and may hold anything.

@@ -914,3 +914,154 @@ test "without --move, marking racks as full changes nothing" (seed: u64) with sc
     expect run.exit_code <= 1 and run == run_command(arguments, input: unmarked)
   })
 }
+
+test "a full rack gets no new block, but is read from and rebuilds its own" with scenarios {
+  input = """
+    prime 257
+    racks r1 r2 r3 old spare
+    full old r1
+    data a in r1
+    data b in r2
+    parity p in r3 = a + b
+    failure storm = r2
+    failure disk = a
+    """
+  stdout = """
+    2 data blocks and 1 parity block in 5 racks. All sums are modulo 257.
+
+    Failure storm (rack r2): loses nothing
+      1. b = -a + p
+         in rack spare instead of r2, which fetches a, p
+      Traffic: 2 blocks across racks, 0 reads within a rack
+        r1 -> spare: 1
+        r3 -> spare: 1
+
+    Failure disk (block a): loses nothing
+      1. a = -b + p
+         in rack r1, which fetches b, p
+      Traffic: 2 blocks across racks, 0 reads within a rack
+        r2 -> r1: 1
+        r3 -> r1: 1
+
+    Summary
+      safe        failure storm
+      safe        after storm, any 1 of the 4 racks left
+      safe        failure disk
+      safe        any 1 of the 5 racks
+    Nothing is claimed about any other failure.
+
+    """
+  with_tool(() => {
+    expect run_command("- --move --max-racks 1", input: input) == CommandResult { stdout }
+  })
+}
+
+test "a full rack is passed over after the next failure too, and counts in combinations"
+    with scenarios {
+  input = """
+    prime 257
+    racks r1 r2 r3 old
+    data a in r1
+    data b in r2
+    parity p in r3 = a + b
+    data c in r1
+    parity m in r3 = c
+    failure storm = r2
+    full old
+    """
+  stdout = """
+    3 data blocks and 2 parity blocks in 4 racks. All sums are modulo 257.
+
+    Failure storm (rack r2): loses nothing
+      1. b = -a + p
+         in rack r1 instead of r2, which fetches p
+      Traffic: 1 block across racks, 1 read within a rack
+        r3 -> r1: 1
+
+    After storm, smallest fatal combination (rack r1): LOSES DATA
+      1. c = m
+         in rack r3 instead of r1, which fetches nothing
+      Traffic: 0 blocks across racks, 1 read within a rack
+      Lost: a, b
+      The survivors can't tell these data sets apart:
+        every block = 0
+        a = 256, b = 1, every other block = 0
+
+    Summary
+      safe        failure storm
+      LOSES DATA  after storm, rack r1
+      safe        any 1 of the 4 racks
+    Nothing is claimed about any other failure.
+
+    """
+  with_tool(() => {
+    expect run_command("- --move --max-racks 1", input: input)
+      == CommandResult { exit_code: 1, stdout }
+  })
+}
+
+test "the printed layout passes over the full racks, and has one line for those that are up"
+    with scenarios {
+  input = """
+    prime 7
+    racks r1 r2 r3 r4 r5
+    full r5 r1
+    data a b in r1
+    parity pa in r2 = a
+    parity pb in r2 = 2*b
+    full r3 r5
+    failure storm = r1
+    failure flood = pb r5 r1 a r2
+    """
+  stdout = """
+    prime 7
+    racks r2 r3 r4 r5
+    full r3 r5
+    data a in r4
+    data b in r4
+    parity pa in r2 = a
+    parity pb in r2 = 2*b
+    failure flood = r5 r2 pb a
+
+    """
+  with_tool(() => {
+    expect run_command("- --layout-after storm", input: input) == CommandResult { stdout }
+  })
+}
+
+test "if every rack that's up is full, blocks still leave the down rack" with scenarios {
+  input = """
+    prime 7
+    racks r1 r2 r3
+    full r2 r3
+    data a in r1
+    parity m in r2 = a
+    failure storm = r1
+    """
+  stdout = """
+    prime 7
+    racks r2 r3
+    full r2 r3
+    data a in r3
+    parity m in r2 = a
+
+    """
+  with_tool(() => {
+    run = run_command("- --move --max-racks 1", input: input)
+    expect run.stdout.contains("in rack r3 instead of r1, which fetches m") and run.exit_code == 0
+    expect run_command("- --layout-after storm", input: input) == CommandResult { stdout }
+  })
+}
+
+test "a fatal combination's blocks pass over a full rack" with scenarios {
+  input = "prime 3\nracks r1 r2 r3\nfull r3\ndata a b in r1\nparity m in r2 = a"
+  stdout = """
+    Smallest fatal combination (rack r1): LOSES DATA
+      1. a = m
+         in rack r2 instead of r1, which fetches nothing
+    """
+  with_tool(() => {
+    run = run_command("- --move", input: input)
+    expect run.stdout.contains(stdout) and run.exit_code == 1
+  })
+}

@@ -208,7 +208,8 @@ fn stripe_of(layout: Layout, start: Size) -> Set<Size> {
   stripe
 }
 
-// The layout once the blocks of the down racks have their new homes.
+// The layout once the blocks of the down racks have their new homes. A full rack is the last
+// resort.
 pub fn moved(layout: Layout, failure: Failure) -> Layout {
   sets = all_data_sets(layout)
   var survives = layout.blocks.map(block => not failure.racks.has(block.rack))
@@ -219,14 +220,15 @@ pub fn moved(layout: Layout, failure: Failure) -> Layout {
     if not failure.racks.has(block.rack) or not determines(sets, survives, at) { continue }
 
     stripe = stripe_of(layout, at)
-    var offers = List<(Int, Int, Size)>()
+    var offers = List<(Bool, Int, Int, Size)>()
     for rack in 0..layout.racks.size {
       if failure.racks.has(rack) { continue }
       of_stripe = stripe.count(each => blocks[each].rack == rack)
-      offers.push((of_stripe, blocks.count(each => each.rack == rack), rack))
+      in_all = blocks.count(each => each.rack == rack)
+      offers.push((layout.racks[rack].is_full, of_stripe, in_all, rack))
     }
 
-    if offers.min() is some((_, _, home)) { blocks[at].rack = home }
+    if offers.min() is some((_, _, _, home)) { blocks[at].rack = home }
   }
 
   Layout { ..layout, blocks }

@@ -38,7 +38,7 @@ pub fn rehome(layout: Layout, failure: Failure) -> Layout {
 
   is_saved = repair.recoverable(layout, layout.missing_after(failure))
   split = stripes.split(layout)
-  up = racks_up(layout, failure)
+  choices = possible_homes(layout, failure)
   var homes = layout.blocks.map(block => block.rack)
   var in_all = count_by_rack(layout, homes)
   for at, block in layout.blocks {
@@ -46,12 +46,20 @@ pub fn rehome(layout: Layout, failure: Failure) -> Layout {
 
     stripe = split.stripes[split.places[at].stripe]
     in_stripe = count_by_rack(layout, stripe.blocks.map(each => homes[each]))
-    home = up.min_by(rack => (in_stripe[rack], in_all[rack], rack)) else continue
+    home = choices.min_by(rack => (in_stripe[rack], in_all[rack], rack)) else continue
     homes[at] = home
     in_all[home] += 1
   }
 
   layout.rearranged(layout.racks, homes)
+}
+
+// If every rack that's up is full, they take the blocks anyway. Passing over them all would leave
+// recipes to run in a down rack.
+fn possible_homes(layout: Layout, failure: Failure) -> List<Size> {
+  up = racks_up(layout, failure)
+  with_room = up.filter(rack => not layout.racks[rack].is_full)
+  if with_room.is_empty() { up } else { with_room }
 }
 
 // A plan that's made for the new homes is as true of the layout as it was, and loses the same

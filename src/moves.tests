@@ -22,7 +22,7 @@ test "a home has the fewest of the stripe, then the fewest in all, and then come
     .starts_with("a:{home} p:r2")
 }
 
-test "a full rack beats one that has a block of the stripe, even by a weight of 0" {
+test "a crowded rack beats one that has a block of the stripe, even by a weight of 0" {
   expect homes_for("""
     prime 7
     racks r1 r2 r3 r4
@@ -51,6 +51,21 @@ test "failed blocks count, but only those that can be rebuilt leave a down rack"
 test "nothing moves if no rack is up" {
   expect homes_for("prime 7\nracks r1 r2\ndata a in r1\nparity zero in r2 = 0*a\nfailure f = r1 r2")
     == "a:r1 zero:r2"
+}
+
+test "full racks are passed over, unless every rack that's up is full" {
+  (full, home) =
+    each(("r1", "r4"), ("r4", "r3"), ("r3 r4", "r2"), ("r2 r3 r4", "r4"), ("r1 r2 r3 r4", "r4"))
+  expect homes_for("""
+    prime 7
+    racks r1 r2 r3 r4
+    full {full}
+    data a in r1
+    parity p in r2 = a
+    data x in r3
+    failure storm = r1
+    """)
+    == "a:{home} p:r2 x:r3"
 }
 
 test "the homes are the model's" (seed: u64) {

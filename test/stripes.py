@@ -89,22 +89,27 @@ def homes_in(lines):
     return dict(re.findall(r"^(?:data|parity) (\w+) in (\w+)", "\n".join(lines), re.MULTILINE))
 
 
-def check_moves(count):
+def check_moves(count, full=()):
     """The report and the printed layout both give the homes that the counts call for."""
     stripes = [make_stripe(f"s{at}", 10, 4, rack_count=20) for at in range(count)]
-    lines = sum(stripes, [])
+    marks = [f"full {' '.join(full)}"] if full else []
+    lines = sum(stripes, []) + marks
     homes, moves = homes_in(lines), {}
     up, in_all = [f"r{rack}" for rack in range(1, 20)], Counter(homes.values())
+    choices = [rack for rack in up if rack not in full] or up
     for stripe in map(homes_in, stripes):
         for name in [name for name in stripe if stripe[name] == "r0"]:
             in_stripe = Counter(stripe.values())
-            moves[name] = stripe[name] = min(up, key=lambda rack: (in_stripe[rack], in_all[rack]))
-            in_all[moves[name]] += 1
+            home = min(choices, key=lambda rack: (in_stripe[rack], in_all[rack]))
+            moves[name] = stripe[name] = home
+            in_all[home] += 1
 
     report = run(lines, 20, 2, "--move")
     assert dict(re.findall(r"\d+\. (\w+) = .*\n +in rack (\w+) instead of r0,", report)) == moves
     assert "safe        after power, any 2 of the 19 racks left" in report
-    assert homes_in([run(lines, 20, 2, "--layout-after", "power")]) == {**homes, **moves}
+    printed = run(lines, 20, 2, "--layout-after", "power").splitlines()
+    assert homes_in(printed) == {**homes, **moves}
+    assert [line for line in printed if line.startswith("full")] == marks
 
 
 random.seed(1)
@@ -121,3 +126,4 @@ no_parity = run([f"data d{n} in r0" for n in range(40_000)], rack_count=1, max_r
 assert re.findall(r"d(\d+) = 1, every other", no_parity) == [str(n) for n in range(40_000)]
 
 check_moves(10_000)
+check_moves(10_000, full=["r1", "r7", "r19"])

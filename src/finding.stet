@@ -1,5 +1,5 @@
 // The lines of the summary, and what it takes for them to be true.
-import ./layout { Failure, Layout, Rack, can_spare, taken_out }
+import ./layout { Failure, Layout, Rack, can_spare, homes_do_not_matter, taken_out }
 import ./moves
 import ./sweep { is_fatal, is_safe_up_to }
 
@@ -95,4 +95,20 @@ pub spec fn stays_safe(layout: Layout, failure: Failure, scope: Scope) -> Bool {
 pub spec fn is_all_safe(layout: Layout, failures: [Failure], scope: Scope) -> Bool {
   is_safe_up_to(layout, scope.max_racks)
     and every failure in failures { stays_safe(layout, failure, scope) }
+}
+
+// Without --move, the exit code doesn't depend on which racks are full.
+pub proof fn marks_change_no_verdict(
+  one: Layout,
+  other: Layout,
+  failures: [Failure],
+  scope: Scope,
+) {
+  require one.prime == other.prime, one.blocks == other.blocks, one.racks.size == other.racks.size
+  require not scope.move
+  claim is_all_safe(one, failures, scope) == is_all_safe(other, failures, scope)
+
+  prove every missing: List<Bool> { can_spare(one, missing) == can_spare(other, missing) } by {
+    homes_do_not_matter(one, other, missing)
+  }
 }

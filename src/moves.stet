@@ -15,8 +15,16 @@ pub spec fn is_any_up(layout: Layout, failure: Failure) -> Bool {
   any rack in 0..layout.racks.size { is_up(layout, failure, rack) }
 }
 
-// Each block of a down rack that can be rebuilt is now in a rack that's up, if there is one.
-// Nothing else has changed.
+pub spec fn has_room(layout: Layout, failure: Failure, rack: Int) -> Bool {
+  is_up(layout, failure, rack) and not layout.racks[rack].is_full
+}
+
+pub spec fn is_any_room(layout: Layout, failure: Failure) -> Bool {
+  any rack in 0..layout.racks.size { has_room(layout, failure, rack) }
+}
+
+// Each block of a down rack that can be rebuilt is now in a rack that's up, if there is one, and
+// that isn't full, unless they all are. Nothing else has changed.
 pub spec fn is_moved(layout: Layout, failure: Failure, moved: Layout) -> Bool {
   has_same_equations(layout, moved)
     and moved.racks == layout.racks
@@ -25,6 +33,7 @@ pub spec fn is_moved(layout: Layout, failure: Failure, moved: Layout) -> Bool {
           and is_determined(layout, taken_out(layout, failure), at)
           and is_any_up(layout, failure) {
         is_up(layout, failure, moved.blocks[at].rack)
+          and if is_any_room(layout, failure) { has_room(layout, failure, moved.blocks[at].rack) }
       } else {
         moved.blocks[at].rack == block.rack
       }
@@ -57,6 +66,12 @@ pub fn rehome(layout: Layout, failure: Failure) -> Layout {
 // If every rack that's up is full, they take the blocks anyway. Passing over them all would leave
 // recipes to run in a down rack.
 fn possible_homes(layout: Layout, failure: Failure) -> List<Size> {
+  claim result.is_empty() == not is_any_up(layout, failure)
+  claim every rack in result {
+    is_up(layout, failure, rack)
+      and if is_any_room(layout, failure) { has_room(layout, failure, rack) }
+  }
+
   up = racks_up(layout, failure)
   with_room = up.filter(rack => not layout.racks[rack].is_full)
   if with_room.is_empty() { up } else { with_room }
@@ -100,7 +115,8 @@ pub spec fn up_until(layout: Layout, failure: Failure, end: Int) -> [Int] {
   range_list(0, end).filter(rack => is_up(layout, failure, rack))
 }
 
-// It has the same blocks and sums, in just the racks that are up.
+// It has the same blocks and sums, in just the racks that are up, which keep their names and marks.
+// No full rack has gained a block, unless they're all full.
 pub spec fn is_left_by(layout: Layout, failure: Failure, left: Layout) -> Bool {
   up = up_until(layout, failure, layout.racks.size)
   has_same_equations(layout, left)
@@ -109,6 +125,9 @@ pub spec fn is_left_by(layout: Layout, failure: Failure, left: Layout) -> Bool {
     and every at, block in layout.blocks {
       up.get(left.blocks[at].rack) is some(home)
         and (home == block.rack or failure.racks.has(block.rack))
+        and if home != block.rack and is_any_room(layout, failure) {
+          has_room(layout, failure, home)
+        }
     }
 }
 

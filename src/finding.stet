@@ -1,5 +1,5 @@
 // The lines of the summary, and what it takes for them to be true.
-import ./layout { Failure, Layout, Rack, can_spare, homes_do_not_matter, taken_out }
+import ./layout { Failure, Layout, Rack, can_spare, taken_out }
 import ./moves
 import ./sweep { is_fatal, is_safe_up_to }
 
@@ -107,8 +107,4 @@ pub proof fn marks_change_no_verdict(
   require one.prime == other.prime, one.blocks == other.blocks, one.racks.size == other.racks.size
   require not scope.move
   claim is_all_safe(one, failures, scope) == is_all_safe(other, failures, scope)
-
-  prove every missing: List<Bool> { can_spare(one, missing) == can_spare(other, missing) } by {
-    homes_do_not_matter(one, other, missing)
-  }
 }

@@ -70,6 +70,7 @@ It exits with 0 if nothing that it checked loses data, 1 if something does, 2 fo
 |-|-|
 | `prime 257` | All sums are modulo this prime. |
 | `racks east west` | Declares racks. |
+| `full east west` | Marks racks as [full](#full-racks), so that they're passed over when blocks move. |
 | `data a b in east` | Declares data blocks. |
 | `parity p in west = a - 2*b` | Declares a parity, as a sum of data blocks or other parities. |
 | `failure storm = west a` | Racks and single blocks that go down together. |
@@ -90,7 +91,7 @@ For stripes of a given width, memory grows in step with their number, however ma
 
 ## Racks that stay down
 
-`--move` applies to each listed failure separately, and to every fatal combination that's shown. Each block of a down rack that can be rebuilt gets a new home, in the order that the blocks were declared. Of the racks still up, even empty ones, it goes to the one with the fewest blocks of its stripe, then the fewest blocks in all, then the first declared. Both counts include every block that the layout puts there, failed or not, and those moved there so far. A lost block gets no home, a failed block whose rack is up stays there, and if no rack is up, nothing moves.
+`--move` applies to each listed failure separately, and to every fatal combination that's shown. Each block of a down rack that can be rebuilt gets a new home, in the order that the blocks were declared. Of the racks that are still up and aren't [full](#full-racks), even empty ones, it goes to the one with the fewest blocks of its stripe, then the fewest blocks in all, then the first declared. Both counts include every block that the layout puts there, failed or not, and those moved there so far. A lost block gets no home, a failed block whose rack is up stays there, and if no rack is up, nothing moves.
 
 **Homes go by these counts, and aren't always the safest.** The counts don't look at which blocks can stand in for which, so other homes might survive a next failure that these don't.
 
@@ -109,6 +110,18 @@ If a listed failure takes down a rack and loses nothing, the layout that it leav
 
 One rack's failure among 10,000 stripes of 10 + 4 in 20 racks takes under 2 seconds and about 70 MB with `--move`, and less with `--layout-after`.
 
+### Full racks
+
+    full r3 r4
+
+This marks racks that are as full as you want them, however few of this layout's blocks they hold. It names one or more racks that are declared above it. There may be several such lines, and naming a rack twice is the same as once. A rack, block or failure can still be named `full`.
+
+Full racks are passed over whenever new homes are chosen: for listed failures, fatal combinations, the next failure and `--layout-after`. **But if every rack that's up is full, they take the blocks anyway,** by the usual counts and with no warning, since a block can't be rebuilt in a rack that stays down.
+
+In every other way a full rack is like the rest. It can fail, it counts in combinations, recipes read from it, and if it's up, its own failed blocks are rebuilt there. Without `--move` or `--layout-after`, the marks change nothing.
+
+`--layout-after` prints one `full` line straight after the `racks` line, with the full racks that are still up, in the order that the racks were declared. If there are none, the line is left out.
+
 ## How far to trust it
 
 **Proved,** for every layout and all data. The proofs start from the layout as it was read, and stop at the results, before they're put into words.
@@ -117,7 +130,8 @@ One rack's failure among 10,000 stripes of 10 + 4 in 20 racks takes under 2 seco
 - Unless it's marked as having run out of tries, a recipe is the cheapest at its turn: no blocks that could rebuild it take fewer fetches, or as many fetches and fewer reads. It fetches just what it reads and its rack doesn't yet hold.
 - The combination of racks that's called fatal loses data, and no smaller one does. If none is called fatal, no combination up to `--max-racks` loses any.
 - With `--move`, all of that holds in the new homes, and a failure loses the same blocks as without it. While any rack is up, just the down racks' blocks that can be rebuilt move, each to a rack that's up, and no recipe runs in a down rack or reads from one.
-- A failure leaves a layout just if it loses nothing. That has the same blocks and sums, in just the racks that are up, and blocks of those racks are where they were. The next failure is checked in the very layout that `--layout-after` is given to print.
+- No block moves to a full rack while a rack that isn't full is up. Without `--move`, which racks are full has no bearing on whether the exit code is 0 or 1.
+- A failure leaves a layout just if it loses nothing. That has the same blocks and sums, in just the racks that are up, and blocks of those racks are where they were. Each of those racks is full just if it was before. The next failure is checked in the very layout that `--layout-after` is given to print.
 - The summary has a true verdict for each of the file's failures, then for the racks as far as `--max-racks` or the fatal combination. With `--move`, it has the same for the racks left after each failure that takes down a rack and loses nothing. It has no others.
 - Apart from `--help`, exit code 0 means that all of those are safe, and 1 that one of them loses data. With `--layout-after`, they say that of the named failure.
 - Planning a repair and looking for the fatal combination always end with an answer, as long as the file's prime really is prime, and memory and the stack don't run out.
@@ -129,8 +143,9 @@ The proofs take the claims of Stet's own libraries as given.
 **Only tested:**
 - Reading the options and the file, and the test for a prime. A failure is proved to keep every name that's looked up for it, but that those are the names on its line is only tested.
 - The order of repair, and which of several smallest fatal combinations is shown.
-- Which of the racks that are up a block moves to, that the report and the layout after it agree on that, and that finding the homes always ends with an answer.
-- The other failures in the file that `--layout-after` prints, and that its text reads back as the same layout.
+- Which of the racks that could take a block it moves to, that the report and the layout after it agree on that, and that finding the homes always ends with an answer.
+- The other failures in the file that `--layout-after` prints, and that its text, including the `full` line, reads back as the same layout.
+- That without `--move`, marking racks as full changes nothing in the report.
 - That a search with enough tries isn't marked as having run out, and the time and memory that a run takes.
 - Adding up the traffic.
 - The report's text, including the summary's, and that all of it is printed.

@@ -126,24 +126,24 @@ In every other way a full rack is like the rest. It can fail, it counts in combi
 
 **Proved,** for every layout and all data. The proofs start from the layout as it was read, and stop at the results, before they're put into words.
 - Every recipe gives exactly what the missing block held, and reads only blocks that survived, or that an earlier recipe rebuilt.
-- Every missing block that the survivors determine gets one recipe. Just the others are declared lost, with data sets that satisfy the parities, agree on every survivor and disagree on that block. Such sets always disagree on a data block.
-- Unless it's marked as having run out of tries, a recipe is the cheapest at its turn: no blocks that could rebuild it take fewer fetches, or as many fetches and fewer reads. It fetches just what it reads and its rack doesn't yet hold.
+- Every missing block that can be worked out from the survivors gets one recipe. Every other one is declared lost, with data sets that satisfy the parities, agree on every survivor and disagree on that block. A parity is never lost without some data.
+- Unless it's marked as having run out of tries, a recipe is the cheapest at its turn: nothing could rebuild its block with fewer fetches, or with as many fetches and fewer reads. It fetches only the blocks that it reads and its rack doesn't yet hold. The repair as a whole may not be the cheapest.
 - The combination of racks that's called fatal loses data, and no smaller one does. If none is called fatal, no combination up to `--max-racks` loses any.
-- With `--move`, all of that holds in the new homes, and a failure loses the same blocks as without it. While any rack is up, just the down racks' blocks that can be rebuilt move, each to a rack that's up, and no recipe runs in a down rack or reads from one.
-- No block moves to a full rack while a rack that isn't full is up. Without `--move`, which racks are full has no bearing on whether the exit code is 0 or 1.
-- A failure leaves a layout just if it loses nothing. That has the same blocks and sums, in just the racks that are up, and blocks of those racks are where they were. Each of those racks is full just if it was before. The next failure is checked in the very layout that `--layout-after` is given to print.
-- The summary has a true verdict for each of the file's failures, then for the racks as far as `--max-racks` or the fatal combination. With `--move`, it has the same for the racks left after each failure that takes down a rack and loses nothing. It has no others.
-- Apart from `--help`, exit code 0 means that all of those are safe, and 1 that one of them loses data. With `--layout-after`, they say that of the named failure.
-- Planning a repair and looking for the fatal combination always end with an answer, as long as the file's prime really is prime, and memory and the stack don't run out.
+- With `--move`, all of that holds in the new homes, and a failure loses the same blocks as without it. While any rack is up, each block of a down rack that can be rebuilt moves to a rack that's up, no other block moves, and no recipe runs in a down rack or reads from one.
+- No block moves to a full rack while a rack that isn't full is up. Without `--move`, marking racks as full can't turn exit code 0 into 1, or 1 into 0.
+- A failure that loses nothing leaves a layout, and one that loses data leaves none. That layout has the same blocks and sums, and only the racks that are still up. Those racks keep their blocks, and are marked full if and only if they were before. `--move` checks the next failure in the same layout that `--layout-after` prints.
+- The summary has a true verdict for each of the file's failures, and for combinations of racks up to `--max-racks` or the first fatal one. With `--move`, it also has true verdicts for the racks that are left after each failure that takes down a rack and loses nothing. It has no other verdicts.
+- Exit code 0 means that every verdict in the summary is safe, and 1 that at least one loses data. With `--layout-after`, those codes speak only for the named failure, and not for how safe the printed layout is. `--help` exits with 0 and checks nothing.
+- Planning a repair and looking for the fatal combination always end with an answer, as long as the file's prime really is prime, and memory and the stack don't run out. No limit on the time is proved, and a wide stripe can take many minutes.
 
 The proofs take the claims of Stet's own libraries as given.
 
 **Checked on every run:** that a parity sums only blocks that were declared before it.
 
 **Only tested:**
-- Reading the options and the file, and the test for a prime. A failure is proved to keep every name that's looked up for it, but that those are the names on its line is only tested.
+- Reading the options and the file, and the test for a prime. That includes reading the names on a `failure` line, though it's proved that none is dropped once it's been read.
 - The order of repair, and which of several smallest fatal combinations is shown.
-- Which of the racks that could take a block it moves to, that the report and the layout after it agree on that, and that finding the homes always ends with an answer.
+- Which of the allowed racks a block moves to, that `--move` and `--layout-after` choose the same one, and that choosing always ends with an answer.
 - The other failures in the file that `--layout-after` prints, and that its text, including the `full` line, reads back as the same layout.
 - That without `--move`, marking racks as full changes nothing in the report.
 - That a search with enough tries isn't marked as having run out, and the time and memory that a run takes.

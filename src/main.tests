@@ -14,8 +14,8 @@ const pair = """
   """
 
 fn with_tool(scene: fn()) {
-  mild = pair + "failure power = east"
-  harsh = pair + "failure flood = east q"
+  mild = pair + "failure power = east\n"
+  harsh = pair + "failure flood = east q\n"
   scenarios.run(main, autostart: false, files: [("mild", mild), ("harsh", harsh)], scene)
 }
 
@@ -99,7 +99,7 @@ test "safety is claimed only up to the size that was checked" with scenarios {
 }
 
 test "a rack that's fatal by itself still gets recipes for what can be saved" with scenarios {
-  input = "prime 2\nracks east west\ndata a b in east\nparity mirror in west = a"
+  input = "prime 2\nracks east west\ndata a b in east\nparity mirror in west = a\n"
   stdout = """
     2 data blocks and 1 parity block in 2 racks. All sums are modulo 2.
 
@@ -168,6 +168,7 @@ test "data sets go stripe by stripe, and lost blocks in the order that they were
     data a x b y c in east
     parity q in west = x + 2*y
     parity p in west = a + b + c
+
     """
   stdout = """
     5 data blocks and 2 parity blocks in 2 racks. All sums are modulo 7.
@@ -200,6 +201,7 @@ test "one stripe is lost while another is rebuilt, and a third is untouched" wit
     parity pb in r2 = b
     parity pc in r2 = c
     failure storm = r1 pb
+
     """
   stdout = """
     3 data blocks and 3 parity blocks in 3 racks. All sums are modulo 5.
@@ -230,6 +232,7 @@ test "a data set that changes every block says nothing of any other" with scenar
     racks east west
     data a in east
     parity p in west = a
+
     """
   stdout = """
     1 data block and 1 parity block in 2 racks. All sums are modulo 2.
@@ -256,6 +259,7 @@ test "data with no parity has a data set for each block" with scenarios {
     prime 3
     racks spare full
     data a b c in full
+
     """
   stdout = """
     3 data blocks and 0 parity blocks in 2 racks. All sums are modulo 3.
@@ -310,7 +314,7 @@ test "twice the stripes take about twice the memory, whatever their shape" (seed
 test "with --move, twice the stripes take about twice the memory too" with scenarios {
   with_tool(() => {
     bytes = [256, 512].map(count => {
-      bytes_to_report("- --move", small_stripes(count) + "failure storm = r1")
+      bytes_to_report("- --move", small_stripes(count) + "failure storm = r1\n")
     })
 
     expect F64(bytes[1]) < 2.25 * F64(bytes[0])
@@ -410,7 +414,7 @@ test "the printed verdicts and the exit code agree with the model" (seed: u64) w
 }
 
 test "a search that stops early says so" with scenarios {
-  input = pair + "failure disk = a"
+  input = pair + "failure disk = a\n"
   with_tool(() => {
     expect run_command("- --tries 0", input: input).stdout.contains("more --tries may find")
     expect not run_command("-", input: input).stdout.contains("--tries")
@@ -483,6 +487,7 @@ test "each move counts toward the next block's home" with scenarios {
     parity b2 in r2 = 2*b
     parity c2 in r3 = c
     failure storm = r1
+
     """
   stdout = """
     3 data blocks and 3 parity blocks in 4 racks. All sums are modulo 7.
@@ -518,6 +523,7 @@ test "a later recipe fetches a moved block from its new home" with scenarios {
     parity p in r2 = a + c
     parity q in r3 = a + b
     failure storm = r1
+
     """
   stdout = """
     3 data blocks and 2 parity blocks in 4 racks. All sums are modulo 11.
@@ -551,6 +557,7 @@ test "a lost block gets no home, and a failed block whose rack is up stays there
     parity pb in r2 = b
     parity pc in r3 = c
     failure storm = r1 pb c
+
     """
   stdout = """
     3 data blocks and 3 parity blocks in 4 racks. All sums are modulo 5.
@@ -581,7 +588,7 @@ test "a lost block gets no home, and a failed block whose rack is up stays there
 
 test "a fatal combination moves its blocks, unless no rack is up" with scenarios {
   (racks, place) = each(("east", "east"), ("east west", "west instead of east"))
-  input = "prime 3\nracks {racks}\ndata a in east\nparity zero in east = 3*a"
+  input = "prime 3\nracks {racks}\ndata a in east\nparity zero in east = 3*a\n"
   stdout = """
     Smallest fatal combination (rack east): LOSES DATA
       1. zero = 0
@@ -608,6 +615,7 @@ test "the layout after a failure is printed as a file, whatever the other option
     failure storm = r1
     failure flood = q r1 r3 r3
     failure again = r1
+
     """
   stdout = """
     prime 257
@@ -629,7 +637,7 @@ test "the layout after a failure is printed as a file, whatever the other option
 }
 
 test "after a failure of single blocks, the layout is as it was" with scenarios {
-  input = pair + "failure disk = b\nfailure flood = q north a east q"
+  input = pair + "failure disk = b\nfailure flood = q north a east q\n"
   stdout = """
     prime 7
     racks east west north
@@ -654,6 +662,7 @@ test "there's no layout after a failure that loses data, or that isn't listed" w
     parity p in r3 = a + b
     failure storm = r2
     failure flood = r1 r2
+
     """
   lost = CommandResult {
     exit_code: 1,
@@ -703,6 +712,7 @@ test "the next failure is checked after a rack's, but not after a block's" with 
     parity p in r3 = a + b
     failure storm = r2
     failure disk = a
+
     """
   stdout = """
     2 data blocks and 1 parity block in 4 racks. All sums are modulo 257.
@@ -744,6 +754,7 @@ test "the next fatal combination gets a section, with its own moves" with scenar
     data c in r1
     parity m in r3 = c
     failure storm = r2
+
     """
   stdout = """
     3 data blocks and 2 parity blocks in 3 racks. All sums are modulo 257.
@@ -786,7 +797,7 @@ test "the next fatal combination gets a section, with its own moves" with scenar
 }
 
 test "a next failure that loses data is enough for exit code 1" with scenarios {
-  input = "prime 2\nracks east west\ndata a in east\nparity p in west = a\nfailure storm = east"
+  input = "prime 2\nracks east west\ndata a in east\nparity p in west = a\nfailure storm = east\n"
   summary = """
       safe        failure storm
       LOSES DATA  after storm, rack west
@@ -836,6 +847,7 @@ test "a rack and a failure can be named full" with scenarios {
     data a in full
     parity m in r1 = 2*a
     failure full = full
+
     """
   stdout = """
     1 data block and 1 parity block in 2 racks. All sums are modulo 7.
@@ -889,6 +901,7 @@ test "no full line is printed once the full racks are down" with scenarios {
     data a in r1
     parity m in r3 = a
     failure storm = r1
+
     """
   stdout = """
     prime 7
@@ -905,8 +918,8 @@ test "no full line is printed once the full racks are down" with scenarios {
 test "without --move, marking racks as full changes nothing" (seed: u64) with scenarios {
   var rng = random.new(seed)
   (layout, storm) = model.random_outage(edit rng)
-  marked = model.file_for(layout, [storm]) + "full r{rng.below(layout.racks.size)}"
-  unmarked = marked.lines().filter(line => not line.starts_with("full ")).join("\n")
+  marked = model.file_for(layout, [storm]) + "full r{rng.below(layout.racks.size)}\n"
+  unmarked = marked.lines().filter(line => not line.starts_with("full ")).join("\n") + "\n"
   arguments = "- --max-racks {rng.below(4)}"
 
   with_tool(() => {
@@ -925,6 +938,7 @@ test "a full rack gets no new block, but is read from and rebuilds its own" with
     parity p in r3 = a + b
     failure storm = r2
     failure disk = a
+
     """
   stdout = """
     2 data blocks and 1 parity block in 5 racks. All sums are modulo 257.
@@ -968,6 +982,7 @@ test "a full rack is passed over after the next failure too, and counts in combi
     parity m in r3 = c
     failure storm = r2
     full old
+
     """
   stdout = """
     3 data blocks and 2 parity blocks in 4 racks. All sums are modulo 257.
@@ -1012,6 +1027,7 @@ test "the printed layout passes over the full racks, and has one line for those 
     full r3 r5
     failure storm = r1
     failure flood = pb r5 r1 a r2
+
     """
   stdout = """
     prime 7
@@ -1037,6 +1053,7 @@ test "if every rack that's up is full, blocks still leave the down rack" with sc
     data a in r1
     parity m in r2 = a
     failure storm = r1
+
     """
   stdout = """
     prime 7
@@ -1054,7 +1071,7 @@ test "if every rack that's up is full, blocks still leave the down rack" with sc
 }
 
 test "a fatal combination's blocks pass over a full rack" with scenarios {
-  input = "prime 3\nracks r1 r2 r3\nfull r3\ndata a b in r1\nparity m in r2 = a"
+  input = "prime 3\nracks r1 r2 r3\nfull r3\ndata a b in r1\nparity m in r2 = a\n"
   stdout = """
     Smallest fatal combination (rack r1): LOSES DATA
       1. a = m

@@ -26,7 +26,7 @@ def describe(prime, data, sums, homes):
     for name, terms in sums.items():
         written = " + ".join(f"{weight}*{block}" for weight, block in terms)
         lines.append(f"parity {name} in {homes[name]} = {written}")
-    return "\n".join(lines + ["failure disk = d3", "failure row = r0 r1"])
+    return "\n".join(lines + ["failure disk = d3", "failure row = r0 r1", ""])
 
 
 def total(terms, values, prime):

@@ -20,7 +20,7 @@ def make_stripe(name, data_count, parity_count, rack_count):
 def run(lines, rack_count, max_racks, *options):
     """The report for these blocks and the loss of rack r0, which has to come within seconds."""
     racks = " ".join(f"r{rack}" for rack in range(rack_count))
-    text = "\n".join(["prime 257", f"racks {racks}", *lines, "failure power = r0"])
+    text = "\n".join(["prime 257", f"racks {racks}", *lines, "failure power = r0", ""])
     command = [os.environ["PROGRAM"], "-", "--max-racks", str(max_racks), *options]
     done = subprocess.run(command, input=text, capture_output=True, text=True, timeout=20)
     assert done.returncode == int("LOSES DATA" in done.stdout), done.stderr

@@ -1082,3 +1082,61 @@ test "a fatal combination's blocks pass over a full rack" with scenarios {
     expect run.stdout.contains(stdout) and run.exit_code == 1
   })
 }
+
+fn cut_short_at(line: Int) -> CommandResult {
+  advice = "so the file may be cut short. If it's whole, add a line end."
+  CommandResult { exit_code: 2, stderr: "rackcheck: line {line} has no line end, {advice}\n" }
+}
+
+test "a file whose last byte isn't LF is refused" with scenarios {
+  mirror = "prime 5\nracks r1 r10\ndata a in r1\nparity m in r10 = a\n"
+  (arguments, input, line) = each(
+    ("- --max-racks 1", mirror + "failure f = r1 r1", 5),
+    ("- --layout-after f", mirror + "failure f = r1\n# The second str", 6),
+    ("- --layout-after f", mirror + "failure f = r1 r10", 5),
+    ("- --move --max-racks 1", mirror.replace("\n", "\r\n") + "failure f = r1\r", 5),
+    ("-", mirror + "\n  ", 6),
+    ("-", mirror + "\r", 5),
+  )
+  with_tool(() => {
+    expect run_command(arguments, input: input) == cut_short_at(line)
+  })
+}
+
+test "with its last two bytes, the file that was cut short loses data" with scenarios {
+  input = "prime 5\nracks r1 r10\ndata a in r1\nparity m in r10 = a\nfailure f = r1 r10\n"
+  stdout = """
+    1 data block and 1 parity block in 2 racks. All sums are modulo 5.
+
+    Failure f (rack r1, rack r10): LOSES DATA
+      Lost: a, m
+      The survivors can't tell these data sets apart:
+        every block = 0
+        a = 1, m = 1
+
+    Summary
+      LOSES DATA  failure f
+      safe        any 1 of the 2 racks
+    Nothing is claimed about any other failure.
+
+    """
+  with_tool(() => {
+    expect run_command("- --max-racks 1", input: input) == CommandResult { exit_code: 1, stdout }
+  })
+}
+
+test "any other reason to refuse a file comes before its missing line end" with scenarios {
+  (arguments, last_line, message) = each(
+    ("-", "failure f = ea", "line 6, column 13: ea isn't declared above"),
+    ("- --layout-after quake", "failure f = east", "there's no failure named quake"),
+    (
+      "- --max-racks 0",
+      "# ",
+      "nothing to check: the layout lists no failure, and --max-racks is 0",
+    ),
+  )
+  with_tool(() => {
+    expect run_command(arguments, input: pair + last_line)
+      == CommandResult { exit_code: 2, stderr: "rackcheck: {message}\n" }
+  })
+}

@@ -1140,3 +1140,28 @@ test "any other reason to refuse a file comes before its missing line end" with 
       == CommandResult { exit_code: 2, stderr: "rackcheck: {message}\n" }
   })
 }
+
+test "wherever a line is cut, the file gets no verdict and no layout" (seed: u64) with scenarios {
+  var rng = random.new(seed)
+  (layout, storm) = model.random_outage(edit rng)
+  endings: List<Text> = ["\n", "\r\n", " # Café ☕\n", "\n \t\n"]
+  file = model.file_for(layout, [storm, model.random_failure(edit rng, layout, "flood")])
+    .lines()
+    .map(line => "{line}{endings[rng.below(endings.size)]}")
+    .join("")
+  arguments = each("-", "- --move", "- --layout-after storm")
+
+  with_tool(() => {
+    expect run_command(arguments, input: file).exit_code <= 1
+    for _ in 0..10 {
+      cut = file.bytes[..rng.below(file.size)]
+      if cut.ends_with("\n") { continue }
+
+      run = run_command(arguments, input: cut)
+      expect run.exit_code == 2 and run.stdout == ""
+      if run_command(arguments, input: concat([cut, "\n"])).exit_code <= 1 {
+        expect run == cut_short_at(cut.count(byte => byte == '\n') + 1)
+      }
+    }
+  })
+}

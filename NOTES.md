@@ -20,8 +20,10 @@
 14. A layout with no `full` line gets the same report and printed layout as it did before racks could be full.
 15. Without `--move` or `--layout-after`, marking racks as full changes nothing in the report or the exit code.
 16. A full rack that's still up is still marked full in the layout that `--layout-after` prints.
+17. A file that's cut in the middle of a line never gets a verdict or a printed layout.
 
 ## Other rules
+- A missing last line end is reported only if there's no other reason for exit code 2, such as a mistake in the file, nothing to check, or an unknown name after `--layout-after`.
 - Of several smallest fatal combinations, the first in the order that the racks were declared is shown.
 - The block that's cheapest to rebuild goes next, and of those that cost the same, the one that was declared first. There's no search over orders. The blocks of a stripe share `--tries` to find their costs, so if that runs out, the order follows the cheapest recipes found by then, and the report has no mark for that.
 - A recipe's weights are printed as the values nearest to 0, so 256 modulo 257 is -1. A data set's values run from 0 to one below the prime.

@@ -77,7 +77,7 @@ It exits with 0 if nothing that it checked loses data, 1 if something does, 2 fo
 
 Declare a name above the lines that use it, so parities can't be defined in a circle. A name is an ASCII letter, and then letters, digits, `_`, `.` or `-`, so put a space before a minus. Numbers are below 2^63. `#` starts a comment. Lines end with LF or CR LF, and any other line break between two pieces of text is refused, even in a comment.
 
-The file has no end marker. One that's cut short, and still reads as a layout, is checked as it stands.
+The last line needs a line end too, even if it's a comment or only spaces. A file whose last byte isn't LF may be cut short, so it's refused. **A cut between lines still can't be seen,** since the file has no end marker, and the lines that are left are checked as they stand.
 
 ## Recipes and traffic
 
@@ -134,6 +134,7 @@ In every other way a full rack is like the rest. It can fail, it counts in combi
 - A failure that loses nothing leaves a layout, and one that loses data leaves none. That layout has the same blocks and sums, and only the racks that are still up. Those racks keep their blocks, and are marked full if and only if they were before. `--move` checks the next failure in the same layout that `--layout-after` prints.
 - The summary has a true verdict for each of the file's failures, and for combinations of racks up to `--max-racks` or the first fatal one. With `--move`, it also has true verdicts for the racks that are left after each failure that takes down a rack and loses nothing. It has no other verdicts.
 - Exit code 0 means that every verdict in the summary is safe, and 1 that at least one loses data. With `--layout-after`, those codes speak only for the named failure, and not for how safe the printed layout is. `--help` exits with 0 and checks nothing.
+- Text that doesn't end with LF gets no report and no printed layout.
 - Planning a repair and looking for the fatal combination always end with an answer, as long as the file's prime really is prime, and memory and the stack don't run out. No limit on the time is proved, and a wide stripe can take many minutes.
 
 The proofs take the claims of Stet's own libraries as given.

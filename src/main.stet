@@ -43,8 +43,23 @@ fn read_description(file: cli.FileOrDash) -> Description {
   parser.parse(io.reader_or_stdin(file.path()).read_all().utf8_lossy())
 }
 
+// Why a file that reads as a layout still can't be checked, or none if it can.
+fn refusal(description: Description, options: Options) -> Text? {
+  if options.layout_after is some(name) {
+    if not description.failures.any(each => each.name == name) {
+      return "there's no failure named {name}"
+    }
+  } else if description.failures.is_empty() and options.max_racks == 0 {
+    return "nothing to check: the layout lists no failure, and --max-racks is 0"
+  }
+
+  line = try description.unended_line
+  "line {line} has no line end, so the file may be cut short. If it's whole, add a line end."
+}
+
 // Prints each result as soon as it's known, and returns whether anything loses data.
 fn check_and_print(description: Description, options: Options) -> Bool {
+  proved require description.unended_line is none
   claim before report.summary(shown, verdicts, findings) {
     shown == description.layout
       and is_summary(shown, description.failures, options.scope(), verdicts, findings)
@@ -134,6 +149,8 @@ fn check_racks(layout: Layout, options: Options, after: Str? = none) -> List<Fin
 
 // Returns the exit code.
 fn print_layout_after(description: Description, name: Str) -> u8 {
+  proved require description.unended_line is none
+  proved require description.failures.any(each => each.name == name)
   claim before report.layout_file(shown, _) {
     description.failures.first_where(each => each.name == name) is some(failure)
       and moves.layout_after(description.layout, failure) == shown
@@ -145,7 +162,7 @@ fn print_layout_after(description: Description, name: Str) -> u8 {
   }
 
   failure = description.failures.first_where(each => each.name == name)
-    else return report_error(2, "there's no failure named {name}")
+    else panic("an unknown name has been refused")
   left = moves.layout_after(description.layout, failure)
     else return report_error(1, "failure {name} loses data, so it leaves no layout")
 
@@ -200,11 +217,8 @@ fn main() -> u8 {
     }
   }
 
+  if refusal(description, options) is some(message) { return report_error(2, message) }
   if options.layout_after is some(name) { return print_layout_after(description, name) }
-
-  if description.failures.is_empty() and options.max_racks == 0 {
-    return report_error(2, "nothing to check: the layout lists no failure, and --max-racks is 0")
-  }
 
   loses_data = check_and_print(description, options) catch e { return report_lost_output(e) }
   if loses_data { 1 } else { 0 }

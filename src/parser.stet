@@ -3,12 +3,18 @@ import scan { Scanner }
 import ./layout { Block, Failure, Layout, Rack, Term }
 import ./modular { Modulus }
 
-pub data Description { layout: Layout, failures: List<Failure> }
+pub data Description {
+  layout: Layout,
+  failures: List<Failure>,
+  unended_line: Int? = none,  // the last line's number, if it doesn't end with LF
+}
 
 // A mistake in the file. The message says where it is, if it's in one place.
 pub data Mistake { message: Text }
 
 pub fn parse(text: Str) -> Description {
+  claim if succeeds { (result.unended_line is none) == text.ends_with("\n") }
+
   var draft = Draft {}
   for index, line in text.trim_prefix("\u{FEFF}").lines() {
     var scanner = scan.new(line, scan.Comments { line: "#" })
@@ -21,7 +27,8 @@ pub fn parse(text: Str) -> Description {
   if draft.blocks.is_empty() { fail Mistake { message: "there are no data blocks" } }
 
   layout = Layout { prime, racks: Frozen.of(draft.racks), blocks: draft.blocks }
-  Description { layout, failures: draft.failures }
+  unended_line: Int? = if text.ends_with("\n") { none } else { text.count("\n") + 1 }
+  Description { layout, failures: draft.failures, unended_line }
 }
 
 // Racks and blocks share their names, since a failure may list either.

@@ -66,7 +66,8 @@ test "a file that was saved on Windows reads the same" {
 }
 
 test "a stray CR that hides nothing is only a space" {
-  expect parse((opening + "# The end.\n").replace("\n", each("\r\r\n", "\n\r"))) == parse(opening)
+  text = (opening + "# The end.\n").replace("\n", each("\r\r\n", "\n\r"))
+  expect Description { ..parse(text), unended_line: none } == parse(opening)
 }
 
 // All that Unicode counts as the end of a line.
@@ -98,7 +99,7 @@ test "however its lines end, a file is read in full or refused" (seed: u64) {
     return
   }
 
-  expect description == Description { layout, failures }
+  expect description.layout == layout and description.failures == failures
 }
 
 test "a mistake is reported where it is" {

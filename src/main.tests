@@ -1165,3 +1165,61 @@ test "wherever a line is cut, the file gets no verdict and no layout" (seed: u64
     }
   })
 }
+
+fn warning_about(rack: Str) -> Text { "warning: in this layout, losing rack {rack} loses data\n" }
+
+test "a move that puts a block beside its only parity gets a warning" with scenarios {
+  input = """
+    prime 5
+    racks r1 r2 r3 r4
+    data a in r2
+    data b in r2
+    data c in r1
+    parity p in r3 = a
+    parity q in r3 = b
+    parity s in r4 = b + c
+    failure f = r1
+
+    """
+  stdout = """
+    prime 5
+    racks r2 r3 r4
+    data a in r2
+    data b in r2
+    data c in r4
+    parity p in r3 = a
+    parity q in r3 = b
+    parity s in r4 = b + c
+
+    """
+  with_tool(() => {
+    expect run_command("- --layout-after f", input: input)
+      == CommandResult { stdout, stderr: warning_about("r4") }
+  })
+}
+
+test "the warning names the first declared rack, whatever --max-racks is" with scenarios {
+  input = """
+    prime 5
+    racks r1 west east
+    full east
+    data z in east
+    data a in r1
+    parity m in west = a
+    failure f = r1
+
+    """
+  stdout = """
+    prime 5
+    racks west east
+    full east
+    data z in east
+    data a in west
+    parity m in west = a
+
+    """
+  with_tool(() => {
+    expect run_command("- --layout-after f --max-racks 0", input: input)
+      == CommandResult { stdout, stderr: warning_about("west") }
+  })
+}

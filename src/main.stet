@@ -156,6 +156,11 @@ fn print_layout_after(description: Description, name: Str) -> u8 {
       and moves.layout_after(description.layout, failure) == shown
   }
 
+  // A layout that one rack would break is printed only after a warning has been written.
+  claim before report.layout_file(shown, _) {
+    sweep.is_safe_up_to(shown, 1) or Stderr.write returned :done
+  }
+
   claim if result <= 1 {
     description.failures.first_where(each => each.name == name) is some(failure)
       and (result == 0) == is_safe(description.layout, failure)

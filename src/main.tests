@@ -694,6 +694,11 @@ test "the printed layout reads back as the model's" (seed: u64) with scenarios {
     expect run.exit_code == 0
     expect model.reduced(printed.layout) == model.reduced(model.left_by(layout, storm))
 
+    // No combination is fatal before this one, by size and then by the order of the racks.
+    fatal = model.fatal_combinations(printed.layout)[0]
+    expect run.stderr
+      == if fatal is [rack] { warning_about(printed.layout.racks[rack].name) } else { "" }
+
     down = storm.racks.map(rack => layout.racks[rack].name)
     expected = others
       .map(other => (other.name, model.names_in(layout, other).filter(name => not down.has(name))))

@@ -1,7 +1,7 @@
 # Notes
 
 ## Open questions
-- Where should a block go when every rack that's up is full? "Full racks are passed over" would leave it to be rebuilt in its down rack, against rule 11, and with no place in the layout of rule 13. So in just that case the full racks take the blocks, by the usual counts and ties, and they stay marked as full. Nothing in the output warns of it. Is that right, or should there be a warning?
+- What if the warning of rule 18 can't be written, as when standard error is on a full disk? The layout and exit code 0 were to stay as they are, but that would print a risky layout with no warning. So in just that case nothing is printed, and the exit code is 3. Is that right?
 
 ## Rules that must always hold
 1. A recipe gives me back exactly the block that I lost, whatever my data was.
@@ -21,6 +21,7 @@
 15. Without `--move` or `--layout-after`, marking racks as full changes nothing in the report or the exit code.
 16. A full rack that's still up is still marked full in the layout that `--layout-after` prints.
 17. A file that's cut in the middle of a line never gets a verdict or a printed layout.
+18. `--layout-after` prints a layout with no warning only if it survives any one rack.
 
 ## Other rules
 - A missing last line end is reported only if there's no other reason for exit code 2, such as a mistake in the file, nothing to check, or an unknown name after `--layout-after`.
@@ -34,5 +35,5 @@
 - With `--move`, each block of a down rack that can be rebuilt gets a new home, in the order of declaration: the rack that's up with the fewest blocks of its stripe, then the fewest in all, then the first declared. Full racks are passed over, unless every rack that's up is full. The counts include failed blocks, and those moved so far. No other block moves, and none does if no rack is up.
 - A term puts its block in the parity's stripe even if its weight is 0, so it counts when homes are chosen.
 - With `--move`, a listed failure that takes down a rack, even an empty one, and loses nothing is followed by a check of the racks that are left, which counts toward the exit code.
-- `--layout-after` checks only the failure that it names, whatever the other options are. It exits with 1 if that loses data, and with 2 if there's none of that name. After a failure of single blocks, nothing has moved.
+- `--layout-after` checks only the failure that it names, and then each rack that's left, whatever the other options are. It exits with 1 if the named failure loses data, and with 2 if there's none of that name. After a failure of single blocks, nothing has moved.
 - In a printed `failure` line, the racks, and then the blocks, stay in the order that the line first named them.

@@ -62,7 +62,7 @@ And the report is:
 - `--move` says that failed racks stay down, so their blocks are rebuilt in the others, and the next failure is checked too. See [Racks that stay down](#racks-that-stay-down).
 - `--layout-after NAME` prints the layout that one listed failure leaves, in place of the report.
 
-It exits with 0 if nothing that it checked loses data, 1 if something does, 2 for bad input or options, and 3 if the report, the layout or the help couldn't be written.
+It exits with 0 if nothing that it checked loses data, 1 if something does, 2 for bad input or options, and 3 if the report, the layout, its warning or the help couldn't be written.
 
 ## The layout file
 
@@ -106,7 +106,11 @@ If a listed failure takes down a rack and loses nothing, the layout that it leav
       safe        after power-cut, any 1 of the 3 racks left
       LOSES DATA  after power-cut, racks r1, r3
 
-`--layout-after power-cut` prints that layout as a layout file: everything rebuilt, moved blocks in their new homes, and the down racks gone. It has a line for each block, and then the other failures, without the down racks or any failure that this leaves empty. Only the named failure is checked, and the other options change nothing. If it loses data, nothing is printed and the exit code is 1. If there's no such failure, it's 2.
+`--layout-after power-cut` prints that layout as a layout file: everything rebuilt, moved blocks in their new homes, and the down racks gone. It has a line for each block, and then the other failures, without the down racks or any failure that this leaves empty. Of the listed failures, only the named one is checked, and the other options change nothing. If it loses data, nothing is printed and the exit code is 1. If there's no such failure, it's 2.
+
+If one rack's failure would lose data in the printed layout, even if that was so before, a line on standard error names the first declared such rack. The exit code is still 0.
+
+    warning: in this layout, losing rack r4 loses data
 
 One rack's failure among 10,000 stripes of 10 + 4 in 20 racks takes under 2 seconds and about 70 MB with `--move`, and less with `--layout-after`.
 
@@ -116,7 +120,7 @@ One rack's failure among 10,000 stripes of 10 + 4 in 20 racks takes under 2 seco
 
 This marks racks that are as full as you want them, however few of this layout's blocks they hold. It names one or more racks that are declared above it. There may be several such lines, and naming a rack twice is the same as once. A rack, block or failure can still be named `full`.
 
-Full racks are passed over whenever new homes are chosen: for listed failures, fatal combinations, the next failure and `--layout-after`. **But if every rack that's up is full, they take the blocks anyway,** by the usual counts and with no warning, since a block can't be rebuilt in a rack that stays down.
+Full racks are passed over whenever new homes are chosen: for listed failures, fatal combinations, the next failure and `--layout-after`. **But if every rack that's up is full, they take the blocks anyway,** by the usual counts, since a block can't be rebuilt in a rack that stays down. That alone gets no warning.
 
 In every other way a full rack is like the rest. It can fail, it counts in combinations, recipes read from it, and if it's up, its own failed blocks are rebuilt there. Without `--move` or `--layout-after`, the marks change nothing.
 
@@ -132,6 +136,7 @@ In every other way a full rack is like the rest. It can fail, it counts in combi
 - With `--move`, all of that holds in the new homes, and a failure loses the same blocks as without it. While any rack is up, each block of a down rack that can be rebuilt moves to a rack that's up, no other block moves, and no recipe runs in a down rack or reads from one.
 - No block moves to a full rack while a rack that isn't full is up. Without `--move`, marking racks as full can't turn exit code 0 into 1, or 1 into 0.
 - A failure that loses nothing leaves a layout, and one that loses data leaves none. That layout has the same blocks and sums, and only the racks that are still up. Those racks keep their blocks, and are marked full if and only if they were before. `--move` checks the next failure in the same layout that `--layout-after` prints.
+- `--layout-after` prints a layout that one rack would break only after it has written to standard error. What it writes there is only tested.
 - The summary has a true verdict for each of the file's failures, and for combinations of racks up to `--max-racks` or the first fatal one. With `--move`, it also has true verdicts for the racks that are left after each failure that takes down a rack and loses nothing. It has no other verdicts.
 - Exit code 0 means that every verdict in the summary is safe, and 1 that at least one loses data. With `--layout-after`, those codes speak only for the named failure, and not for how safe the printed layout is. `--help` exits with 0 and checks nothing.
 - Text that doesn't end with LF gets no report and no printed layout.
@@ -146,6 +151,7 @@ The proofs take the claims of Stet's own libraries as given.
 - The order of repair, and which of several smallest fatal combinations is shown.
 - Which of the allowed racks a block moves to, that `--move` and `--layout-after` choose the same one, and that choosing always ends with an answer.
 - The other failures in the file that `--layout-after` prints, and that its text, including the `full` line, reads back as the same layout.
+- The warning's words, that it names the first declared rack that would lose data, and that a layout that survives any one rack gets none.
 - That without `--move`, marking racks as full changes nothing in the report.
 - That a search with enough tries isn't marked as having run out, and the time and memory that a run takes.
 - Adding up the traffic.

@@ -171,6 +171,11 @@ fn print_layout_after(description: Description, name: Str) -> u8 {
   left = moves.layout_after(description.layout, failure)
     else return report_error(1, "failure {name} loses data, so it leaves no layout")
 
+  if sweep.smallest_fatal(left, 1) is some(fatal) {
+    warning = "warning: in this layout, losing rack {left.racks[fatal[0]].name} loses data\n"
+    if Stderr.write(warning) is not :done { return 3 }
+  }
+
   others = moves.failures_after(description.layout, failure, description.failures)
   io.write_stdout(report.layout_file(left, others)) catch e { return report_lost_output(e) }
   0

@@ -39,6 +39,7 @@ expect_exit 0 "$PROGRAM" --help
 expect_text out usage
 
 to_full_disk() { "$PROGRAM" "$@" > /dev/full; }
+warn_to_full_disk() { "$PROGRAM" "$@" 2> /dev/full; }
 
 if [ -c /dev/full ]; then
   for argument in mirror --help -h; do
@@ -48,4 +49,7 @@ if [ -c /dev/full ]; then
 
   expect_exit 3 to_full_disk mirror --layout-after power
   expect_text err 'the output is incomplete'
+
+  expect_exit 3 warn_to_full_disk mirror --layout-after power
+  [ ! -s out ] || { echo 'a layout was printed without its warning'; exit 1; }
 fi

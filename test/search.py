@@ -1,0 +1,11 @@
+#!/usr/bin/env python3
+# What the search for recipes has to find in some well-known codes, and what it may cost.
+from layouts import local_groups, run, stripe
+
+# This needs nearly all of the default tries: with 96,000 it brings 187 blocks.
+assert run(local_groups("a"), "a0 r1").traffic <= 118
+
+# In a stripe of 20 blocks, each step of the search is one try.
+for data_count, steps in [(2, 170), (4, 3875), (10, 92377), (18, 18)]:
+    lines = stripe(0, data_count, range(20))
+    assert [run(lines, "r0", "--tries", tries).marks for tries in [steps - 1, steps]] == [1, 0]

@@ -1,6 +1,9 @@
 #!/usr/bin/env python3
 # What the search for recipes has to find in some well-known codes, and what it may cost.
-from layouts import local_groups, run, stripe
+import random
+from layouts import local_groups, rotated, run, stripe, stripes
+
+random.seed(1)
 
 # This needs nearly all of the default tries: with 96,000 it brings 187 blocks.
 assert run(local_groups("a"), "a0 r1").traffic <= 118
@@ -9,3 +12,7 @@ assert run(local_groups("a"), "a0 r1").traffic <= 118
 for data_count, steps in [(2, 170), (4, 3875), (10, 92377), (18, 18)]:
     lines = stripe(0, data_count, range(20))
     assert [run(lines, "r0", "--tries", tries).marks for tries in [steps - 1, steps]] == [1, 0]
+
+for homes_of in [rotated(24, 24), lambda _: random.sample(range(24), 24)]:
+    plain = run(stripes(10_000, 16, homes_of), "r0")
+    assert (len(plain.recipes), plain.traffic) == (10_000, 160_000) and plain.seconds < 20

@@ -8,6 +8,7 @@ import ./loss { Loss }
 import ./merge
 import ./modular
 import ./recipe { Recipe, are_for, does_read, is_exact }
+import ./shape { Shape, has_shape, one_plan_does_for_both }
 import ./sparse
 import ./stripes { flags_in }
 import ./traffic
@@ -107,14 +108,27 @@ pub fn plan(layout: Layout, missing: [Bool], tries: Int) -> Plan {
   claim result.loses_data() == not can_spare(layout, missing)
 
   split = stripes.split(layout)
-  var parts = List<Plan>()
+  var parts = List<Plan>(), first_of_shape = Map<Shape, Size>()
   for number, stripe in split.stripes {
     invariant parts.size == number and every done, planned in parts {
       is_plan_for(split.stripes[done].layout, flags_in(split.stripes[done], missing), planned)
         and are_for(split.stripes[done].layout, planned.recipes)
     }
 
-    parts.push(plan_stripe(stripe.layout, stripe.part_of(missing), tries))
+    invariant every seen, first in first_of_shape {
+      first < number
+        and has_shape(split.stripes[first].layout, seen)
+        and seen.missing == flags_in(split.stripes[first], missing)
+    }
+
+    shape = Shape(stripe.layout, stripe.part_of(missing))
+    if first_of_shape.get(shape) is some(first) {
+      proof one_plan_does_for_both(split.stripes[first].layout, stripe.layout, shape, parts[first])
+      parts.push(parts[first])
+    } else {
+      parts.push(plan_stripe(stripe.layout, shape.missing, tries))
+      first_of_shape[shape] = number
+    }
   }
 
   whole = merge.plans(layout, split, missing, parts)

@@ -192,3 +192,15 @@ test "planning stripe by stripe gives what planning them all at once would" (see
   expect planned.recipes == at_once.recipes and planned.loss.blocks == at_once.loss.blocks
   expect sorted_sets(planned.loss) == sorted_sets(at_once.loss)
 }
+
+test "copies of a stripe get their own plans if their racks or their losses differ" (seed: u64) {
+  var rng = random.new(seed)
+  one = model.random_layout(edit rng)
+  (alike, failure) = model.copies(one, model.random_failure(edit rng, one, "f"), 4, false)
+  homes: List<Size> =
+    alike.blocks.map(block => if rng.chance(0.1) { rng.below(one.racks.size) } else { block.rack })
+  layout = alike.rearranged(alike.racks, homes)
+  missing = alike.missing_after(failure).map(is_missing => is_missing != rng.chance(0.05))
+
+  expect plan(layout, missing, 10_000).recipes == plan_stripe(layout, missing, 10_000).recipes
+}

@@ -22,6 +22,8 @@
 16. A full rack that's still up is still marked full in the layout that `--layout-after` prints.
 17. A file that's cut in the middle of a line never gets a verdict or a printed layout.
 18. `--layout-after` prints a layout with no warning only if it survives any one rack.
+19. The same input always gets the same report, and enough tries finish any search.
+20. By default, a layout of up to 20 blocks gets the same report as it did when each step of a search was one try, and every recipe had 100,000.
 
 ## Other rules
 - A missing last line end is reported only if there's no other reason for exit code 2, such as a mistake in the file, nothing to check, or an unknown name after `--layout-after`.

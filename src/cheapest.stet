@@ -2,6 +2,7 @@
 //
 // Given one equation for the block, every other is that one plus multiples of the spare equations.
 // Finding the cheapest is NP-hard, so this is a branch-and-bound search with a limit on its tries.
+import ./budget { Tries }
 import ./equations {
   Equation, all_hold, filled_in, holds, is_elimination, is_solution, none_mention, solves,
 }
@@ -97,13 +98,19 @@ pub type Search {
   pub readonly best: Equation,
   pub readonly stopped_early: Bool = false,  // If so, there may be a cheaper equation than `best`.
   best_cost: Cost,
-  tries_left: Int,
+  pub readonly tries_left: Tries,
 }
 
-pub fn search(layout: Layout, goal: Goal, start: [Int], spares: [Equation], tries: Int) -> Search {
+pub fn search(
+  layout: Layout,
+  goal: Goal,
+  start: [Int],
+  spares: [Equation],
+  tries: Tries,
+) -> Search {
   proved require holds(layout, start) and all_hold(layout, spares)
   proved require goal.is_at_hand.size == start.size
-  claim holds(layout, result.best)
+  claim holds(layout, result.best) and result.tries_left <= tries
   claim every block in 0..start.size {
     if none_mention(spares, block) { result.best[block] == start[block] }
   }
@@ -144,6 +151,7 @@ fn Search.explore(
   proved require goal.is_at_hand.size == equation.size
   proved require holds(layout, @best) and holds(layout, equation) and all_hold(layout, spares)
   proved require @knows_cost(goal) and is_priced(kept, goal) and kept.is_kept.size == equation.size
+  claim @tries_left <= old @tries_left
   claim holds(layout, @best) and @knows_cost(goal) and @best_cost.pair() <= (old @best_cost).pair()
   claim if not @stopped_early {
     not old @stopped_early

@@ -1,4 +1,5 @@
 // Works out what can be rebuilt after a failure, and in what order.
+import ./budget { Budget, Tries }
 import ./cheapest { Goal, is_zero_in, reads_of, would_do }
 import ./equations {
   Equation, Pivot, Reduced, holds, is_completion, is_reduced, is_solution, say_all, solves,
@@ -93,8 +94,8 @@ pub spec fn is_plan_for(layout: Layout, missing: [Bool], planned: Plan) -> Bool 
 }
 
 // `missing` says, for each block, whether the failure took it out. `tries` limits the search for
-// each recipe.
-pub fn plan(layout: Layout, missing: [Bool], tries: Int) -> Plan {
+// each recipe, and is less for the later ones if there are many long searches.
+pub fn plan(layout: Layout, missing: [Bool], tries: Tries) -> Plan {
   require missing.size == layout.blocks.size
   claim terminates
   claim never panics except [modular.not_a_prime, "deep recursion"]
@@ -109,6 +110,9 @@ pub fn plan(layout: Layout, missing: [Bool], tries: Int) -> Plan {
 
   split = stripes.split(layout)
   var parts = List<Plan>(), first_of_shape = Map<Shape, Size>()
+
+  // Each width of stripe has a budget, so that a crowd of one code can't use up another's tries.
+  var budgets = Map<Size, Budget>()
   for number, stripe in split.stripes {
     invariant parts.size == number and every done, planned in parts {
       is_plan_for(split.stripes[done].layout, flags_in(split.stripes[done], missing), planned)
@@ -126,7 +130,8 @@ pub fn plan(layout: Layout, missing: [Bool], tries: Int) -> Plan {
       proof one_plan_does_for_both(split.stripes[first].layout, stripe.layout, shape, parts[first])
       parts.push(parts[first])
     } else {
-      parts.push(plan_stripe(stripe.layout, shape.missing, tries))
+      edit budget = budgets.get_or_insert(stripe.blocks.size, Budget(tries))
+      parts.push(plan_stripe(stripe.layout, shape.missing, edit budget))
       first_of_shape[shape] = number
     }
   }
@@ -154,13 +159,14 @@ fn recoverable_in_stripe(layout: Layout, missing: [Bool]) -> List<Bool> {
   claim result.size == missing.size
     and every block, is_saved in result { is_saved == is_determined(layout, missing, block) }
 
-  planned = plan_stripe(layout, missing, 0)
+  var no_tries = Budget(0)
+  planned = plan_stripe(layout, missing, edit no_tries)
   proof a_plan_saves_all_that_can_be(layout, missing, planned)
   List.filled_by(missing.size, block => not planned.loss.blocks.has(block))
 }
 
 // This is right for any layout, but each of its steps works through every equation.
-fn plan_stripe(layout: Layout, missing: [Bool], tries: Int) -> Plan {
+fn plan_stripe(layout: Layout, missing: [Bool], edit budget: Budget) -> Plan {
   proved require missing.size == layout.blocks.size
   claim is_plan_for(layout, missing, result) and are_for(layout, result.recipes)
 
@@ -170,7 +176,7 @@ fn plan_stripe(layout: Layout, missing: [Bool], tries: Int) -> Plan {
     invariant unknown == unknown_after(missing, recipes)
 
     reduced = equations.reduce(layout, unknown)
-    next = next_recipe(layout, unknown, reduced, recipes, tries)
+    next = next_recipe(layout, unknown, reduced, recipes, edit budget)
       else return Plan { recipes, loss: loss.declare(layout, unknown, reduced) }
 
     unknown[next.block] = false
@@ -185,7 +191,7 @@ fn next_recipe(
   unknown: [Bool],
   reduced: Reduced,
   earlier: [Recipe],
-  tries: Int,
+  edit budget: Budget,
 ) -> Recipe? {
   proved require is_reduced(layout, unknown, reduced) and are_for(layout, earlier)
   claim if result is none { loss.is_stuck(reduced.pivots, unknown) }
@@ -202,15 +208,19 @@ fn next_recipe(
   var candidates = find_candidates(layout, reduced.pivots, unknown, earlier)
 
   // The candidates share one search's tries to settle which goes next, and it then gets its own.
+  tries = budget.limit
   if candidates.size > 1 {
     share = tries / candidates.size
     for edit each in candidates {
-      each.equation = cheapest.search(layout, each.goal, each.equation, reduced.spares, share).best
+      trial = cheapest.search(layout, each.goal, each.equation, reduced.spares, share)
+      budget.spend(share - trial.tries_left)
+      each.equation = trial.best
     }
   }
 
   chosen = try candidates.min_by(each => each.goal.cost(each.equation))
   found = cheapest.search(layout, chosen.goal, chosen.equation, reduced.spares, tries)
+  budget.spend(tries - found.tries_left)
   next = recipe.from_equation(layout, found.best, chosen.goal.block)
   proof the_search_covers_every_method(layout, unknown, chosen.equation, reduced.spares, next.block)
   prove read_by(layout, next) == reads_of(found.best, next.block)

@@ -187,7 +187,8 @@ test "planning stripe by stripe gives what planning them all at once would" (see
   layout = model.random_stripes(edit rng, 16)
   missing = layout.blocks.map(_ => rng.chance(0.5))
   planned = plan(layout, missing, 10_000)
-  at_once = plan_stripe(layout, missing, 10_000)
+  var budget = Budget(10_000)
+  at_once = plan_stripe(layout, missing, edit budget)
 
   expect planned.recipes == at_once.recipes and planned.loss.blocks == at_once.loss.blocks
   expect sorted_sets(planned.loss) == sorted_sets(at_once.loss)
@@ -202,5 +203,6 @@ test "copies of a stripe get their own plans if their racks or their losses diff
   layout = alike.rearranged(alike.racks, homes)
   missing = alike.missing_after(failure).map(is_missing => is_missing != rng.chance(0.05))
 
-  expect plan(layout, missing, 10_000).recipes == plan_stripe(layout, missing, 10_000).recipes
+  var budget = Budget(10_000)
+  expect plan(layout, missing, 10_000).recipes == plan_stripe(layout, missing, edit budget).recipes
 }

@@ -69,3 +69,11 @@ def local_groups(name):
     return [f"data {block} in r{at // 3}" for at, block in enumerate(data)] + [
         parity(f"{name}{at}", at // 3, terms) for at, terms in enumerate(sums, 96)
     ]
+
+
+def window(count, width=3, rack_count=20):
+    """A sliding-window code, in which each parity sums a few neighbors."""
+    return [f"data d{i} in r{i % rack_count}" for i in range(count)] + [
+        parity(f"p{i}", (i + 10) % rack_count, (f"d{(i + k) % count}" for k in range(width)))
+        for i in range(count)
+    ]

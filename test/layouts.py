@@ -1,5 +1,6 @@
 # Makes large layouts for the scripts beside it, and measures the built program on them.
 import os
+import random
 import re
 import subprocess
 import threading
@@ -76,4 +77,15 @@ def window(count, width=3, rack_count=20):
     return [f"data d{i} in r{i % rack_count}" for i in range(count)] + [
         parity(f"p{i}", (i + 10) % rack_count, (f"d{(i + k) % count}" for k in range(width)))
         for i in range(count)
+    ]
+
+
+def scattered(data_count, parity_count, rack_count):
+    """A sparse code, with each data block in three sums that are drawn at random."""
+    sums = [[] for _ in range(parity_count)]
+    for i in range(data_count):
+        for terms in random.sample(sums, 3):
+            terms.append(f"d{i}")
+    return [f"data d{i} in r{i % rack_count}" for i in range(data_count)] + [
+        parity(f"p{j}", j % rack_count, terms) for j, terms in enumerate(sums) if terms
     ]

@@ -1,7 +1,21 @@
 #!/usr/bin/env python3
 # Draws large layouts of many kinds. The search for recipes must stay affordable in all of them.
 import random
-from layouts import run, stripe
+from layouts import run, scattered, stripe, window
+
+
+def sparse_codes(count):
+    rack_count = random.randint(15, 30)
+    return [
+        window(count, random.randint(3, 6), rack_count),
+        scattered(count, random.randint(count // 2, count), rack_count),
+    ]
+
+
+def check_memory(lines):
+    """However deep the search goes, it needs little more memory than the equations themselves."""
+    none, many = (run(lines, "d0", "--max-racks", 0, "--tries", tries) for tries in [0, 100_000])
+    assert many.megabytes < 3 * none.megabytes, (none.megabytes, many.megabytes)
 
 
 def check_many_stripes():
@@ -18,5 +32,10 @@ def check_many_stripes():
 
 
 random.seed(1)
+
+# These go first, since a child's peak includes whatever this script had when it started the child.
+for code in sparse_codes(random.randint(300, 400)):
+    check_memory(code)
+
 for _ in range(3):
     check_many_stripes()

@@ -101,16 +101,18 @@ pub type Search {
   pub readonly tries_left: Tries,
 }
 
+// It works on the spares in place, and puts them back. A copy at each level of the search would
+// take memory in proportion to the cube of the stripe's width.
 pub fn search(
   layout: Layout,
   goal: Goal,
   start: [Int],
-  spares: [Equation],
+  edit spares: List<Equation>,
   tries: Tries,
 ) -> Search {
   proved require holds(layout, start) and all_hold(layout, spares)
   proved require goal.is_at_hand.size == start.size
-  claim holds(layout, result.best) and result.tries_left <= tries
+  claim holds(layout, result.best) and result.tries_left <= tries and spares == old spares
   claim every block in 0..start.size {
     if none_mention(spares, block) { result.best[block] == start[block] }
   }
@@ -120,7 +122,7 @@ pub fn search(
   }
 
   var state = Search { best: start, best_cost: goal.cost(start), tries_left: tries }
-  state.explore(layout, goal, start, spares, Kept { is_kept: List.filled(start.size, false) })
+  state.explore(layout, goal, start, edit spares, Kept { is_kept: List.filled(start.size, false) })
   state
 }
 
@@ -144,14 +146,14 @@ fn Search.explore(
   layout: Layout,
   goal: Goal,
   equation: [Int],
-  spares: [Equation],
+  edit spares: List<Equation>,
   take kept: Kept,
 ) {
   decreases spares.size
   proved require goal.is_at_hand.size == equation.size
   proved require holds(layout, @best) and holds(layout, equation) and all_hold(layout, spares)
   proved require @knows_cost(goal) and is_priced(kept, goal) and kept.is_kept.size == equation.size
-  claim @tries_left <= old @tries_left
+  claim @tries_left <= old @tries_left and spares == old spares
   claim holds(layout, @best) and @knows_cost(goal) and @best_cost.pair() <= (old @best_cost).pair()
   claim if not @stopped_early {
     not old @stopped_early
@@ -176,6 +178,7 @@ fn Search.explore(
     layout, goal, equation, spares, branch, kept.is_kept, @best_cost,
   )
   for done, read in reads {
+    invariant spares == old spares
     invariant @best_cost.pair() <= cost.pair() and @best_cost.pair() <= (old @best_cost).pair()
     invariant is_priced(kept, goal)
       and are_left(reads, done, reads_of(equation, goal.block), kept.is_kept)
@@ -192,13 +195,21 @@ fn Search.explore(
     }
 
     @tries_left -= 1
-    var others = copy spares, without = copy equation
-    pivot = equations.eliminate(layout, edit others, read) else panic("a spare mentions the read")
-    equations.substitute(layout, edit without, pivot, read)
+    var without = copy equation
+    step = equations.eliminate(layout, edit spares, read) else panic("a spare mentions the read")
+    equations.substitute(layout, edit without, step.pivot, read)
     proof canceling_leaves_the_rest(
-      layout, goal.block, equation, spares, pivot, without, others, read,
+      layout,
+      goal.block,
+      equation,
+      old spares,
+      step.pivot,
+      without,
+      spares,
+      read,
     )
-    @explore(layout, goal, without, others, copy kept)
+    @explore(layout, goal, without, edit spares, copy kept)
+    equations.undo(layout, edit spares, step)
     kept.add(goal, read)
   }
 

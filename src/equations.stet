@@ -169,9 +169,9 @@ pub fn reduce(layout: Layout, unknown: [Bool]) -> Reduced {
 
     if not is_unknown { continue }
     spec before = spares
-    equation = eliminate(layout, edit spares, block) else continue
-    proof the_rest_say_all(layout, before, equation, spares, unknown, block)
-    add_pivot(layout, edit pivots, Pivot { block, equation })
+    step = eliminate(layout, edit spares, block) else continue
+    proof the_rest_say_all(layout, before, step.pivot, spares, unknown, block)
+    add_pivot(layout, edit pivots, Pivot { block, equation: step.pivot })
   }
 
   Reduced { pivots, spares }
@@ -209,16 +209,39 @@ pub spec fn is_elimination(
   }
 }
 
-// Solves one of the equations for a block, and substitutes it into the others. Returns that one,
-// the pivot, or none if no equation mentions the block. The shortest is chosen, to keep the others
-// short.
-pub fn eliminate(layout: Layout, edit equations: List<Equation>, block: Size) -> Equation? {
+// The pivot that eliminated a block, and what it takes to put the equations back as they were.
+pub data Elimination {
+  pivot: Equation,
+  original: Equation,       // the pivot, before it was solved for the block
+  position: Size,           // where that was among the equations
+  coefficients: List<Int>,  // what the block's coefficient was in each of the others
+}
+
+pub spec fn can_undo(
+  layout: Layout,
+  step: Elimination,
+  rest: [Equation],
+  before: [Equation],
+) -> Bool {
+  before.size == rest.size + 1
+    and step.position < before.size
+    and before[step.position] == step.original
+    and step.coefficients.size == rest.size
+    and every at in 0..rest.size {
+      earlier = before[if at < step.position { at } else { at + 1 }]
+      is_combination(earlier, rest[at], step.coefficients[at], step.pivot, layout.prime)
+    }
+}
+
+// Solves one of the equations for a block, takes it out, and substitutes it into the others.
+// Returns none if no equation mentions the block. The shortest is chosen, to keep the others short.
+pub fn eliminate(layout: Layout, edit equations: List<Equation>, block: Size) -> Elimination? {
   proved require block < layout.blocks.size and all_hold(layout, equations)
   claim all_hold(layout, equations) and none_mention(equations, block)
-  claim if result is some(pivot) { holds(layout, pivot) and pivot[block] == 1 }
+  claim if result is some(step) { holds(layout, step.pivot) and step.pivot[block] == 1 }
   claim every other in 0..layout.blocks.size {
     if none_mention(old equations, other) {
-      none_mention(equations, other) and if result is some(pivot) { pivot[other] == 0 }
+      none_mention(equations, other) and if result is some(step) { step.pivot[other] == 0 }
     }
   }
 
@@ -226,12 +249,45 @@ pub fn eliminate(layout: Layout, edit equations: List<Equation>, block: Size) ->
 
   // Nothing is forgotten: what solves the pivot and the rest solves all that there were.
   claim if result is none { equations == old equations }
-  claim if result is some(pivot) { is_elimination(layout, old equations, pivot, equations) }
+  claim if result is some(step) { is_elimination(layout, old equations, step.pivot, equations) }
+  claim if result is some(step) { can_undo(layout, step, equations, old equations) }
 
-  chosen = try find_shortest(equations, block)
-  pivot = solve_for(layout, equations.remove(chosen), block)
+  position = try find_shortest(equations, block)
+  original = equations.remove(position)
+  pivot = solve_for(layout, original, block)
+  coefficients = equations.map(equation => equation[block])
   for edit equation in equations { substitute(layout, edit equation, pivot, block) }
-  pivot
+  Elimination { pivot, original, position, coefficients }
+}
+
+pub fn undo(layout: Layout, edit equations: List<Equation>, take step: Elimination) {
+  proved require all_hold(layout, equations) and holds(layout, step.pivot)
+  proved require step.position <= equations.size == step.coefficients.size
+  claim every before: List<Equation> {
+    if can_undo(layout, old step, old equations, before) { equations == before }
+  }
+
+  for at, coefficient in step.coefficients {
+    invariant every row, equation in equations {
+      if row < at {
+        is_combination(
+          equation,
+          (old equations)[row],
+          step.coefficients[row],
+          step.pivot,
+          layout.prime,
+        )
+      } else {
+        equation == (old equations)[row]
+      }
+    }
+
+    if coefficient != 0 {
+      add_multiple(layout, edit equations[at], coefficient, step.pivot)
+    }
+  }
+
+  equations.insert(step.position, step.original)
 }
 
 fn find_shortest(equations: [Equation], block: Size) -> Size? {
@@ -272,6 +328,7 @@ pub fn substitute(layout: Layout, edit equation: Equation, pivot: [Int], block: 
   proved require block < layout.blocks.size and holds(layout, equation) and holds(layout, pivot)
   claim holds(layout, equation)
   claim if pivot[block] == 1 { equation[block] == 0 }
+  claim is_combination(old equation, equation, (old equation)[block], pivot, layout.prime)
   claim every at in 0..pivot.size {
     if pivot[at] == 0 { equation[at] == (old equation)[at] }
   }

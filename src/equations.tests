@@ -16,7 +16,7 @@ test "eliminating a block solves the shortest equation for it" {
   expect equations == [[2, 1, 0, 6, 0], [2, 3, 0, 6, 6]]
 
   expect eliminate(layout, edit equations, 2) is none
-  expect eliminate(layout, edit equations, 0) is some(pivot) and pivot == [1, 4, 0, 3, 0]
+  expect eliminate(layout, edit equations, 0) is some(step) and step.pivot == [1, 4, 0, 3, 0]
   expect equations == [[0, 2, 0, 0, 6]]
 }
 
@@ -25,8 +25,8 @@ test "equations stay true of every data set" (seed: u64) {
   layout = model.random_layout(edit rng)
   var equations = of_parities(layout), seen = copy equations
   for _ in 0..3 {
-    if eliminate(layout, edit equations, rng.below(layout.blocks.size)) is some(pivot) {
-      seen.push(pivot)
+    if eliminate(layout, edit equations, rng.below(layout.blocks.size)) is some(step) {
+      seen.push(step.pivot)
       seen.extend(equations)
     }
   }
@@ -37,4 +37,17 @@ test "equations stay true of every data set" (seed: u64) {
       expect model.total(terms, values, layout.prime) == 0
     }
   }
+}
+
+test "undoing each elimination in turn gives back the same equations, in order" (seed: u64) {
+  var rng = random.new(seed)
+  layout = model.random_layout(edit rng)
+  var equations = of_parities(layout), steps = List<Elimination>()
+  for _ in 0..3 {
+    step = eliminate(layout, edit equations, rng.below(layout.blocks.size)) else continue
+    steps.push(step)
+  }
+
+  while steps.pop() is some(step) { undo(layout, edit equations, step) }
+  expect equations == of_parities(layout)
 }

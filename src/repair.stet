@@ -206,20 +206,21 @@ fn next_recipe(
   }
 
   var candidates = find_candidates(layout, reduced.pivots, unknown, earlier)
+  var spares = copy reduced.spares
 
   // The candidates share one search's tries to settle which goes next, and it then gets its own.
   tries = budget.limit
   if candidates.size > 1 {
     share = tries / candidates.size
     for edit each in candidates {
-      trial = cheapest.search(layout, each.goal, each.equation, reduced.spares, share)
+      trial = cheapest.search(layout, each.goal, each.equation, edit spares, share)
       budget.spend(share - trial.tries_left)
       each.equation = trial.best
     }
   }
 
   chosen = try candidates.min_by(each => each.goal.cost(each.equation))
-  found = cheapest.search(layout, chosen.goal, chosen.equation, reduced.spares, tries)
+  found = cheapest.search(layout, chosen.goal, chosen.equation, edit spares, tries)
   budget.spend(tries - found.tries_left)
   next = recipe.from_equation(layout, found.best, chosen.goal.block)
   proof the_search_covers_every_method(layout, unknown, chosen.equation, reduced.spares, next.block)

@@ -162,7 +162,7 @@ fn Outage.lose_block(edit self, layout: Layout, block: Size) -> Bool {
     is_survived(layout, self) and @missing == (old @missing).with_item_at(block, true)
   }
 
-  pivot = equations.eliminate(layout, edit @spares, block) else {
+  step = equations.eliminate(layout, edit @spares, block) else {
     proof an_unmentioned_block_is_lost(layout, self, block)
     return false
   }
@@ -170,12 +170,12 @@ fn Outage.lose_block(edit self, layout: Layout, block: Size) -> Bool {
   proof equations.the_rest_say_all(
     layout,
     old @spares,
-    pivot,
+    step.pivot,
     @spares,
     @missing.with_item_at(block, true),
     block,
   )
-  proof one_more_block_can_be_spared(layout, @missing, pivot, block)
+  proof one_more_block_can_be_spared(layout, @missing, step.pivot, block)
   @missing[block] = true
   true
 }

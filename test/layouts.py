@@ -89,3 +89,35 @@ def scattered(data_count, parity_count, rack_count):
     return [f"data d{i} in r{i % rack_count}" for i in range(data_count)] + [
         parity(f"p{j}", j % rack_count, terms) for j, terms in enumerate(sums) if terms
     ]
+
+
+def linked(count, data_count, homes_of):
+    """Stripes, and one more parity over the first block of each."""
+    across = parity("x", 1, (f"d{number}_0" for number in range(count)))
+    return stripes(count, data_count, homes_of) + [across]
+
+
+def grid(side, rack_count):
+    """A square of data, with a sum for each row and each column."""
+    data = [f"d{at}" for at in range(side * side)]
+    sums = [data[at * side:][:side] for at in range(side)] + [data[at::side] for at in range(side)]
+    return [f"data {name} in r{at % rack_count}" for at, name in enumerate(data)] + [
+        parity(f"p{at}", at % rack_count, terms) for at, terms in enumerate(sums, len(data))
+    ]
+
+
+def two_level(group):
+    """17 + 3 inside each rack, and 10 + 2 across 12 racks."""
+    lines = []
+    for row in range(12):
+        for at in range(20):
+            name, rack = f"b{group}_{row}_{at}", (group + row) % 12
+            if row >= 10:
+                terms = (f"{cauchy(i, row - 10)}*b{group}_{i}_{at}" for i in range(10))
+                lines.append(parity(name, rack, terms))
+            elif at >= 17:
+                terms = (f"{cauchy(i, at - 17)}*b{group}_{row}_{i}" for i in range(17))
+                lines.append(parity(name, rack, terms))
+            else:
+                lines.append(f"data {name} in r{rack}")
+    return lines

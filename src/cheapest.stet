@@ -4,7 +4,8 @@
 // Finding the cheapest is NP-hard, so this is a branch-and-bound search with a limit on its tries.
 import ./budget { Tries }
 import ./equations {
-  Equation, all_hold, filled_in, holds, is_elimination, is_solution, none_mention, solves,
+  Elimination, Equation, all_hold, filled_in, holds, is_elimination, is_solution, none_mention,
+  solves,
 }
 import ./layout { Layout }
 
@@ -194,10 +195,10 @@ fn Search.explore(
       return
     }
 
-    @tries_left -= 1
     var without = copy equation
     step = equations.eliminate(layout, edit spares, read) else panic("a spare mentions the read")
     equations.substitute(layout, edit without, step.pivot, read)
+    @pay_for(step, without)
     proof canceling_leaves_the_rest(
       layout,
       goal.block,
@@ -215,6 +216,19 @@ fn Search.explore(
 
   proof more_reads_cost_more(reads_of(equation, goal.block), kept.is_kept, goal.is_at_hand)
   proof a_dear_branch_is_settled(layout, goal, equation, spares, branch, kept.is_kept, @best_cost)
+}
+
+// A step in a stripe of up to 20 blocks works through less than twice this, so it's always one try.
+const weights_per_try = 400
+
+// A step rewrites each spare that mentions the canceled read, and then looks through the rest for
+// each block of the new equation. The last step may take more tries than are left.
+fn Search.pay_for(edit self, step: Elimination, equation: [Int]) {
+  rewritten = 1 + step.coefficients.count(coefficient => coefficient != 0)
+  terms = equation.count(coefficient => coefficient != 0)
+  weights: i128 = rewritten * equation.size + terms * step.coefficients.size
+  tries = max(1, weights / weights_per_try)
+  @tries_left = if tries < @tries_left { @tries_left - Int(tries) } else { 0 }
 }
 
 // Keeps the reads that no spare can cancel, and returns the rest. The fetches come first, so that

@@ -14,10 +14,12 @@ import ./sweep
 
 // Checks a storage layout against failures, and prints how to rebuild each block that can be.
 // Exits with 1 if a failure that it checked loses data.
+// A try is one step of the search for a cheaper recipe, and a large step counts as several.
+// Once a failure has had many long searches, its later ones get fewer tries.
 data Options {
   layout: cli.FileOrDash,
   max_racks: Count = 2,    // check every combination of up to N racks
-  tries: Count = 100_000,  // how many cheaper recipes to try for each block
+  tries: Count = 100_000,  // how many tries the search for each recipe may take
   move: Bool,              // failed racks stay down, so rebuild their blocks in the others
   layout_after: Text?,     // print the layout that this failure leaves, in place of the report
 }

@@ -426,8 +426,10 @@ test "the help is printed in full, with exit code 0" with scenarios {
     usage: rackcheck [options] LAYOUT
     Checks a storage layout against failures, and prints how to rebuild each block that can be.
     Exits with 1 if a failure that it checked loses data.
+    A try is one step of the search for a cheaper recipe, and a large step counts as several.
+    Once a failure has had many long searches, its later ones get fewer tries.
       --max-racks N        check every combination of up to N racks (at least 0) (2 by default)
-      --tries N            how many cheaper recipes to try for each block (at least 0) (100000 by default)
+      --tries N            how many tries the search for each recipe may take (at least 0) (100000 by default)
       --move               failed racks stay down, so rebuild their blocks in the others
       --layout-after NAME  print the layout that this failure leaves, in place of the report
       -h, --help

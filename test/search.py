@@ -2,7 +2,7 @@
 # What the search for recipes has to find in some well-known codes, and what it may cost.
 import random
 import re
-from layouts import local_groups, rotated, run, stripe, stripes
+from layouts import linked, local_groups, rotated, run, stripe, stripes
 
 random.seed(1)
 
@@ -22,6 +22,11 @@ assert len(", ".join(fetched).split(", ")) <= 200 * 118
 for data_count, steps in [(2, 170), (4, 3875), (10, 92377), (18, 18)]:
     lines = stripe(0, data_count, range(20))
     assert [run(lines, "r0", "--tries", tries).marks for tries in [steps - 1, steps]] == [1, 0]
+
+# In a wide stripe it's several, and enough tries still finish the search.
+lines = linked(100, 10, rotated(14, 20))
+limits = [1000, 2**63 - 1]
+assert [run(lines, "d0_1", "--max-racks", 0, "--tries", n).marks for n in limits] == [1, 0]
 
 for homes_of in [rotated(24, 24), lambda _: random.sample(range(24), 24)]:
     plain = run(stripes(10_000, 16, homes_of), "r0")

@@ -17,7 +17,7 @@
 11. With `--move`, while any rack is up, no recipe runs in a down rack or fetches from one.
 12. Moving never changes which blocks a failure loses, and the rules above hold for the new homes too.
 13. What I'm told about the next failure is true of the layout that `--layout-after` prints, which has the same blocks and equations as mine.
-14. A layout with no `full` line gets the same report and printed layout as it did before racks could be full.
+14. A layout with no `full` line gets the same report and printed layout as it did before racks could be full, except where a search runs out of tries in a layout of more than 20 blocks.
 15. Without `--move` or `--layout-after`, marking racks as full changes nothing in the report or the exit code.
 16. A full rack that's still up is still marked full in the layout that `--layout-after` prints.
 17. A file that's cut in the middle of a line never gets a verdict or a printed layout.
@@ -28,7 +28,7 @@
 ## Other rules
 - A missing last line end is reported only if there's no other reason for exit code 2, such as a mistake in the file, nothing to check, or an unknown name after `--layout-after`.
 - Of several smallest fatal combinations, the first in the order that the racks were declared is shown.
-- The block that's cheapest to rebuild goes next, and of those that cost the same, the one that was declared first. There's no search over orders. The blocks of a stripe share `--tries` to find their costs, so if that runs out, the order follows the cheapest recipes found by then, and the report has no mark for that.
+- The block that's cheapest to rebuild goes next, and of those that cost the same, the one that was declared first. There's no search over orders. The blocks of a stripe share one recipe's tries to find their costs, so if that runs out, the order follows the cheapest recipes found by then, and the report has no mark for that.
 - A recipe's weights are printed as the values nearest to 0, so 256 modulo 257 is -1. A data set's values run from 0 to one below the prime.
 - The evidence of a loss starts with the all-zero data set. Each later set changes just one stripe, and a lost block that no earlier set did. Fewer sets might have been enough.
 - A block that's named twice in a sum has its weights added, and a weight may be 0 or above the prime.

@@ -58,7 +58,7 @@ And the report is:
 
 - `LAYOUT` is a file, or `-` for standard input.
 - `--max-racks` (2) checks every combination of up to N racks, smallest first, and stops at the first fatal one. With 0, only the file's failures are checked.
-- `--tries` (100000) limits the search for each block's cheapest recipe. It changes the time taken and the traffic, but never what can be rebuilt. It also limits the search for which block goes next, so a low `--tries` can cost traffic even where no recipe is marked as having run out.
+- `--tries` (100000) limits the search for each block's cheapest recipe. A large step counts as several tries, and once a failure has had many long searches, its later ones get fewer. It changes the time taken and the traffic, but never what can be rebuilt. See [Tries](#tries).
 - `--move` says that failed racks stay down, so their blocks are rebuilt in the others, and the next failure is checked too. See [Racks that stay down](#racks-that-stay-down).
 - `--layout-after NAME` prints the layout that one listed failure leaves, in place of the report.
 
@@ -83,11 +83,25 @@ The last line needs a line end too, even if it's a comment or only spaces. A fil
 
 Run the recipes in order, since a later one may read what an earlier one rebuilt. A block is rebuilt in its own rack, or with `--move` in its new home. That rack fetches whole blocks from other racks, and keeps them for its later recipes. Traffic is counted in blocks.
 
-At its turn, each recipe fetches as few blocks as it can, and then reads as few as it can, so one fetch outweighs any number of reads within a rack. If its search ran out of tries, the report says that there may be a cheaper one. Blocks that are cheap to rebuild go first, which doesn't always give the least traffic in total.
+At its turn, each recipe fetches as few blocks as it can, and then reads as few as it can, so one fetch outweighs any number of reads within a rack. If its search ran out of tries, the report says that there may be a cheaper one. It has no mark for these two limits:
+- **The order of repair.** Blocks that are cheap to rebuild go first. The search for which goes next can run out of tries too, so a low `--tries` can cost traffic even where no recipe is marked.
+- **The total traffic.** Cheapest first doesn't always give the least in total, so more tries can even give more traffic.
 
-A stripe is a group of blocks that share no sum with any other, and each is checked by itself. One stripe of 10 + 4 blocks takes milliseconds, and 10,000 of them a few seconds. The time goes to wide stripes: all four million combinations of 4 racks for a 96 + 4 code in 100 racks take about 5 seconds, and a rack's recipes for a 200 + 50 code take half a minute, unless you lower `--tries`.
+A stripe is a group of blocks that share no sum with any other, and each is checked by itself. One stripe of 10 + 4 blocks takes milliseconds, and 10,000 of them, or of 16 + 8, a few seconds. The time goes to wide stripes: all four million combinations of 4 racks for a 96 + 4 code in 100 racks take about 5 seconds, and so do a rack's recipes for a 200 + 50 code, for a 30 by 30 grid, or for 100 stripes of 10 + 4 that one more parity joins into one.
 
-For stripes of a given width, memory grows in step with their number, however many are lost. Losing 10,000 stripes of 4 + 2 blocks takes about 22 MB, and 10,000 of 10 + 4 about 85 MB.
+For stripes of a given width, memory grows in step with their number, however many are lost. Losing 10,000 stripes of 4 + 2 blocks takes about 22 MB, and 10,000 of 10 + 4 about 85 MB. Within a stripe, it grows with the square of the width, whatever `--tries` is. A sliding-window code of 1,000 + 1,000 blocks takes about 50 MB, and twice the blocks about 180 MB.
+
+### Tries
+
+A step of the search finds a way to do without one of a recipe's reads. It counts as one try for each full 400 weights that it works through, and as at least one. So a try takes roughly a microsecond in any stripe, and in a stripe of up to 20 blocks every step is one try.
+
+For each recipe, a stripe's missing blocks first share `--tries` to settle which goes next. That block then gets as many again for itself.
+
+Stripes of the same shape are searched only once. That means the same sums in the same order, the same blocks missing, and the same blocks together in a rack, whichever racks those are.
+
+Within one failure, stripes with the same number of blocks share a budget. Each time that their searches have used 40 times `--tries`, the limit for their later recipes falls to a tenth, though never to below 1,000. Stripes are searched in the order that they were declared. So 10,000 stripes of 16 + 8 that all have different weights take about 20 seconds, and most of them get 1,000 tries.
+
+The same input always gives the same report, and enough tries finish any search.
 
 ## Racks that stay down
 
@@ -147,15 +161,15 @@ The proofs take the claims of Stet's own libraries as given.
 **Checked on every run:** that a parity sums only blocks that were declared before it.
 
 **Only tested:**
-- Reading the options and the file, and the test for a prime. That includes reading the names on a `failure` line, though it's proved that none is dropped once it's been read.
+- Reading the options and the file, including turning its bytes into text, and the test for a prime. That includes reading the names on a `failure` line, though it's proved that none is dropped once it's been read.
 - The order of repair, and which of several smallest fatal combinations is shown.
 - Which of the allowed racks a block moves to, that `--move` and `--layout-after` choose the same one, and that choosing always ends with an answer.
 - The other failures in the file that `--layout-after` prints, and that its text, including the `full` line, reads back as the same layout.
 - The warning's words, that it names the first declared rack that would lose data, and that a layout that survives any one rack gets none.
 - That without `--move`, marking racks as full changes nothing in the report.
-- That a search with enough tries isn't marked as having run out, and the time and memory that a run takes.
+- How tries are counted and shared, that a search with enough tries isn't marked as having run out, and the time and memory that a run takes.
 - Adding up the traffic.
 - The report's text, including the summary's, and that all of it is printed.
 - That good input is accepted, and when the exit code is 2 or 3.
 
-The tests compare small random layouts with a model that lists every possible data set, from the file's text through to the printed verdicts and the exit code. Others compare the new homes with the model's, and check the printed layout to see that it gets the report of the next failure. Some count the bytes that are allocated as the stripes double. Two scripts need python3. One replays the printed reports for layouts of up to 1,104 blocks, and the other times layouts of many stripes, and checks the report when 10,000 are lost, and the homes when they lose a rack.
+The tests compare small random layouts with a model that lists every possible data set, from the file's text through to the printed verdicts and the exit code. Others compare the new homes with the model's, and check the printed layout to see that it gets the report of the next failure. Some count the bytes that are allocated as the stripes double. Five scripts need python3. One replays the printed reports for layouts of up to 1,104 blocks. Another times layouts of many stripes, and checks the report when 10,000 are lost, and the homes when they lose a rack. The other three hold the search to limits on time, memory and traffic, in well-known codes and in large random ones.

@@ -343,57 +343,6 @@ test "one fatal failure gives exit code 1, wherever it's listed" with scenarios 
   })
 }
 
-// The first line of each section of a report, and its summary, by the model.
-fn expected_verdicts(
-  layout: Layout,
-  failures: [Failure],
-  max_racks: Int,
-  move: Bool,
-) -> (List<Text>, Text) {
-  sets = model.all_data_sets(layout)
-  var titles = List<Text>(), summary = ""
-  for failure in failures {
-    is_fatal = model.loses_data(layout, sets, failure)
-    parts =
-      failure.racks.map(rack => "rack r{rack}") + failure.blocks.map(block => "block b{block}")
-    verdict = if is_fatal { "LOSES DATA" } else { "loses nothing" }
-    titles.push("Failure {failure.name} ({parts.join(", ")}): {verdict}")
-    summary.add(if is_fatal { "  LOSES DATA  " } else { "  safe        " })
-    summary.add("failure {failure.name}\n")
-    if move and not is_fatal and not failure.racks.is_empty() {
-      (title, rows) = expected_for_racks(model.left_by(layout, failure), max_racks, failure.name)
-      titles += title
-      summary += rows
-    }
-  }
-
-  (title, rows) = expected_for_racks(layout, max_racks, "")
-  (titles + title, summary + rows)
-}
-
-// The same for combinations of racks, after the failure with this name if there is one.
-fn expected_for_racks(layout: Layout, max_racks: Int, name: Str) -> (List<Text>, Text) {
-  opening: Text = if name == "" { "Smallest" } else { "After {name}, smallest" }
-  after: Text = if name == "" { "" } else { "after {name}, " }
-  left = if name == "" { "" } else { " left" }
-
-  var titles = List<Text>(), summary = ""
-  fatal = model.fatal_combinations(layout)[0]
-  safe_size = min(max_racks, fatal.size - 1)
-  if safe_size > 0 {
-    summary.add("  safe        {after}any {safe_size} of the {layout.racks.size} racks{left}\n")
-  }
-
-  if fatal.size <= max_racks {
-    noun = if fatal.size == 1 { "rack" } else { "racks" }
-    racks = "{noun} {fatal.map(rack => layout.racks[rack].name).join(", ")}"
-    titles.push("{opening} fatal combination ({racks}): LOSES DATA")
-    summary.add("  LOSES DATA  {after}{racks}\n")
-  }
-
-  (titles, summary)
-}
-
 test "the printed verdicts and the exit code agree with the model" (seed: u64) with scenarios {
   var rng = random.new(seed)
   layout = model.random_layout(edit rng)
@@ -401,7 +350,7 @@ test "the printed verdicts and the exit code agree with the model" (seed: u64) w
     List.filled_by(rng.between(1, 5), at => model.random_failure(edit rng, layout, "f{at}"))
   max_racks = rng.below(4)
   move = each(false, true)
-  (titles, summary) = expected_verdicts(layout, failures, max_racks, move)
+  (titles, summary) = model.verdicts(layout, failures, max_racks, move)
 
   arguments = "- --max-racks {max_racks} --tries {each(0, 1000)}{if move { " --move" } else { "" }}"
   with_tool(() => {

@@ -260,3 +260,54 @@ pub fn reduced(layout: Layout) -> Layout {
 
   Layout { ..layout, blocks }
 }
+
+// The first line of each section of a report, and the rows of its summary.
+pub fn verdicts(
+  layout: Layout,
+  failures: [Failure],
+  max_racks: Int,
+  move: Bool,
+) -> (List<Text>, Text) {
+  sets = all_data_sets(layout)
+  var titles = List<Text>(), summary = ""
+  for failure in failures {
+    is_fatal = loses_data(layout, sets, failure)
+    parts =
+      failure.racks.map(rack => "rack r{rack}") + failure.blocks.map(block => "block b{block}")
+    verdict = if is_fatal { "LOSES DATA" } else { "loses nothing" }
+    titles.push("Failure {failure.name} ({parts.join(", ")}): {verdict}")
+    summary.add(if is_fatal { "  LOSES DATA  " } else { "  safe        " })
+    summary.add("failure {failure.name}\n")
+    if move and not is_fatal and not failure.racks.is_empty() {
+      (title, rows) = verdicts_on_racks(left_by(layout, failure), max_racks, follows: failure.name)
+      titles += title
+      summary += rows
+    }
+  }
+
+  (title, rows) = verdicts_on_racks(layout, max_racks)
+  (titles + title, summary + rows)
+}
+
+// The same for combinations of racks. `follows` names the failure that left this layout, if any.
+fn verdicts_on_racks(layout: Layout, max_racks: Int, follows: Str? = none) -> (List<Text>, Text) {
+  opening: Text = if follows is some(name) { "After {name}, smallest" } else { "Smallest" }
+  after: Text = if follows is some(name) { "after {name}, " } else { "" }
+  left = if follows is none { "" } else { " left" }
+
+  var titles = List<Text>(), summary = ""
+  fatal = fatal_combinations(layout)[0]
+  safe_size = min(max_racks, fatal.size - 1)
+  if safe_size > 0 {
+    summary.add("  safe        {after}any {safe_size} of the {layout.racks.size} racks{left}\n")
+  }
+
+  if fatal.size <= max_racks {
+    noun = if fatal.size == 1 { "rack" } else { "racks" }
+    racks = "{noun} {fatal.map(rack => layout.racks[rack].name).join(", ")}"
+    titles.push("{opening} fatal combination ({racks}): LOSES DATA")
+    summary.add("  LOSES DATA  {after}{racks}\n")
+  }
+
+  (titles, summary)
+}

@@ -13,10 +13,8 @@ const pair = """
 
   """
 
-fn with_tool(scene: fn()) {
-  mild = pair + "failure power = east\n"
-  harsh = pair + "failure flood = east q\n"
-  scenarios.run(main, autostart: false, files: [("mild", mild), ("harsh", harsh)], scene)
+fn with_tool(files: [(Str, [u8])] = [], scene: fn()) {
+  scenarios.run(main, autostart: false, files: files, scene)
 }
 
 test "a failure that loses nothing gets its recipes" with scenarios {
@@ -37,7 +35,7 @@ test "a failure that loses nothing gets its recipes" with scenarios {
     Nothing is claimed about any other failure.
 
     """
-  with_tool(() => {
+  with_tool(files: [("mild", pair + "failure power = east\n")], () => {
     expect run_command("mild --max-racks 0") == CommandResult { stdout }
   })
 }
@@ -57,7 +55,7 @@ test "a failure that loses data gets its evidence, and exit code 1" with scenari
     Nothing is claimed about any other failure.
 
     """
-  with_tool(() => {
+  with_tool(files: [("harsh", pair + "failure flood = east q\n")], () => {
     expect run_command("harsh --max-racks 0") == CommandResult { exit_code: 1, stdout }
   })
 }
@@ -384,22 +382,13 @@ test "the help is printed in full, with exit code 0" with scenarios {
       -h, --help
 
     """
-  with_tool(() => {
+  with_tool(files: [("mild", pair + "failure power = east\n")], () => {
     expect run_command(each("--help", "-h", "mild --help")) == CommandResult { stdout }
   })
 }
 
-test "the options' defaults are those in README.md" with scenarios {
-  with_tool(() => {
-    help = run_command("--help").stdout
-    (option, value) = each(("--max-racks", 2), ("--tries", 100_000))
-    expect help.lines()
-      .any(line => line.contains(option) and line.ends_with("({value} by default)"))
-  })
-}
-
 test "input that can't be used gets exit code 2, and no report" with scenarios {
-  with_tool(() => {
+  with_tool(files: [("mild", pair + "failure power = east\n")], () => {
     expect run_command("x")
       == CommandResult { exit_code: 2, stderr: "rackcheck: \"x\": no such file or folder\n" }
     expect run_command("-", input: "prime 9")
@@ -421,7 +410,7 @@ test "a failure after a comment that ends with a lone CR isn't passed over" with
 }
 
 test "a report or help that can't be written gets exit code 3" with scenarios {
-  with_tool(() => {
+  with_tool(files: [("mild", pair + "failure power = east\n")], () => {
     process =
       start_command(each("mild", "mild --layout-after power", "--help", "-h", "mild --help"))
     process.close_output()

@@ -143,6 +143,33 @@ test "the printed layout passes over the full racks, and has one line for those 
   })
 }
 
+test "if every rack that's left is full, the usual counts choose among them" with scenarios {
+  input = """
+    prime 7
+    racks r1 r2 r3 r4
+    full r4 r3 r2
+    data a in r1
+    parity m in r2 = a
+    data b in r3
+    parity n in r2 = b
+    failure f = r1
+
+    """
+  stdout = """
+    prime 7
+    racks r2 r3 r4
+    full r2 r3 r4
+    data a in r4
+    parity m in r2 = a
+    data b in r3
+    parity n in r2 = b
+
+    """
+  with_tool(() => {
+    expect run_command("- --layout-after f", input: input) == CommandResult { stdout }
+  })
+}
+
 test "no full line is printed once the full racks are down" with scenarios {
   input = """
     prime 7

@@ -132,6 +132,38 @@ test "a fatal combination moves its blocks, unless no rack is up" with scenarios
   })
 }
 
+test "a listed failure of every rack moves nothing" with scenarios {
+  input = """
+    prime 3
+    racks r1 r2
+    data a in r1
+    parity z in r2 = a + 2*a
+    failure f = r2 r1
+
+    """
+  stdout = """
+    1 data block and 1 parity block in 2 racks. All sums are modulo 3.
+
+    Failure f (rack r2, rack r1): LOSES DATA
+      1. z = 0
+         in rack r2, which fetches nothing
+      Traffic: 0 blocks across racks, 0 reads within a rack
+      Lost: a
+      The survivors can't tell these data sets apart:
+        every block = 0
+        a = 1, every other block = 0
+
+    Summary
+      LOSES DATA  failure f
+    Nothing is claimed about any other failure.
+
+    """
+  with_tool(() => {
+    expect run_command("- --move --max-racks 0", input: input)
+      == CommandResult { exit_code: 1, stdout }
+  })
+}
+
 test "the next failure is checked after a rack's, but not after a block's" with scenarios {
   input = """
     prime 257

@@ -33,6 +33,80 @@ test "a search that stops early says so" with scenarios {
   })
 }
 
+test "with no tries, a recipe is still exact, and is marked" with scenarios {
+  input = """
+    prime 7
+    racks r1 r2 r3
+    data a in r1
+    data b in r2
+    parity p in r3 = a + b
+    parity q in r3 = a + 2*b
+    failure f = r1
+
+    """
+  stdout = """
+    2 data blocks and 2 parity blocks in 3 racks. All sums are modulo 7.
+
+    Failure f (rack r1): loses nothing
+      1. a = -b + p
+         in rack r1, which fetches b, p
+         (exact, but more --tries may find a cheaper one)
+      Traffic: 2 blocks across racks, 0 reads within a rack
+        r2 -> r1: 1
+        r3 -> r1: 1
+
+    Summary
+      safe        failure f
+    Nothing is claimed about any other failure.
+
+    """
+  with_tool(() => {
+    expect run_command("- --tries 0 --max-racks 0", input: input) == CommandResult { stdout }
+  })
+}
+
+test "the cheapest recipe goes next, whichever stripe it's in" with scenarios {
+  input = """
+    prime 5
+    racks r1 r2 r3
+    data a in r1
+    parity a1 in r2 = a
+    parity a2 in r3 = a
+    data b in r2
+    parity b1 in r3 = b
+    parity b2 in r2 = b
+    data c in r3
+    parity c1 in r1 = c
+    parity c2 in r3 = c
+    failure f = c b a a2
+
+    """
+  stdout = """
+    3 data blocks and 6 parity blocks in 3 racks. All sums are modulo 5.
+
+    Failure f (block c, block b, block a, block a2): loses nothing
+      1. b = b2
+         in rack r2, which fetches nothing
+      2. c = c2
+         in rack r3, which fetches nothing
+      3. a = a1
+         in rack r1, which fetches a1
+      4. a2 = a
+         in rack r3, which fetches a
+      Traffic: 2 blocks across racks, 2 reads within a rack
+        r2 -> r1: 1
+        r1 -> r3: 1
+
+    Summary
+      safe        failure f
+    Nothing is claimed about any other failure.
+
+    """
+  with_tool(() => {
+    expect run_command("- --max-racks 0", input: input) == CommandResult { stdout }
+  })
+}
+
 test "a sliding-window code is rebuilt from the window that's most at hand" with scenarios {
   input = """
     prime 2
@@ -136,5 +210,33 @@ test "a rack and a failure can be named full" with scenarios {
     """
   with_tool(() => {
     expect run_command("- --max-racks 1", input: input) == CommandResult { stdout }
+  })
+}
+
+test "a file may have a byte-order mark, CR LF and the largest prime" with scenarios {
+  lines = [
+    "\u{FEFF}prime 9223372036854775783",
+    "racks r1 r2",
+    "data a in r1 # the only data",
+    "parity m in r2 = 2*a",
+    "failure f = r1",
+  ]
+  stdout = """
+    1 data block and 1 parity block in 2 racks. All sums are modulo 9223372036854775783.
+
+    Failure f (rack r1): loses nothing
+      1. a = -4611686018427387891*m
+         in rack r1, which fetches m
+      Traffic: 1 block across racks, 0 reads within a rack
+        r2 -> r1: 1
+
+    Summary
+      safe        failure f
+      safe        any 1 of the 2 racks
+    Nothing is claimed about any other failure.
+
+    """
+  with_tool(files: [("saved.layout", lines.join("\r\n") + "\r\n")], () => {
+    expect run_command("saved.layout --max-racks 1") == CommandResult { stdout }
   })
 }

@@ -23,6 +23,23 @@ test "input that can't be used gets exit code 2, and no report" with scenarios {
   })
 }
 
+test "a mirror is refused with nothing to check, an unknown name or a false prime" with scenarios {
+  mirror = "racks r1 r2\ndata a in r1\nparity m in r2 = a\n"
+  (arguments, input, message) = each(
+    (
+      "- --max-racks 0",
+      "prime 5\n{mirror}",
+      "nothing to check: the layout lists no failure, and --max-racks is 0",
+    ),
+    ("- --layout-after quake", "prime 5\n{mirror}failure f = r1", "there's no failure named quake"),
+    ("-", "prime 561\n{mirror}", "line 1, column 7: 561 isn't a prime"),
+  )
+  with_tool(() => {
+    expect run_command(arguments, input: input)
+      == CommandResult { exit_code: 2, stderr: "rackcheck: {message}\n" }
+  })
+}
+
 test "a failure after a comment that ends with a lone CR isn't passed over" with scenarios {
   input = pair + "# The worst case:\rfailure flood = east west\n"
   stderr = "rackcheck: line 6, column 18: a line has to end with LF or CR LF\n"

@@ -2,11 +2,11 @@
 import ./cheapest { Cost, fetch_count, price }
 import ./layout { Layout, Term, is_data_set, weighted_sum, zeros }
 import ./loss { Loss, is_shown, two_differ_at }
-import ./recipe { Recipe, are_for, does_read, is_exact }
-import ./repair {
+import ./plan {
   Plan, are_as_cheap_as_marked, can_run_in_order, could_rebuild, has_no_cheaper, is_available,
   is_plan_for, is_rebuilt, read_by, unknown_after,
 }
+import ./recipe { Recipe, are_for, does_read, is_exact }
 import ./sparse { Entry, Sparse, in_full, is_tidy, value_at }
 import ./stripes {
   Split, Stripe, among_zeros, flags_in, is_same_sum, is_split, is_stripe_of, values_in,

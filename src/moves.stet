@@ -3,8 +3,9 @@ import ./layout {
   Failure, Layout, can_spare, has_same_equations, homes_do_not_matter, is_determined, taken_out,
 }
 import ./loss { is_shown }
+import ./plan { Plan, a_plan_saves_all_that_can_be, is_plan_for }
 import ./recipe { does_read, is_exact }
-import ./repair { Plan, is_plan_for }
+import ./repair
 import ./stripes
 
 pub spec fn is_up(layout: Layout, failure: Failure, rack: Int) -> Bool {
@@ -89,7 +90,7 @@ pub proof fn moving_changes_no_verdict(layout: Layout, missing: [Bool], moved: L
 
   claim plan.loses_data() == not can_spare(layout, missing)
 
-  repair.a_plan_saves_all_that_can_be(moved, missing, plan)
+  a_plan_saves_all_that_can_be(moved, missing, plan)
   homes_do_not_matter(layout, moved, missing)
 }
 

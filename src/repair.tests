@@ -1,5 +1,6 @@
 import random
 import ./layout { Term }
+import ./loss { Loss }
 import ./model
 import ./parser
 

@@ -2,8 +2,8 @@
 import ./finding { Finding, Verdict }
 import ./layout { Failure, Layout, Rack, Term, has_same_equations, taken_out }
 import ./loss { Loss }
+import ./plan { Plan, is_plan_for }
 import ./recipe { Recipe }
-import ./repair { Plan, is_plan_for }
 import ./sparse { Entry }
 import ./sweep { blocks_in }
 import ./traffic

@@ -1,7 +1,7 @@
 // All that a stripe's plan depends on. Stripes of the same shape need only one search between them.
 import ./layout { Layout, Term, is_data_set }
+import ./plan { Plan, is_plan_for }
 import ./recipe { are_for }
-import ./repair { Plan, is_plan_for }
 
 pub data Shape {
   sums: List<List<Term>?>,

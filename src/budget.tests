@@ -27,3 +27,16 @@ test "with enough tries, every search gets all that it needs" (needed: u32, coun
   tries = each(Int(needed) * count, Int.max_value())
   expect limits(tries, count, needed).all(limit => limit >= needed)
 }
+
+test "a recipe's trials share one search's tries, and the chosen block gets as many again" {
+  chosen = Allowance { limit: 100 }
+  expect Budget(100).for_recipe(3) == RecipeTries { each_trial: Allowance { limit: 33 }, chosen }
+  expect Budget(100).for_recipe(1) == RecipeTries { each_trial: none, chosen }
+}
+
+test "what stripes of one width spend leaves another's limit alone" {
+  var budgets = Budgets(100_000)
+  budgets.for_width(24).spend(4_000_000)
+  expect budgets.for_width(24).limit == 10_000
+  expect budgets.for_width(14).limit == 100_000
+}

@@ -2,10 +2,9 @@
 //
 // Given one equation for the block, every other is that one plus multiples of the spare equations.
 // Finding the cheapest is NP-hard, so this is a branch-and-bound search with a limit on its tries.
-import ./budget { Tries }
+import ./budget { Allowance }
 import ./equations {
-  Elimination, Equation, all_hold, filled_in, holds, is_elimination, is_solution, none_mention,
-  solves,
+  Equation, all_hold, filled_in, holds, is_elimination, is_solution, none_mention, solves,
 }
 import ./layout { Layout }
 
@@ -99,7 +98,7 @@ pub type Search {
   pub readonly best: Equation,
   pub readonly stopped_early: Bool = false,  // If so, there may be a cheaper equation than `best`.
   best_cost: Cost,
-  pub readonly tries_left: Tries,
+  pub readonly allowance: Allowance,
 }
 
 // It works on the spares in place, and puts them back. A copy at each level of the search would
@@ -109,11 +108,13 @@ pub fn search(
   goal: Goal,
   start: [Int],
   edit spares: List<Equation>,
-  tries: Tries,
+  allowance: Allowance,
 ) -> Search {
   proved require holds(layout, start) and all_hold(layout, spares)
   proved require goal.is_at_hand.size == start.size
-  claim holds(layout, result.best) and result.tries_left <= tries and spares == old spares
+  claim holds(layout, result.best)
+    and result.allowance.limit == allowance.limit
+    and spares == old spares
   claim every block in 0..start.size {
     if none_mention(spares, block) { result.best[block] == start[block] }
   }
@@ -122,7 +123,7 @@ pub fn search(
     is_least(layout, goal, start, spares, price(reads_of(result.best, goal.block), goal.is_at_hand))
   }
 
-  var state = Search { best: start, best_cost: goal.cost(start), tries_left: tries }
+  var state = Search { best: start, best_cost: goal.cost(start), allowance }
   state.explore(layout, goal, start, edit spares, Kept { is_kept: List.filled(start.size, false) })
   state
 }
@@ -154,7 +155,8 @@ fn Search.explore(
   proved require goal.is_at_hand.size == equation.size
   proved require holds(layout, @best) and holds(layout, equation) and all_hold(layout, spares)
   proved require @knows_cost(goal) and is_priced(kept, goal) and kept.is_kept.size == equation.size
-  claim @tries_left <= old @tries_left and spares == old spares
+  claim @allowance.limit == old @allowance.limit and @allowance.used >= old @allowance.used
+  claim spares == old spares
   claim holds(layout, @best) and @knows_cost(goal) and @best_cost.pair() <= (old @best_cost).pair()
   claim if not @stopped_early {
     not old @stopped_early
@@ -190,7 +192,7 @@ fn Search.explore(
 
     proof a_dear_branch_is_settled(layout, goal, equation, spares, branch, kept.is_kept, @best_cost)
     if kept.cost >= @best_cost { return }
-    if @tries_left <= 0 {
+    if @allowance.is_used_up() {
       @stopped_early = true
       return
     }
@@ -198,7 +200,7 @@ fn Search.explore(
     var without = copy equation
     step = equations.eliminate(layout, edit spares, read) else panic("a spare mentions the read")
     equations.substitute(layout, edit without, step.pivot, read)
-    @pay_for(step, without)
+    @allowance.pay_for(step, without)
     proof canceling_leaves_the_rest(
       layout,
       goal.block,
@@ -216,19 +218,6 @@ fn Search.explore(
 
   proof more_reads_cost_more(reads_of(equation, goal.block), kept.is_kept, goal.is_at_hand)
   proof a_dear_branch_is_settled(layout, goal, equation, spares, branch, kept.is_kept, @best_cost)
-}
-
-// A step in a stripe of up to 20 blocks works through less than twice this, so it's always one try.
-const weights_per_try = 400
-
-// A step rewrites each spare that mentions the canceled read, and then looks through the rest for
-// each block of the new equation. The last step may take more tries than are left.
-fn Search.pay_for(edit self, step: Elimination, equation: [Int]) {
-  rewritten = 1 + step.coefficients.count(coefficient => coefficient != 0)
-  terms = equation.count(coefficient => coefficient != 0)
-  weights: i128 = rewritten * equation.size + terms * step.coefficients.size
-  tries = max(1, weights / weights_per_try)
-  @tries_left = if tries < @tries_left { @tries_left - Int(tries) } else { 0 }
 }
 
 // Keeps the reads that no spare can cancel, and returns the rest. The fetches come first, so that

@@ -1,5 +1,5 @@
 // Works out what can be rebuilt after a failure, and in what order.
-import ./budget { Budget, Tries }
+import ./budget { Budget, Budgets, Tries }
 import ./cheapest { Goal, is_zero_in, reads_of, would_do }
 import ./equations {
   Equation, Pivot, Reduced, holds, is_completion, is_reduced, is_solution, say_all, solves,
@@ -20,7 +20,7 @@ import ./traffic
 part proofs/repair
 
 // `missing` says, for each block, whether the failure took it out. `tries` limits the search for
-// each recipe, and is less for the later ones if there are many long searches.
+// each recipe, by the rules in budget.stet.
 pub fn plan(layout: Layout, missing: [Bool], tries: Tries) -> Plan {
   require missing.size == layout.blocks.size
   claim terminates
@@ -36,9 +36,7 @@ pub fn plan(layout: Layout, missing: [Bool], tries: Tries) -> Plan {
 
   split = stripes.split(layout)
   var parts = List<Plan>(), first_of_shape = Map<Shape, Size>()
-
-  // Each width of stripe has a budget, so that a crowd of one code can't use up another's tries.
-  var budgets = Map<Size, Budget>()
+  var budgets = Budgets(tries)
   for number, stripe in split.stripes {
     invariant parts.size == number and every done, planned in parts {
       is_plan_for(split.stripes[done].layout, flags_in(split.stripes[done], missing), planned)
@@ -56,7 +54,7 @@ pub fn plan(layout: Layout, missing: [Bool], tries: Tries) -> Plan {
       proof one_plan_does_for_both(split.stripes[first].layout, stripe.layout, shape, parts[first])
       parts.push(parts[first])
     } else {
-      edit budget = budgets.get_or_insert(stripe.blocks.size, Budget(tries))
+      edit budget = budgets.for_width(stripe.blocks.size)
       parts.push(plan_stripe(stripe.layout, shape.missing, edit budget))
       first_of_shape[shape] = number
     }
@@ -134,20 +132,18 @@ fn next_recipe(
   var candidates = find_candidates(layout, reduced.pivots, unknown, earlier)
   var spares = copy reduced.spares
 
-  // The candidates share one search's tries to settle which goes next, and it then gets its own.
-  tries = budget.limit
-  if candidates.size > 1 {
-    share = tries / candidates.size
+  tries = budget.for_recipe(candidates.size)
+  if tries.each_trial is some(allowance) {
     for edit each in candidates {
-      trial = cheapest.search(layout, each.goal, each.equation, edit spares, share)
-      budget.spend(share - trial.tries_left)
+      trial = cheapest.search(layout, each.goal, each.equation, edit spares, allowance)
+      budget.spend(trial.allowance.used)
       each.equation = trial.best
     }
   }
 
   chosen = try candidates.min_by(each => each.goal.cost(each.equation))
-  found = cheapest.search(layout, chosen.goal, chosen.equation, edit spares, tries)
-  budget.spend(tries - found.tries_left)
+  found = cheapest.search(layout, chosen.goal, chosen.equation, edit spares, tries.chosen)
+  budget.spend(found.allowance.used)
   next = recipe.from_equation(layout, found.best, chosen.goal.block)
   proof the_search_covers_every_method(layout, unknown, chosen.equation, reduced.spares, next.block)
   prove read_by(layout, next) == reads_of(found.best, next.block)

@@ -13,8 +13,8 @@ import ./plan {
   read_by, unknown_after,
 }
 import ./recipe { Recipe, are_for, is_exact }
-import ./shape { Shape, has_shape, one_plan_does_for_both }
-import ./stripes { flags_in }
+import ./shape
+import ./stripes { Split, flags_in, is_split }
 import ./traffic
 
 part proofs/repair
@@ -35,34 +35,39 @@ pub fn plan(layout: Layout, missing: [Bool], tries: Tries) -> Plan {
   claim result.loses_data() == not can_spare(layout, missing)
 
   split = stripes.split(layout)
-  var parts = List<Plan>(), first_of_shape = Map<Shape, Size>()
-  var budgets = Budgets(tries)
+  whole = merge.plans(layout, split, missing, plan_stripes(layout, split, missing, tries))
+  proof a_plan_saves_all_that_can_be(layout, missing, whole)
+  whole
+}
+
+// A plan for each stripe. One with the same shape as an earlier one gets that one's plan.
+fn plan_stripes(layout: Layout, split: Split, missing: [Bool], tries: Tries) -> List<Plan> {
+  proved require missing.size == layout.blocks.size and is_split(layout, split)
+  claim merge.are_plans_for(split, missing, result)
+
+  twins = shape.earlier_twins(layout, split, missing)
+  var parts = List<Plan>(), budgets = Budgets(tries)
   for number, stripe in split.stripes {
     invariant parts.size == number and every done, planned in parts {
       is_plan_for(split.stripes[done].layout, flags_in(split.stripes[done], missing), planned)
         and are_for(split.stripes[done].layout, planned.recipes)
     }
 
-    invariant every seen, first in first_of_shape {
-      first < number
-        and has_shape(split.stripes[first].layout, seen)
-        and seen.missing == flags_in(split.stripes[first], missing)
-    }
-
-    shape = Shape(stripe.layout, stripe.part_of(missing))
-    if first_of_shape.get(shape) is some(first) {
-      proof one_plan_does_for_both(split.stripes[first].layout, stripe.layout, shape, parts[first])
-      parts.push(parts[first])
+    if twins[number] is some(twin) {
+      proof shape.one_plan_does_for_both(
+        split.stripes[twin].layout,
+        stripe.layout,
+        flags_in(stripe, missing),
+        parts[twin],
+      )
+      parts.push(parts[twin])
     } else {
       edit budget = budgets.for_width(stripe.blocks.size)
-      parts.push(plan_stripe(stripe.layout, shape.missing, edit budget))
-      first_of_shape[shape] = number
+      parts.push(plan_stripe(stripe.layout, stripe.part_of(missing), edit budget))
     }
   }
 
-  whole = merge.plans(layout, split, missing, parts)
-  proof a_plan_saves_all_that_can_be(layout, missing, whole)
-  whole
+  parts
 }
 
 // For each block, whether it survived or can be rebuilt. That doesn't depend on what a recipe

@@ -1,10 +1,10 @@
 // The lines of the summary, and what it takes for them to be true.
-import ./layout { Failure, Layout, Rack, can_spare, taken_out }
+import ./layout { Failure, Layout, ListedFailure, Rack, can_spare, taken_out }
 import ./moves
 import ./sweep { is_fatal, is_safe_up_to }
 
 // What was found for one of the file's failures.
-pub data Verdict { failure: Failure, loses_data: Bool, next: NextFailure? }
+pub data Verdict { listed: ListedFailure, loses_data: Bool, next: NextFailure? }
 
 // What was found in the racks that a failure left, which the findings number afresh.
 pub data NextFailure { racks: Frozen<List<Rack>>, findings: List<Finding> }
@@ -58,13 +58,13 @@ pub spec fn next_layout(layout: Layout, failure: Failure, scope: Scope) -> Layou
 
 pub spec fn is_verdict_on(
   layout: Layout,
-  failure: Failure,
+  listed: ListedFailure,
   scope: Scope,
   verdict: Verdict,
 ) -> Bool {
-  verdict.failure == failure
-    and verdict.loses_data == not is_safe(layout, failure)
-    and match next_layout(layout, failure, scope) {
+  verdict.listed == listed
+    and verdict.loses_data == not is_safe(layout, listed.failure)
+    and match next_layout(layout, listed.failure, scope) {
       some(left) => verdict.next is some(next)
         and next.racks == left.racks
         and are_findings(left, scope.max_racks, next.findings)
@@ -75,13 +75,13 @@ pub spec fn is_verdict_on(
 // There's a true verdict for each failure in turn, and then the findings for the racks.
 pub spec fn is_summary(
   layout: Layout,
-  failures: [Failure],
+  failures: [ListedFailure],
   scope: Scope,
   verdicts: [Verdict],
   findings: [Finding],
 ) -> Bool {
   verdicts.size == failures.size
-    and (every at, failure in failures { is_verdict_on(layout, failure, scope, verdicts[at]) })
+    and (every at, listed in failures { is_verdict_on(layout, listed, scope, verdicts[at]) })
     and are_findings(layout, scope.max_racks, findings)
 }
 
@@ -92,16 +92,16 @@ pub spec fn stays_safe(layout: Layout, failure: Failure, scope: Scope) -> Bool {
     }
 }
 
-pub spec fn is_all_safe(layout: Layout, failures: [Failure], scope: Scope) -> Bool {
+pub spec fn is_all_safe(layout: Layout, failures: [ListedFailure], scope: Scope) -> Bool {
   is_safe_up_to(layout, scope.max_racks)
-    and every failure in failures { stays_safe(layout, failure, scope) }
+    and every listed in failures { stays_safe(layout, listed.failure, scope) }
 }
 
 // Without --move, the exit code doesn't depend on which racks are full.
 pub proof fn marks_change_no_verdict(
   one: Layout,
   other: Layout,
-  failures: [Failure],
+  failures: [ListedFailure],
   scope: Scope,
 ) {
   require one.prime == other.prime, one.blocks == other.blocks, one.racks.size == other.racks.size

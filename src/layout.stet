@@ -20,7 +20,10 @@ pub data Block { name: Text, rack: Size, sum: List<Term>? }
 pub data Term { weight: Int, block: Size }
 
 // Racks and single blocks that go down together.
-pub data Failure { name: Text, racks: List<Size>, blocks: List<Size> }
+pub data Failure { racks: List<Size>, blocks: List<Size> = [] }
+
+// A failure that the file lists, under its name there.
+pub data ListedFailure { name: Text, failure: Failure }
 
 pub spec fn term_value(term: Term, values: [Int]) -> Int {
   term.weight * (values.get(term.block) else 0)

@@ -20,6 +20,6 @@ test "a data set has a reduced value for each block, and the right parities" {
 }
 
 test "a failure takes out its racks' blocks, and those that it names" {
-  failure = Failure { name: "storm", racks: [0], blocks: [3] }
+  failure = Failure { racks: [0], blocks: [3] }
   expect sample().missing_after(failure) == [true, false, true, true]
 }

@@ -5,7 +5,7 @@ import ./finding {
   Finding, NextFailure, Scope, Verdict, are_findings, is_all_safe, is_safe, is_summary,
   is_verdict_on, stays_safe,
 }
-import ./layout { Failure, Layout }
+import ./layout { Failure, Layout, ListedFailure }
 import ./moves
 import ./parser { Description, Mistake }
 import ./repair
@@ -75,12 +75,12 @@ fn check_and_print(description: Description, options: Options) -> Bool {
   io.write_stdout(report.heading(layout))
 
   var verdicts = List<Verdict>()
-  for at, failure in description.failures {
+  for at, listed in description.failures {
     invariant verdicts.size == at and every done, verdict in verdicts {
       is_verdict_on(layout, description.failures[done], options.scope(), verdict)
     }
 
-    verdicts.push(check_failure(layout, failure, options))
+    verdicts.push(check_failure(layout, listed, options))
   }
 
   findings = check_racks(layout, options)
@@ -89,19 +89,22 @@ fn check_and_print(description: Description, options: Options) -> Bool {
     or findings.any(finding => finding.loses_data())
 }
 
-fn check_failure(layout: Layout, failure: Failure, options: Options) -> Verdict {
+fn check_failure(layout: Layout, listed: ListedFailure, options: Options) -> Verdict {
   claim before report.of_failure(shown, named, moved, _) {
-    shown == layout and named == failure and is_placed_as_asked(layout, failure, options, moved)
+    shown == layout
+      and named == listed
+      and is_placed_as_asked(layout, listed.failure, options, moved)
   }
 
-  claim if succeeds { is_verdict_on(layout, failure, options.scope(), result) }
+  claim if succeeds { is_verdict_on(layout, listed, options.scope(), result) }
   claim if succeeds {
-    result.is_all_safe() == stays_safe(layout, failure, options.scope())
+    result.is_all_safe() == stays_safe(layout, listed.failure, options.scope())
   }
 
+  failure = listed.failure
   moved = if options.move { moves.rehome(layout, failure) } else { layout }
   plan = repair.plan(moved, layout.missing_after(failure), options.tries)
-  io.write_stdout(report.of_failure(layout, failure, moved, plan))
+  io.write_stdout(report.of_failure(layout, listed, moved, plan))
 
   var next: NextFailure? = none
   if options.move
@@ -109,23 +112,17 @@ fn check_failure(layout: Layout, failure: Failure, options: Options) -> Verdict 
       and moves.layout_after(layout, failure) is some(left) {
     next = NextFailure {
       racks: left.racks,
-      findings: check_racks(left, options, after: failure.name),
+      findings: check_racks(left, options, after: listed.name),
     }
   }
 
-  Verdict { failure, loses_data: plan.loses_data(), next }
+  Verdict { listed, loses_data: plan.loses_data(), next }
 }
 
 // `after` names the failure that left this layout, if it isn't the file's own.
 fn check_racks(layout: Layout, options: Options, after: Str? = none) -> List<Finding> {
   claim before report.of_smallest_fatal(shown, _, racks, moved, _) {
-    shown == layout
-      and is_placed_as_asked(
-        layout,
-        Failure { name: "smallest fatal", racks, blocks: [] },
-        options,
-        moved,
-      )
+    shown == layout and is_placed_as_asked(layout, Failure { racks }, options, moved)
   }
 
   claim if succeeds { are_findings(layout, options.max_racks, result) }
@@ -139,7 +136,7 @@ fn check_racks(layout: Layout, options: Options, after: Str? = none) -> List<Fin
   var findings = List<Finding>()
   if safe_size > 0 { findings.push(:safe_racks(safe_size)) }
   if fatal is some(racks) {
-    failure = Failure { name: "smallest fatal", racks, blocks: [] }
+    failure = Failure { racks }
     moved = if options.move { moves.rehome(layout, failure) } else { layout }
     plan = repair.plan(moved, layout.missing_after(failure), options.tries)
     io.write_stdout(report.of_smallest_fatal(layout, after, racks, moved, plan))
@@ -154,8 +151,8 @@ fn print_layout_after(description: Description, name: Str) -> u8 {
   proved require description.unended_line is none
   proved require description.failures.any(each => each.name == name)
   claim before report.layout_file(shown, _) {
-    description.failures.first_where(each => each.name == name) is some(failure)
-      and moves.layout_after(description.layout, failure) == shown
+    description.failures.first_where(each => each.name == name) is some(listed)
+      and moves.layout_after(description.layout, listed.failure) == shown
   }
 
   // A layout that one rack would break is printed only after a warning has been written.
@@ -164,13 +161,13 @@ fn print_layout_after(description: Description, name: Str) -> u8 {
   }
 
   claim if result <= 1 {
-    description.failures.first_where(each => each.name == name) is some(failure)
-      and (result == 0) == is_safe(description.layout, failure)
+    description.failures.first_where(each => each.name == name) is some(listed)
+      and (result == 0) == is_safe(description.layout, listed.failure)
   }
 
-  failure = description.failures.first_where(each => each.name == name)
+  listed = description.failures.first_where(each => each.name == name)
     else panic("an unknown name has been refused")
-  left = moves.layout_after(description.layout, failure)
+  left = moves.layout_after(description.layout, listed.failure)
     else return report_error(1, "failure {name} loses data, so it leaves no layout")
 
   if sweep.smallest_fatal(left, 1) is some(fatal) {
@@ -178,7 +175,7 @@ fn print_layout_after(description: Description, name: Str) -> u8 {
     if Stderr.write(warning) is not :done { return 3 }
   }
 
-  others = moves.failures_after(description.layout, failure, description.failures)
+  others = moves.failures_after(description.layout, listed, description.failures)
   io.write_stdout(report.layout_file(left, others)) catch e { return report_lost_output(e) }
   0
 }
@@ -199,8 +196,8 @@ fn print_help(lines: [LogLine]) -> u8 {
 
 spec fn is_safe_as_asked(file: Description, asked: Options) -> Bool {
   match asked.layout_after {
-    some(name) => file.failures.first_where(each => each.name == name) is some(failure)
-      and is_safe(file.layout, failure)
+    some(name) => file.failures.first_where(each => each.name == name) is some(listed)
+      and is_safe(file.layout, listed.failure)
     none => is_all_safe(file.layout, file.failures, asked.scope())
   }
 }

@@ -1,7 +1,7 @@
 // A slow model for tests. It does no algebra: it lists all that a small layout could store, and
 // compares.
 import random { Rng }
-import ./layout { Block, Failure, Layout, Rack, Term }
+import ./layout { Block, Failure, Layout, ListedFailure, Rack, Term }
 
 // A layout of up to 4 data and 4 parity blocks. Its sums may repeat a block, cancel out, or have
 // weights that the prime divides, and its racks may be empty.
@@ -54,21 +54,28 @@ fn random_racks(edit rng: Rng, at_least: Size) -> List<Rack> {
 }
 
 // From one rack or block up to all of them, in any order.
-pub fn random_failure(edit rng: Rng, layout: Layout, name: Str) -> Failure {
+pub fn random_failure(edit rng: Rng, layout: Layout) -> Failure {
   share = [0.1, 0.3, 0.9][rng.below(3)]
   racks = random_positions(edit rng, layout.racks.size, share)
   var blocks = random_positions(edit rng, layout.blocks.size, share)
   if racks.is_empty() and blocks.is_empty() { blocks.push(rng.below(layout.blocks.size)) }
-  Failure { name, racks, blocks }
+  Failure { racks, blocks }
 }
 
-// A layout and a failure named storm. Half are the loss of one rack, which is the likeliest to
-// leave blocks to move.
+pub fn listed(name: Str, failure: Failure) -> ListedFailure { ListedFailure { name, failure } }
+
+// Failures named f0, f1 and so on.
+pub fn random_listed(edit rng: Rng, layout: Layout, count: Size) -> List<ListedFailure> {
+  List.filled_by(count, at => listed("f{at}", random_failure(edit rng, layout)))
+}
+
+// A layout and a failure. Half are the loss of one rack, which is the likeliest to leave blocks to
+// move.
 pub fn random_outage(edit rng: Rng) -> (Layout, Failure) {
   layout = if rng.chance(0.5) { random_stripes(edit rng, 10) } else { random_layout(edit rng) }
-  failure = random_failure(edit rng, layout, "storm")
+  failure = random_failure(edit rng, layout)
   if rng.chance(0.5) { return (layout, failure) }
-  (layout, Failure { ..failure, racks: [rng.below(layout.racks.size)], blocks: [] })
+  (layout, Failure { racks: [rng.below(layout.racks.size)] })
 }
 
 fn random_positions(edit rng: Rng, count: Size, share: F64) -> List<Size> {
@@ -105,7 +112,7 @@ pub fn copies(
 }
 
 // The layout file that a user would write.
-pub fn file_for(layout: Layout, failures: [Failure]) -> Text {
+pub fn file_for(layout: Layout, failures: [ListedFailure]) -> Text {
   var out = "prime {layout.prime}\nracks {layout.racks.map(rack => rack.name).join(" ")}\n"
   for rack in reverse layout.racks {
     if rack.is_full { out.add("full {rack.name}\n") }
@@ -125,8 +132,8 @@ pub fn file_for(layout: Layout, failures: [Failure]) -> Text {
     }
   }
 
-  for failure in failures {
-    out.add("failure {failure.name} = {names_in(layout, failure).join(" ")}\n")
+  for each in failures {
+    out.add("failure {each.name} = {names_in(layout, each.failure).join(" ")}\n")
   }
 
   out
@@ -188,7 +195,7 @@ pub fn fatal_combinations(layout: Layout) -> List<List<Size>> {
   var fatal = List<List<Size>>()
   for is_down in all_subsets(layout.racks.size) {
     racks = List.filled_by(is_down.size, rack => Size(rack)).filter(rack => is_down[rack])
-    if loses_data(layout, sets, Failure { name: "", racks, blocks: [] }) { fatal.push(racks) }
+    if loses_data(layout, sets, Failure { racks }) { fatal.push(racks) }
   }
 
   fatal.sorted_by(racks => (racks.size, racks))
@@ -264,22 +271,23 @@ pub fn reduced(layout: Layout) -> Layout {
 // The first line of each section of a report, and the rows of its summary.
 pub fn verdicts(
   layout: Layout,
-  failures: [Failure],
+  failures: [ListedFailure],
   max_racks: Int,
   move: Bool,
 ) -> (List<Text>, Text) {
   sets = all_data_sets(layout)
   var titles = List<Text>(), summary = ""
-  for failure in failures {
+  for each in failures {
+    ListedFailure { name, failure } = each
     is_fatal = loses_data(layout, sets, failure)
     parts =
       failure.racks.map(rack => "rack r{rack}") + failure.blocks.map(block => "block b{block}")
     verdict = if is_fatal { "LOSES DATA" } else { "loses nothing" }
-    titles.push("Failure {failure.name} ({parts.join(", ")}): {verdict}")
+    titles.push("Failure {name} ({parts.join(", ")}): {verdict}")
     summary.add(if is_fatal { "  LOSES DATA  " } else { "  safe        " })
-    summary.add("failure {failure.name}\n")
+    summary.add("failure {name}\n")
     if move and not is_fatal and not failure.racks.is_empty() {
-      (title, rows) = verdicts_on_racks(left_by(layout, failure), max_racks, follows: failure.name)
+      (title, rows) = verdicts_on_racks(left_by(layout, failure), max_racks, follows: name)
       titles += title
       summary += rows
     }

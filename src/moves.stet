@@ -1,6 +1,7 @@
 // Finds new homes for the blocks of racks that stay down.
 import ./layout {
-  Failure, Layout, can_spare, has_same_equations, homes_do_not_matter, is_determined, taken_out,
+  Failure, Layout, ListedFailure, can_spare, has_same_equations, homes_do_not_matter, is_determined,
+  taken_out,
 }
 import ./loss { is_shown }
 import ./plan { Plan, a_plan_saves_all_that_can_be, is_plan_for }
@@ -148,12 +149,27 @@ pub fn layout_after(layout: Layout, failure: Failure) -> Layout? {
 }
 
 // The failures that can follow this one, in the numbers of the layout that it leaves.
-pub fn failures_after(layout: Layout, failure: Failure, all: [Failure]) -> List<Failure> {
-  numbers = numbers_after(layout, failure)
-  all
-    .filter(other => other.name != failure.name)
-    .map(other => Failure { ..other, racks: other.racks.filter_map(rack => numbers[rack]) })
-    .filter(other => not (other.racks.is_empty() and other.blocks.is_empty()))
+pub fn failures_after(
+  layout: Layout,
+  first: ListedFailure,
+  all: [ListedFailure],
+) -> List<ListedFailure> {
+  numbers = numbers_after(layout, first.failure)
+  var later = List<ListedFailure>()
+  for other in all {
+    failure = Failure {
+      ..other.failure,
+      racks: other.failure.racks.filter_map(rack => numbers[rack]),
+    }
+
+    if other.name == first.name or (failure.racks.is_empty() and failure.blocks.is_empty()) {
+      continue
+    }
+
+    later.push(ListedFailure { name: other.name, failure })
+  }
+
+  later
 }
 
 // Each rack's number once the down racks are gone, or none if it's one of them.

@@ -5,7 +5,7 @@ import ./parser
 // The rack of each block, once a file's first failure has moved them.
 fn homes_for(text: Str) -> Text {
   description = parser.parse(text)
-  moved = rehome(description.layout, description.failures[0])
+  moved = rehome(description.layout, description.failures[0].failure)
   moved.blocks.map(block => "{block.name}:{moved.racks[block.rack].name}").join(" ")
 }
 

@@ -1,11 +1,11 @@
 // Reads a layout file, whose format is in README.md.
 import scan { Scanner }
-import ./layout { Block, Failure, Layout, Rack, Term }
+import ./layout { Block, Failure, Layout, ListedFailure, Rack, Term }
 import ./modular { Modulus }
 
 pub data Description {
   layout: Layout,
-  failures: List<Failure>,
+  failures: List<ListedFailure>,
   unended_line: Int? = none,  // the last line's number, if it doesn't end with LF
 }
 
@@ -39,7 +39,7 @@ type Draft {
   prime: Modulus? = none,
   racks: List<Rack> = [],
   blocks: List<Block> = [],
-  failures: List<Failure> = [],
+  failures: List<ListedFailure> = [],
   names: Map<Text, Named> = Map(),
   failure_names: Set<Text> = Set(),
 }
@@ -143,19 +143,20 @@ fn Draft.read_failure(edit self, edit line: Scanner) {
   claim if succeeds {
     @failures.last() is some(added)
       and @failures == old @failures + [added]
-      and every Draft.look_up(_, _) returned named { is_part_of(added, named) }
+      and every Draft.look_up(_, _) returned named { is_part_of(added.failure, named) }
   }
 
   start = token_start(edit line)
-  var failure = Failure { name: read_name(edit line), racks: [], blocks: [] }
-  if @failure_names.has(failure.name) {
-    fail line.error_at(start, "there's already a failure named {failure.name}")
+  name = read_name(edit line)
+  if @failure_names.has(name) {
+    fail line.error_at(start, "there's already a failure named {name}")
   }
 
   if not line.eat_token("=") {
     fail line.error("expected `=` and the racks or blocks that fail")
   }
 
+  var failure = Failure { racks: [] }
   loop {
     invariant every Draft.look_up(_, _) returned named { is_part_of(failure, named) }
 
@@ -167,8 +168,8 @@ fn Draft.read_failure(edit self, edit line: Scanner) {
     if line.skip_to_token() is none { break }
   }
 
-  @failure_names.add(failure.name)
-  @failures.push(failure)
+  @failure_names.add(name)
+  @failures.push(ListedFailure { name, failure })
 }
 
 spec fn is_part_of(failure: Failure, named: Named) -> Bool {

@@ -31,13 +31,14 @@ test "reads every kind of line" {
   ]
   racks: List<Rack> = [Rack { name: "east" }, Rack { name: "rack-2.b", is_full: true }]
   expect description.layout == Layout { prime: 7, racks: Frozen.of(racks), blocks }
-  expect description.failures == [Failure { name: "storm", racks: [1], blocks: [0] }]
+  expect description.failures
+    == [ListedFailure { name: "storm", failure: Failure { racks: [1], blocks: [0] } }]
 }
 
 test "a layout and its failures read back as they were written" (seed: u64) {
   var rng = random.new(seed)
   layout = model.random_layout(edit rng)
-  failures = List.filled_by(rng.below(6), at => model.random_failure(edit rng, layout, "f{at}"))
+  failures = model.random_listed(edit rng, layout, rng.below(6))
   expect parse(model.file_for(layout, failures)) == Description { layout, failures }
 }
 
@@ -47,7 +48,8 @@ test "a long failure keeps every rack and block, however they're mixed or repeat
   blocks = all.map(at => "b{at}").join(" ")
   mixed = all.map(at => "b{at} r0\tr{at} b0").join("  ")
   description = parse("prime 2\nracks {racks}\ndata {blocks} in r0\nfailure all = {mixed}")
-  expect description.failures == [Failure { name: "all", racks: all, blocks: all }]
+  expect description.failures
+    == [ListedFailure { name: "all", failure: Failure { racks: all, blocks: all } }]
 }
 
 test "full lines add up, and naming a rack twice is the same as once" {
@@ -85,7 +87,7 @@ const line_ends: List<Text> = [
 test "however its lines end, a file is read in full or refused" (seed: u64) {
   var rng = random.new(seed)
   layout = model.random_layout(edit rng)
-  failures = List.filled_by(rng.below(6), at => model.random_failure(edit rng, layout, "f{at}"))
+  failures = model.random_listed(edit rng, layout, rng.below(6))
 
   var text = "", is_plain = true
   for line in model.file_for(layout, failures).lines() {

@@ -7,7 +7,7 @@ import ./parser
 // The plan for a file's first failure.
 fn plan_for(text: Str) -> Plan {
   description = parser.parse(text)
-  plan(description.layout, description.layout.missing_after(description.failures[0]), 1000)
+  plan(description.layout, description.layout.missing_after(description.failures[0].failure), 1000)
 }
 
 test "two unknowns are solved from two parities" {
@@ -198,7 +198,7 @@ test "planning stripe by stripe gives what planning them all at once would" (see
 test "copies of a stripe get their own plans if their racks or their losses differ" (seed: u64) {
   var rng = random.new(seed)
   one = model.random_layout(edit rng)
-  (alike, failure) = model.copies(one, model.random_failure(edit rng, one, "f"), 4, false)
+  (alike, failure) = model.copies(one, model.random_failure(edit rng, one), 4, false)
   homes: List<Size> =
     alike.blocks.map(block => if rng.chance(0.1) { rng.below(one.racks.size) } else { block.rack })
   layout = alike.rearranged(alike.racks, homes)

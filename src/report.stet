@@ -1,6 +1,6 @@
 // Words the results.
 import ./finding { Finding, Verdict }
-import ./layout { Failure, Layout, Rack, Term, has_same_equations, taken_out }
+import ./layout { Layout, ListedFailure, Rack, Term, has_same_equations, taken_out }
 import ./loss { Loss }
 import ./plan { Plan, is_plan_for }
 import ./recipe { Recipe }
@@ -16,13 +16,13 @@ pub fn heading(layout: Layout) -> Text {
 }
 
 // `moved` is the layout with each block in the rack where it's rebuilt.
-pub fn of_failure(layout: Layout, failure: Failure, moved: Layout, plan: Plan) -> Text {
+pub fn of_failure(layout: Layout, listed: ListedFailure, moved: Layout, plan: Plan) -> Text {
   proved require has_same_equations(layout, moved)
-  proved require is_plan_for(moved, taken_out(layout, failure), plan)
+  proved require is_plan_for(moved, taken_out(layout, listed.failure), plan)
 
-  parts = failure.racks.map(rack => "rack {layout.racks[rack].name}")
-    + failure.blocks.map(block => "block {layout.blocks[block].name}")
-  "\nFailure {failure.name} ({parts.join(", ")}): " + of_plan(layout, moved, plan)
+  parts = listed.failure.racks.map(rack => "rack {layout.racks[rack].name}")
+    + listed.failure.blocks.map(block => "block {layout.blocks[block].name}")
+  "\nFailure {listed.name} ({parts.join(", ")}): " + of_plan(layout, moved, plan)
 }
 
 pub fn of_smallest_fatal(
@@ -128,7 +128,7 @@ fn rack_names(all: [Rack], racks: [Size]) -> Text {
 pub fn summary(layout: Layout, verdicts: [Verdict], findings: [Finding]) -> Text {
   var out = "\nSummary\n"
   for verdict in verdicts {
-    name = verdict.failure.name
+    name = verdict.listed.name
     out.add(row(verdict.loses_data, "failure {name}"))
     next = verdict.next else continue
     for finding in next.findings {
@@ -157,7 +157,7 @@ fn subject_of(all: [Rack], noun: Str, finding: Finding) -> Text {
 }
 
 // A layout file, with a line for each block.
-pub fn layout_file(layout: Layout, failures: [Failure]) -> Text {
+pub fn layout_file(layout: Layout, failures: [ListedFailure]) -> Text {
   var out = "prime {layout.prime}\nracks {layout.racks.map(rack => rack.name).join(" ")}\n"
   full = layout.racks.filter(rack => rack.is_full).map(rack => rack.name)
   if not full.is_empty() { out.add("full {full.join(" ")}\n") }
@@ -170,10 +170,10 @@ pub fn layout_file(layout: Layout, failures: [Failure]) -> Text {
     })
   }
 
-  for failure in failures {
-    names = failure.racks.map(rack => layout.racks[rack].name)
-      + failure.blocks.map(block => layout.blocks[block].name)
-    out.add("failure {failure.name} = {names.join(" ")}\n")
+  for listed in failures {
+    names = listed.failure.racks.map(rack => layout.racks[rack].name)
+      + listed.failure.blocks.map(block => layout.blocks[block].name)
+    out.add("failure {listed.name} = {names.join(" ")}\n")
   }
 
   out

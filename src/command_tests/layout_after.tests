@@ -85,8 +85,8 @@ test "there's no layout after a failure that loses data, or that isn't listed" w
 test "the printed layout reads back as the model's" (seed: u64) with scenarios {
   var rng = random.new(seed)
   (layout, storm) = model.random_outage(edit rng)
-  others = List.filled_by(rng.below(4), at => model.random_failure(edit rng, layout, "f{at}"))
-  input = model.file_for(layout, others + [storm])
+  others = model.random_listed(edit rng, layout, rng.below(4))
+  input = model.file_for(layout, others + [model.listed("storm", storm)])
 
   with_tool(() => {
     run = run_command("- --layout-after storm", input: input)
@@ -106,10 +106,16 @@ test "the printed layout reads back as the model's" (seed: u64) with scenarios {
 
     down = storm.racks.map(rack => layout.racks[rack].name)
     expected = others
-      .map(other => (other.name, model.names_in(layout, other).filter(name => not down.has(name))))
+      .map(
+        other => (
+          other.name,
+          model.names_in(layout, other.failure).filter(name => not down.has(name)),
+        )
+      )
       .filter(((_, names)) => not names.is_empty())
-    expect printed.failures.map(other => (other.name, model.names_in(printed.layout, other)))
-      == expected
+    expect printed.failures.map(
+      other => (other.name, model.names_in(printed.layout, other.failure))
+    ) == expected
   })
 }
 

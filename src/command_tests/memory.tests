@@ -21,13 +21,15 @@ test "twice the stripes take about twice the memory, whatever their shape" (seed
     with scenarios {
   var rng = random.new(seed)
   shape = model.random_layout(edit rng)
-  failure = model.random_failure(edit rng, shape, "f")
+  failure = model.random_failure(edit rng, shape)
   take_turns = rng.chance(0.5)
 
   with_tool(() => {
     bytes = [256, 512].map(count => {
-      (layout, listed) = model.copies(shape, failure, count, take_turns)
-      bytes_to_report("- --max-racks {shape.racks.size}", model.file_for(layout, [listed]))
+      (layout, in_each) = model.copies(shape, failure, count, take_turns)
+      bytes_to_report("- --max-racks {shape.racks.size}", model.file_for(layout, [
+        model.listed("f", in_each),
+      ]))
     })
 
     expect F64(bytes[1]) < 2.25 * F64(bytes[0])

@@ -276,7 +276,7 @@ test "what's said of the next failure is what a check of the printed layout says
     with scenarios {
   var rng = random.new(seed)
   (layout, storm) = model.random_outage(edit rng)
-  input = model.file_for(layout, [storm])
+  input = model.file_for(layout, [model.listed("storm", storm)])
   arguments = "- --move --max-racks {rng.between(1, 4)}"
 
   with_tool(() => {
@@ -424,7 +424,8 @@ test "a full rack is passed over after the next failure too, and counts in combi
 test "without --move, marking racks as full changes nothing" (seed: u64) with scenarios {
   var rng = random.new(seed)
   (layout, storm) = model.random_outage(edit rng)
-  marked = model.file_for(layout, [storm]) + "full r{rng.below(layout.racks.size)}\n"
+  marked = model.file_for(layout, [model.listed("storm", storm)])
+    + "full r{rng.below(layout.racks.size)}\n"
   unmarked = marked.lines().filter(line => not line.starts_with("full ")).join("\n") + "\n"
   arguments = "- --max-racks {rng.below(4)}"
 

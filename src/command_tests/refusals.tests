@@ -129,7 +129,8 @@ test "wherever a line is cut, the file gets no verdict and no layout" (seed: u64
   var rng = random.new(seed)
   (layout, storm) = model.random_outage(edit rng)
   endings: List<Text> = ["\n", "\r\n", " # Café ☕\n", "\n \t\n"]
-  file = model.file_for(layout, [storm, model.random_failure(edit rng, layout, "flood")])
+  flood = model.random_failure(edit rng, layout)
+  file = model.file_for(layout, [model.listed("storm", storm), model.listed("flood", flood)])
     .lines()
     .map(line => "{line}{endings[rng.below(endings.size)]}")
     .join("")

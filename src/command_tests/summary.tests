@@ -38,8 +38,7 @@ test "one fatal failure gives exit code 1, wherever it's listed" with scenarios 
 test "the printed verdicts and the exit code agree with the model" (seed: u64) with scenarios {
   var rng = random.new(seed)
   layout = model.random_layout(edit rng)
-  failures =
-    List.filled_by(rng.between(1, 5), at => model.random_failure(edit rng, layout, "f{at}"))
+  failures = model.random_listed(edit rng, layout, rng.between(1, 5))
   max_racks = rng.below(4)
   move = each(false, true)
   (titles, summary) = model.verdicts(layout, failures, max_racks, move)

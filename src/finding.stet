@@ -50,7 +50,7 @@ pub spec fn are_findings(layout: Layout, max_racks: Int, findings: [Finding]) ->
 // The layout in which the next failure is checked, if it is.
 pub spec fn next_layout(layout: Layout, failure: Failure, scope: Scope) -> Layout? {
   if scope.move and not failure.racks.is_empty() {
-    moves.layout_after(layout, failure)
+    moves.rehome(layout, failure).left
   } else {
     none
   }

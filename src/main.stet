@@ -6,7 +6,7 @@ import ./finding {
   is_verdict_on, stays_safe,
 }
 import ./layout { Failure, Layout, ListedFailure }
-import ./moves
+import ./moves { Rehoming }
 import ./parser { Description, Mistake }
 import ./repair
 import ./report
@@ -102,14 +102,13 @@ fn check_failure(layout: Layout, listed: ListedFailure, options: Options) -> Ver
   }
 
   failure = listed.failure
-  moved = if options.move { moves.rehome(layout, failure) } else { layout }
+  rehoming: Rehoming? = if options.move { moves.rehome(layout, failure) } else { none }
+  moved = rehoming?.moved else layout
   plan = repair.plan(moved, layout.missing_after(failure), options.tries)
   io.write_stdout(report.of_failure(layout, listed, moved, plan))
 
   var next: NextFailure? = none
-  if options.move
-      and not failure.racks.is_empty()
-      and moves.layout_after(layout, failure) is some(left) {
+  if not failure.racks.is_empty() and rehoming?.left is some(left) {
     next = NextFailure {
       racks: left.racks,
       findings: check_racks(left, options, after: listed.name),
@@ -137,7 +136,7 @@ fn check_racks(layout: Layout, options: Options, after: Str? = none) -> List<Fin
   if safe_size > 0 { findings.push(:safe_racks(safe_size)) }
   if fatal is some(racks) {
     failure = Failure { racks }
-    moved = if options.move { moves.rehome(layout, failure) } else { layout }
+    moved = if options.move { moves.rehome(layout, failure).moved } else { layout }
     plan = repair.plan(moved, layout.missing_after(failure), options.tries)
     io.write_stdout(report.of_smallest_fatal(layout, after, racks, moved, plan))
     findings.push(:fatal_racks(racks))
@@ -152,7 +151,7 @@ fn print_layout_after(description: Description, name: Str) -> u8 {
   proved require description.failures.any(each => each.name == name)
   claim before report.layout_file(shown, _) {
     description.failures.first_where(each => each.name == name) is some(listed)
-      and moves.layout_after(description.layout, listed.failure) == shown
+      and moves.rehome(description.layout, listed.failure).left == shown
   }
 
   // A layout that one rack would break is printed only after a warning has been written.
@@ -167,7 +166,7 @@ fn print_layout_after(description: Description, name: Str) -> u8 {
 
   listed = description.failures.first_where(each => each.name == name)
     else panic("an unknown name has been refused")
-  left = moves.layout_after(description.layout, listed.failure)
+  left = moves.rehome(description.layout, listed.failure).left
     else return report_error(1, "failure {name} loses data, so it leaves no layout")
 
   if sweep.smallest_fatal(left, 1) is some(fatal) {

@@ -42,13 +42,26 @@ pub spec fn is_moved(layout: Layout, failure: Failure, moved: Layout) -> Bool {
     }
 }
 
-// The layout with those blocks in their new homes. It still has the down racks, and the lost blocks
-// are still in them.
-pub fn rehome(layout: Layout, failure: Failure) -> Layout {
-  claim is_moved(layout, failure, result)
+pub data Rehoming {
+  moved: Layout,  // It still has the down racks, and any lost blocks are still in them.
+  left: Layout?,  // The same without the down racks, or none if data is lost.
+}
 
-  is_saved = repair.recoverable(layout, layout.missing_after(failure))
+// Moves the blocks. Both layouts come from one choice of homes, so they can't disagree.
+pub fn rehome(layout: Layout, failure: Failure) -> Rehoming {
+  claim is_moved(layout, failure, result.moved)
+  claim (result.left is not none) == can_spare(layout, taken_out(layout, failure))
+  claim if result.left is some(left) { is_left_by(layout, failure, left) }
+
+  (homes, loses_data) = choose_homes(layout, failure)
+  left: Layout? = if loses_data { none } else { without_down_racks(layout, failure, homes) }
+  Rehoming { moved: layout.rearranged(layout.racks, homes), left }
+}
+
+// A rack for each block, and whether any block is lost.
+fn choose_homes(layout: Layout, failure: Failure) -> (List<Size>, Bool) {
   split = stripes.split(layout)
+  is_saved = repair.recoverable(layout, split, layout.missing_after(failure))
   choices = possible_homes(layout, failure)
   var homes = layout.blocks.map(block => block.rack)
   var in_all = count_by_rack(layout, homes)
@@ -62,7 +75,7 @@ pub fn rehome(layout: Layout, failure: Failure) -> Layout {
     in_all[home] += 1
   }
 
-  layout.rearranged(layout.racks, homes)
+  (homes, is_saved.has(false))
 }
 
 // If every rack that's up is full, they take the blocks anyway. Passing over them all would leave
@@ -133,19 +146,15 @@ pub spec fn is_left_by(layout: Layout, failure: Failure, left: Layout) -> Bool {
     }
 }
 
-// The layout once everything is rebuilt and the down racks are gone, or none if data is lost.
-pub fn layout_after(layout: Layout, failure: Failure) -> Layout? {
-  claim (result is not none) == can_spare(layout, taken_out(layout, failure))
-  claim if result is some(left) { is_left_by(layout, failure, left) }
-
-  if repair.recoverable(layout, layout.missing_after(failure)).has(false) { return none }
-
+// The layout with each block in its home, none of which is a down rack.
+fn without_down_racks(layout: Layout, failure: Failure, homes: [Size]) -> Layout {
   numbers = numbers_after(layout, failure)
-  homes = rehome(layout, failure).blocks.map(block => {
-    numbers[block.rack] else panic("no data survives the loss of every rack")
-  })
-
-  layout.rearranged(Frozen.of(racks_up(layout, failure).map(rack => layout.racks[rack])), homes)
+  renumbered =
+    homes.map(home => numbers[home] else panic("no data survives the loss of every rack"))
+  layout.rearranged(
+    Frozen.of(racks_up(layout, failure).map(rack => layout.racks[rack])),
+    renumbered,
+  )
 }
 
 // The failures that can follow this one, in the numbers of the layout that it leaves.

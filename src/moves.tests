@@ -5,7 +5,7 @@ import ./parser
 // The rack of each block, once a file's first failure has moved them.
 fn homes_for(text: Str) -> Text {
   description = parser.parse(text)
-  moved = rehome(description.layout, description.failures[0].failure)
+  moved = rehome(description.layout, description.failures[0].failure).moved
   moved.blocks.map(block => "{block.name}:{moved.racks[block.rack].name}").join(" ")
 }
 
@@ -71,14 +71,14 @@ test "full racks are passed over, unless every rack that's up is full" {
 test "the homes are the model's" (seed: u64) {
   var rng = random.new(seed)
   (layout, failure) = model.random_outage(edit rng)
-  expect rehome(layout, failure) == model.moved(layout, failure)
+  expect rehome(layout, failure).moved == model.moved(layout, failure)
 }
 
 test "a plan in the new homes loses the same blocks, and keeps out of the down racks" (seed: u64) {
   var rng = random.new(seed)
   (layout, failure) = model.random_outage(edit rng)
   missing = layout.missing_after(failure)
-  moved = rehome(layout, failure)
+  moved = rehome(layout, failure).moved
   tries = each(0, 1000)
   planned = repair.plan(moved, missing, tries)
   expect planned.loss == repair.plan(layout, missing, tries).loss

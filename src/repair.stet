@@ -70,19 +70,21 @@ fn plan_stripes(layout: Layout, split: Split, missing: [Bool], tries: Tries) -> 
   parts
 }
 
-// For each block, whether it survived or can be rebuilt. That doesn't depend on what a recipe
-// costs, so this spends no tries.
-pub fn recoverable(layout: Layout, missing: [Bool]) -> List<Bool> {
+// For each block, whether it survived or can be rebuilt.
+pub fn recoverable(layout: Layout, split: Split, missing: [Bool]) -> List<Bool> {
   require missing.size == layout.blocks.size
+  proved require is_split(layout, split)
   claim result.size == missing.size
     and every block, is_saved in result { is_saved == is_determined(layout, missing, block) }
 
-  split = stripes.split(layout)
   saved = split.stripes.map(stripe => recoverable_in_stripe(stripe.layout, stripe.part_of(missing)))
   proof stripes.each_stripe_decides_for_its_blocks(layout, split, missing)
   split.places.map(place => saved[place.stripe][place.block])
 }
 
+// This makes a whole plan and keeps only its loss, so that the planner alone decides what's lost,
+// and its proof covers this too. The recipes are of no use, since the homes aren't chosen yet.
+// What's lost doesn't depend on what they cost, so they get no tries.
 fn recoverable_in_stripe(layout: Layout, missing: [Bool]) -> List<Bool> {
   proved require missing.size == layout.blocks.size
   claim result.size == missing.size

@@ -69,7 +69,7 @@ test "just the blocks that the survivors determine are recoverable" (seed: u64) 
   missing = layout.blocks.map(_ => rng.chance(0.4))
   survives = missing.map(is_missing => not is_missing)
   sets = model.all_data_sets(layout)
-  expect recoverable(layout, missing)
+  expect recoverable(layout, stripes.split(layout), missing)
     == List.filled_by(missing.size, block => model.determines(sets, survives, block))
 }
 

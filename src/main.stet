@@ -101,25 +101,20 @@ fn check_failure(layout: Layout, listed: ListedFailure, options: Options) -> Ver
     result.is_all_safe() == stays_safe(layout, listed.failure, options.scope())
   }
 
-  failure = listed.failure
-  rehoming: Rehoming? = if options.move { moves.rehome(layout, failure) } else { none }
-  moved = rehoming?.moved else layout
-  plan = repair.plan(moved, layout.missing_after(failure), options.tries)
-  io.write_stdout(report.of_failure(layout, listed, moved, plan))
-
+  outcome = print_repair(layout, :listed(listed), options)
   var next: NextFailure? = none
-  if not failure.racks.is_empty() and rehoming?.left is some(left) {
+  if not listed.failure.racks.is_empty() and outcome.left is some(left) {
     next = NextFailure {
       racks: left.racks,
       findings: check_racks(left, options, after: listed.name),
     }
   }
 
-  Verdict { listed, loses_data: plan.loses_data(), next }
+  Verdict { listed, loses_data: outcome.loses_data, next }
 }
 
 // `after` names the failure that left this layout, if it isn't the file's own.
-fn check_racks(layout: Layout, options: Options, after: Str? = none) -> List<Finding> {
+fn check_racks(layout: Layout, options: Options, after: Text? = none) -> List<Finding> {
   claim before report.of_smallest_fatal(shown, _, racks, moved, _) {
     shown == layout and is_placed_as_asked(layout, Failure { racks }, options, moved)
   }
@@ -135,14 +130,40 @@ fn check_racks(layout: Layout, options: Options, after: Str? = none) -> List<Fin
   var findings = List<Finding>()
   if safe_size > 0 { findings.push(:safe_racks(safe_size)) }
   if fatal is some(racks) {
-    failure = Failure { racks }
-    moved = if options.move { moves.rehome(layout, failure).moved } else { layout }
-    plan = repair.plan(moved, layout.missing_after(failure), options.tries)
-    io.write_stdout(report.of_smallest_fatal(layout, after, racks, moved, plan))
+    _ = print_repair(layout, :smallest_fatal(racks, after), options)
     findings.push(:fatal_racks(racks))
   }
 
   findings
+}
+
+// What a section of the report is about.
+type Section = listed(ListedFailure) | smallest_fatal(racks: List<Size>, after: Text?)
+
+fn Section.failure(self) -> Failure {
+  match self {
+    :listed(listed) => listed.failure
+    :smallest_fatal(racks, _) => Failure { racks }
+  }
+}
+
+// `left` is the layout that the failure leaves, if --move is given and nothing is lost.
+data Outcome { loses_data: Bool, left: Layout? }
+
+// Chooses the homes, plans the repair and prints its section.
+fn print_repair(layout: Layout, section: Section, options: Options) -> Outcome {
+  proved require if section is :smallest_fatal(racks, _) { sweep.is_fatal(layout, racks) }
+
+  failure = section.failure()
+  rehoming: Rehoming? = if options.move { moves.rehome(layout, failure) } else { none }
+  moved = rehoming?.moved else layout
+  plan = repair.plan(moved, layout.missing_after(failure), options.tries)
+  io.write_stdout(match section {
+    :listed(listed) => report.of_failure(layout, listed, moved, plan)
+    :smallest_fatal(racks, after) => report.of_smallest_fatal(layout, after, racks, moved, plan)
+  })
+
+  Outcome { loses_data: plan.loses_data(), left: rehoming?.left }
 }
 
 // Returns the exit code.

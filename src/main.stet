@@ -28,6 +28,12 @@ type Count = Int where it >= 0
 
 Options is cli.Cli { layout as "LAYOUT", layout_after as "--layout-after NAME" }
 
+// The claims below write these out as numbers, so that a slip here can't change them too.
+const exit_ok: u8 = 0
+const exit_loses_data: u8 = 1
+const exit_refused: u8 = 2
+const exit_output_lost: u8 = 3
+
 spec fn Options.scope(self) -> Scope { Scope { max_racks: @max_racks, move: @move } }
 
 // With --move, the down racks' blocks have new homes. Without it, every block is where it was.
@@ -45,18 +51,30 @@ fn read_description(file: cli.FileOrDash) -> Description {
   parser.parse(io.reader_or_stdin(file.path()).read_all().utf8_lossy())
 }
 
-// Why a file that reads as a layout still can't be checked, or none if it can.
-fn refusal(description: Description, options: Options) -> Text? {
+// What a run is to print.
+type Job = report | layout_after(ListedFailure)
+
+// Why a file that reads as a layout still can't be checked.
+data Refusal { message: Text }
+
+fn choose_job(description: Description, options: Options) -> Job {
+  var job = Job.report
   if options.layout_after is some(name) {
-    if not description.failures.any(each => each.name == name) {
-      return "there's no failure named {name}"
-    }
+    listed = description.failures.first_where(each => each.name == name)
+      else fail Refusal { message: "there's no failure named {name}" }
+    job = :layout_after(listed)
   } else if description.failures.is_empty() and options.max_racks == 0 {
-    return "nothing to check: the layout lists no failure, and --max-racks is 0"
+    fail Refusal { message: "nothing to check: the layout lists no failure, and --max-racks is 0" }
   }
 
-  line = try description.unended_line
-  "line {line} has no line end, so the file may be cut short. If it's whole, add a line end."
+  // A missing line end is reported only if nothing else is wrong. The two refusals above depend on
+  // the options, which the parser doesn't see, so a cut file is refused here and not there.
+  if description.unended_line is some(line) {
+    advice = "so the file may be cut short. If it's whole, add a line end."
+    fail Refusal { message: "line {line} has no line end, {advice}" }
+  }
+
+  job
 }
 
 // Prints each result as soon as it's known, and returns whether anything loses data.
@@ -167,12 +185,11 @@ fn print_repair(layout: Layout, section: Section, options: Options) -> Outcome {
 }
 
 // Returns the exit code.
-fn print_layout_after(description: Description, name: Str) -> u8 {
+fn print_layout_after(description: Description, listed: ListedFailure) -> u8 {
   proved require description.unended_line is none
-  proved require description.failures.any(each => each.name == name)
+  proved require description.failures.first_where(each => each.name == listed.name) == listed
   claim before report.layout_file(shown, _) {
-    description.failures.first_where(each => each.name == name) is some(listed)
-      and moves.rehome(description.layout, listed.failure).left == shown
+    moves.rehome(description.layout, listed.failure).left == shown
   }
 
   // A layout that one rack would break is printed only after a warning has been written.
@@ -180,24 +197,21 @@ fn print_layout_after(description: Description, name: Str) -> u8 {
     sweep.is_safe_up_to(shown, 1) or Stderr.write returned :done
   }
 
-  claim if result <= 1 {
-    description.failures.first_where(each => each.name == name) is some(listed)
-      and (result == 0) == is_safe(description.layout, listed.failure)
-  }
+  claim if result <= 1 { (result == 0) == is_safe(description.layout, listed.failure) }
 
-  listed = description.failures.first_where(each => each.name == name)
-    else panic("an unknown name has been refused")
-  left = moves.rehome(description.layout, listed.failure).left
-    else return report_error(1, "failure {name} loses data, so it leaves no layout")
+  left = moves.rehome(description.layout, listed.failure).left else {
+    message = "failure {listed.name} loses data, so it leaves no layout"
+    return report_error(exit_loses_data, message)
+  }
 
   if sweep.smallest_fatal(left, 1) is some(fatal) {
     warning = "warning: in this layout, losing rack {left.racks[fatal[0]].name} loses data\n"
-    if Stderr.write(warning) is not :done { return 3 }
+    if Stderr.write(warning) is not :done { return exit_output_lost }
   }
 
   others = moves.failures_after(description.layout, listed, description.failures)
   io.write_stdout(report.layout_file(left, others)) catch e { return report_lost_output(e) }
-  0
+  exit_ok
 }
 
 fn report_error(exit_code: u8, message: Str) -> u8 {
@@ -205,13 +219,13 @@ fn report_error(exit_code: u8, message: Str) -> u8 {
 }
 
 fn report_lost_output(reason: io.Error) -> u8 {
-  report_error(3, "the output is incomplete: {reason}")
+  report_error(exit_output_lost, "the output is incomplete: {reason}")
 }
 
 // If cli printed the help and that failed, the exit code wouldn't be ours to choose.
 fn print_help(lines: [LogLine]) -> u8 {
   io.write_stdout(lines.map(line => "{line}\n").join("")) catch e { return report_lost_output(e) }
-  0
+  exit_ok
 }
 
 spec fn is_safe_as_asked(file: Description, asked: Options) -> Bool {
@@ -241,14 +255,17 @@ fn main() -> u8 {
 
   description = read_description(options.layout) catch e {
     return match e {
-      Mistake(mistake) => report_error(2, mistake.message)
-      io.Error(reason) => report_error(2, "{reason}")
+      Mistake(mistake) => report_error(exit_refused, mistake.message)
+      io.Error(reason) => report_error(exit_refused, "{reason}")
     }
   }
 
-  if refusal(description, options) is some(message) { return report_error(2, message) }
-  if options.layout_after is some(name) { return print_layout_after(description, name) }
-
-  loses_data = check_and_print(description, options) catch e { return report_lost_output(e) }
-  if loses_data { 1 } else { 0 }
+  job = choose_job(description, options) catch e { return report_error(exit_refused, e.message) }
+  match job {
+    :layout_after(listed) => print_layout_after(description, listed)
+    :report => {
+      loses_data = check_and_print(description, options) catch e { return report_lost_output(e) }
+      if loses_data { exit_loses_data } else { exit_ok }
+    }
+  }
 }

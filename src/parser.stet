@@ -6,7 +6,10 @@ import ./modular { Modulus }
 pub data Description {
   layout: Layout,
   failures: List<ListedFailure>,
-  unended_line: Int? = none,  // the last line's number, if it doesn't end with LF
+
+  // The last line's number, if it doesn't end with LF. Such a file may be cut short, but it's main
+  // that refuses it, since the refusals that depend on the options have to come first.
+  unended_line: Int? = none,
 }
 
 // A mistake in the file. The message says where it is, if it's in one place.

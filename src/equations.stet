@@ -229,7 +229,7 @@ pub spec fn can_undo(
     and step.coefficients.size == rest.size
     and every at in 0..rest.size {
       earlier = before[if at < step.position { at } else { at + 1 }]
-      is_combination(earlier, rest[at], step.coefficients[at], step.pivot, layout.prime)
+      is_plus_multiple(earlier, rest[at], step.coefficients[at], step.pivot, layout.prime)
     }
 }
 
@@ -270,7 +270,7 @@ pub fn undo(layout: Layout, edit equations: List<Equation>, take step: Eliminati
   for at, coefficient in step.coefficients {
     invariant every row, equation in equations {
       if row < at {
-        is_combination(
+        is_plus_multiple(
           equation,
           (old equations)[row],
           step.coefficients[row],
@@ -328,7 +328,7 @@ pub fn substitute(layout: Layout, edit equation: Equation, pivot: [Int], block: 
   proved require block < layout.blocks.size and holds(layout, equation) and holds(layout, pivot)
   claim holds(layout, equation)
   claim if pivot[block] == 1 { equation[block] == 0 }
-  claim is_combination(old equation, equation, (old equation)[block], pivot, layout.prime)
+  claim is_plus_multiple(old equation, equation, (old equation)[block], pivot, layout.prime)
   claim every at in 0..pivot.size {
     if pivot[at] == 0 { equation[at] == (old equation)[at] }
   }
@@ -345,7 +345,7 @@ pub fn substitute(layout: Layout, edit equation: Equation, pivot: [Int], block: 
 fn add_multiple(layout: Layout, edit equation: Equation, factor: Int, other: [Int]) {
   proved require holds(layout, equation) and holds(layout, other)
   claim holds(layout, equation)
-  claim is_combination(equation, old equation, factor, other, layout.prime)
+  claim is_plus_multiple(equation, old equation, factor, other, layout.prime)
   claim every values: List<Int> {
     if solves(layout, values, other) {
       solves(layout, values, equation) == solves(layout, values, old equation)
@@ -360,5 +360,5 @@ fn add_multiple(layout: Layout, edit equation: Equation, factor: Int, other: [In
     }
   }
 
-  proof combination_holds(layout, equation, old equation, factor, other)
+  proof adding_a_multiple_holds(layout, equation, old equation, factor, other)
 }

@@ -171,8 +171,7 @@ fn find_candidates(
   claim every each in result {
     holds(layout, each.equation)
       and is_sole_unknown(each.equation, unknown, each.goal.block)
-      and each.goal.is_at_hand
-        == traffic.held_in(layout, earlier, layout.blocks[each.goal.block].rack)
+      and each.goal.is_held == traffic.held_in(layout, earlier, layout.blocks[each.goal.block].rack)
   }
 
   claim if result.is_empty() {
@@ -193,7 +192,7 @@ fn find_candidates(
     }
 
     block = sole_unknown(equation, unknown) else continue
-    goal = Goal { block, is_at_hand: traffic.at_hand(layout, earlier, layout.blocks[block].rack) }
+    goal = Goal { block, is_held: traffic.held_blocks(layout, earlier, layout.blocks[block].rack) }
     candidates.push(Candidate { goal, equation })
   }
 

@@ -104,9 +104,9 @@ test "a block that's cheap to rebuild goes first, and then helps the next" {
 }
 
 // The fetches and the reads that it takes to read some blocks.
-fn price(is_read: [Bool], is_at_hand: [Bool]) -> (Int, Int) {
+fn price(is_read: [Bool], is_held: [Bool]) -> (Int, Int) {
   var fetches = 0
-  for block, is_near in is_at_hand {
+  for block, is_near in is_held {
     if is_read[block] and not is_near { fetches += 1 }
   }
 

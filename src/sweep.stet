@@ -11,19 +11,19 @@ pub spec fn blocks_in(layout: Layout, racks: [Size]) -> [Bool] {
 }
 
 // Different racks, in rising order, and none before `first`.
-pub spec fn is_combination(layout: Layout, racks: [Size], first: Int) -> Bool {
+pub spec fn is_rack_combination(layout: Layout, racks: [Size], first: Int) -> Bool {
   (every rack in racks { first <= rack < layout.racks.size }) and every later in 0..racks.size {
     every earlier in 0..later { racks[earlier] < racks[later] }
   }
 }
 
 pub spec fn is_fatal(layout: Layout, racks: [Size]) -> Bool {
-  is_combination(layout, racks, 0) and not can_spare(layout, blocks_in(layout, racks))
+  is_rack_combination(layout, racks, 0) and not can_spare(layout, blocks_in(layout, racks))
 }
 
 pub spec fn is_safe_up_to(layout: Layout, size: Int) -> Bool {
   every racks: List<Size> {
-    if is_combination(layout, racks, 0) and racks.size <= size {
+    if is_rack_combination(layout, racks, 0) and racks.size <= size {
       can_spare(layout, blocks_in(layout, racks))
     }
   }
@@ -95,7 +95,7 @@ fn find_fatal(
   proved require count >= 0
     and is_survived(layout, outage)
     and outage.missing == blocks_in(layout, down)
-  proved require is_combination(layout, down, 0) and every rack in down { rack < first }
+  proved require is_rack_combination(layout, down, 0) and every rack in down { rack < first }
   proved require is_safe_up_to(layout, down.size + count - 1)
   claim if result is some(fatal) {
     1 <= fatal.size <= down.size + count and is_fatal(layout, fatal)

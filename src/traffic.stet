@@ -1,5 +1,5 @@
-// What recipes move between racks. A block is rebuilt in its own rack, and a rack keeps what it has
-// fetched until the repair is over.
+// What recipes move between racks. A block is rebuilt in its own rack. A rack holds its own blocks,
+// and until the repair is over, a copy of each that it has fetched.
 import ./layout { Layout }
 import ./recipe { Recipe, does_read }
 
@@ -14,26 +14,26 @@ pub spec fn is_held(layout: Layout, earlier: [Recipe], rack: Size, block: Int) -
   }
 }
 
-pub fn at_hand(layout: Layout, earlier: [Recipe], rack: Size) -> List<Bool> {
+pub fn held_blocks(layout: Layout, earlier: [Recipe], rack: Size) -> List<Bool> {
   claim result == held_in(layout, earlier, rack)
 
-  var is_at_hand = layout.blocks.map(block => block.rack == rack)
+  var held = layout.blocks.map(block => block.rack == rack)
   for step, recipe in earlier {
-    invariant is_at_hand == held_in(layout, earlier[..step], rack)
+    invariant held == held_in(layout, earlier[..step], rack)
 
     if layout.blocks[recipe.block].rack != rack { continue }
     for done, term in recipe.terms {
-      invariant every block, is_there in is_at_hand {
+      invariant every block, is_there in held {
         is_there
           == (is_held(layout, earlier[..step], rack, block)
             or any at in 0..done { recipe.terms[at].block == block })
       }
 
-      is_at_hand[term.block] = true
+      held[term.block] = true
     }
   }
 
-  is_at_hand
+  held
 }
 
 // The recipe reads this block, and its rack doesn't hold it yet.
@@ -50,7 +50,7 @@ pub fn fetches(layout: Layout, recipes: [Recipe]) -> List<List<Size>> {
     }
   }
 
-  var fetched = List<List<Size>>(), kept = Set<(Size, Size)>()
+  var fetched = List<List<Size>>(), held_copies = Set<(Size, Size)>()
   for step, recipe in recipes {
     invariant fetched.size == step and every done in 0..step {
       every block: Size {
@@ -61,15 +61,15 @@ pub fn fetches(layout: Layout, recipes: [Recipe]) -> List<List<Size>> {
     invariant every rack: Size {
       every block: Size {
         is_held(layout, recipes[..step], rack, block)
-          == (layout.blocks.get(block)?.rack == rack or kept.has((rack, block)))
+          == (layout.blocks.get(block)?.rack == rack or held_copies.has((rack, block)))
       }
     }
 
     rack = layout.blocks[recipe.block].rack
     needed = recipe.terms
       .map(term => term.block)
-      .filter(block => layout.blocks[block].rack != rack and not kept.has((rack, block)))
-    kept.extend(needed.map(block => (rack, block)))
+      .filter(block => layout.blocks[block].rack != rack and not held_copies.has((rack, block)))
+    held_copies.extend(needed.map(block => (rack, block)))
     fetched.push(needed)
   }
 

@@ -107,7 +107,8 @@ test "the cheapest recipe goes next, whichever stripe it's in" with scenarios {
   })
 }
 
-test "a sliding-window code is rebuilt from the window that's most at hand" with scenarios {
+test "a sliding-window code is rebuilt from the window that needs the fewest fetches"
+    with scenarios {
   input = """
     prime 2
     racks r0 r1 r2 r3

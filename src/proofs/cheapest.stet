@@ -1,43 +1,43 @@
 part of cheapest
 
-spec fn is_priced(kept: Kept, goal: Goal) -> Bool {
-  kept.cost.pair() == price(kept.is_kept, goal.is_at_hand)
+spec fn is_priced(required: RequiredReads, goal: Goal) -> Bool {
+  required.cost.pair() == price(required.is_required, goal.is_held)
 }
 
 spec fn Search.knows_cost(self, goal: Goal) -> Bool {
-  @best_cost.pair() == price(reads_of(@best, goal.block), goal.is_at_hand)
+  @best_cost.pair() == price(reads_of(@best, goal.block), goal.is_held)
 }
 
 spec fn is_within(fewer: [Bool], more: [Bool]) -> Bool {
   fewer.size == more.size and every at in 0..fewer.size { more[at] or not fewer[at] }
 }
 
-// From `done` on, `reads` lists each block that's read and not yet kept, once.
-spec fn are_left(reads: [Size], done: Size, is_read: [Bool], is_kept: [Bool]) -> Bool {
-  is_read.size == is_kept.size
+// From `done` on, `reads` lists each block that's read and not yet required, once.
+spec fn are_left(reads: [Size], done: Size, is_read: [Bool], is_required: [Bool]) -> Bool {
+  is_read.size == is_required.size
     and (every later in 0..reads.size {
       every earlier in 0..later { reads[earlier] != reads[later] }
     })
     and (every at in done..reads.size {
-      is_read.get(reads[at]) == true and is_kept.get(reads[at]) == false
+      is_read.get(reads[at]) == true and is_required.get(reads[at]) == false
     })
     and every block in 0..is_read.size {
-      if is_read[block] and not is_kept[block] {
+      if is_read[block] and not is_required[block] {
         any at in done..reads.size { reads[at] == block }
       }
     }
 }
 
-// All that's newly kept is reads that no spare can cancel.
+// All that's newly required is reads that no spare can cancel.
 spec fn adds_uncancelable(
   goal: Goal,
   equation: [Int],
   spares: [Equation],
   branch: [Bool],
-  is_kept: [Bool],
+  is_required: [Bool],
 ) -> Bool {
-  branch.size == is_kept.size and every at in 0..is_kept.size {
-    if is_kept[at] and not branch[at] {
+  branch.size == is_required.size and every at in 0..is_required.size {
+    if is_required[at] and not branch[at] {
       at != goal.block and equation.get(at) != 0 and none_mention(spares, at)
     }
   }
@@ -55,7 +55,7 @@ spec fn is_better(
 ) -> Bool {
   would_do(layout, goal.block, equation, spares, is_read)
     and is_within(branch, is_read)
-    and price(is_read, goal.is_at_hand) < best.pair()
+    and price(is_read, goal.is_held) < best.pair()
 }
 
 spec fn is_settled(
@@ -71,35 +71,35 @@ spec fn is_settled(
   }
 }
 
-// Anything better reads all that's kept.
+// Anything better reads all that's required.
 spec fn is_narrowed(
   layout: Layout,
   goal: Goal,
   equation: [Int],
   spares: [Equation],
   branch: [Bool],
-  is_kept: [Bool],
+  is_required: [Bool],
   best: Cost,
 ) -> Bool {
   every is_read: List<Bool> {
     if is_better(layout, goal, equation, spares, branch, best, is_read) {
-      is_within(is_kept, is_read)
+      is_within(is_required, is_read)
     }
   }
 }
 
-proof fn no_reads_are_free(is_read: [Bool], is_at_hand: [Bool]) {
-  about fetch_count(is_read, is_at_hand)
-  claim if every each in is_read { not each } { fetch_count(is_read, is_at_hand) == 0 }
+proof fn no_reads_are_free(is_read: [Bool], is_held: [Bool]) {
+  about fetch_count(is_read, is_held)
+  claim if every each in is_read { not each } { fetch_count(is_read, is_held) == 0 }
 }
 
-proof fn more_reads_cost_more(fewer: [Bool], more: [Bool], is_at_hand: [Bool]) {
+proof fn more_reads_cost_more(fewer: [Bool], more: [Bool], is_held: [Bool]) {
   require is_within(fewer, more)
-  claim fetch_count(fewer, is_at_hand) <= fetch_count(more, is_at_hand)
+  claim fetch_count(fewer, is_held) <= fetch_count(more, is_held)
   claim fetch_count(fewer, []) <= fetch_count(more, [])
 
   if fewer.size > 0 {
-    more_reads_cost_more(fewer[..fewer.size - 1], more[..more.size - 1], is_at_hand)
+    more_reads_cost_more(fewer[..fewer.size - 1], more[..more.size - 1], is_held)
   }
 }
 
@@ -109,11 +109,11 @@ proof fn a_dear_branch_is_settled(
   equation: [Int],
   spares: [Equation],
   branch: [Bool],
-  is_kept: [Bool],
+  is_required: [Bool],
   best: Cost,
 ) {
-  claim if is_narrowed(layout, goal, equation, spares, branch, is_kept, best)
-      and best.pair() <= price(is_kept, goal.is_at_hand) {
+  claim if is_narrowed(layout, goal, equation, spares, branch, is_required, best)
+      and best.pair() <= price(is_required, goal.is_held) {
     is_settled(layout, goal, equation, spares, branch, best)
   }
 }
@@ -144,19 +144,19 @@ proof fn the_uncancelable_are_needed(
   equation: [Int],
   spares: [Equation],
   branch: [Bool],
-  is_kept: [Bool],
+  is_required: [Bool],
   best: Cost,
 ) {
   require holds(layout, equation), all_hold(layout, spares), branch.size == equation.size
-  require adds_uncancelable(goal, equation, spares, branch, is_kept)
-  claim is_narrowed(layout, goal, equation, spares, branch, is_kept, best)
+  require adds_uncancelable(goal, equation, spares, branch, is_required)
+  claim is_narrowed(layout, goal, equation, spares, branch, is_required, best)
 
   prove every is_read: List<Bool> {
     if is_better(layout, goal, equation, spares, branch, best, is_read) {
-      is_within(is_kept, is_read)
+      is_within(is_required, is_read)
     }
   } by {
-    prove every at in 0..is_kept.size { is_read[at] or not is_kept[at] } by {
+    prove every at in 0..is_required.size { is_read[at] or not is_required[at] } by {
       a_free_read_is_needed(layout, goal.block, equation, spares, is_read, at)
     }
   }

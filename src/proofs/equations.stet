@@ -1,7 +1,7 @@
 part of equations
 
 // `sum` is `base` plus `factor` times `other`, reduced.
-spec fn is_combination(sum: [Int], base: [Int], factor: Int, other: [Int], prime: Int) -> Bool {
+spec fn is_plus_multiple(sum: [Int], base: [Int], factor: Int, other: [Int], prime: Int) -> Bool {
   prime > 0
     and sum.size == base.size
     and sum.size == other.size
@@ -21,7 +21,7 @@ proof fn left_side_is_linear(
   prime: Int,
   values: [Int],
 ) {
-  require is_combination(sum, base, factor, other, prime)
+  require is_plus_multiple(sum, base, factor, other, prime)
   claim left_side(sum, values).floor_mod(prime)
     == (factor * left_side(other, values) + left_side(base, values)).floor_mod(prime)
 
@@ -31,9 +31,15 @@ proof fn left_side_is_linear(
   }
 }
 
-proof fn combination_holds(layout: Layout, sum: [Int], base: [Int], factor: Int, other: [Int]) {
+proof fn adding_a_multiple_holds(
+  layout: Layout,
+  sum: [Int],
+  base: [Int],
+  factor: Int,
+  other: [Int],
+) {
   require holds(layout, base), holds(layout, other)
-  require is_combination(sum, base, factor, other, layout.prime)
+  require is_plus_multiple(sum, base, factor, other, layout.prime)
   claim holds(layout, sum)
 
   prove every values: List<Int> {
@@ -61,7 +67,7 @@ proof fn scaling_can_be_undone(
   equation: [Int],
   block: Size,
 ) {
-  require is_combination(scaled, zeros(layout), factor, equation, layout.prime)
+  require is_plus_multiple(scaled, zeros(layout), factor, equation, layout.prime)
   require block < equation.size, (factor * equation[block]).floor_mod(layout.prime) == 1
   claim every at, coefficient in equation {
     scaled[at] != 0 or coefficient.floor_mod(layout.prime) == 0

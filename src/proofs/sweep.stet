@@ -14,7 +14,7 @@ spec fn is_survived(layout: Layout, outage: Outage) -> Bool {
 spec fn is_safe_until(layout: Layout, down: [Size], first: Int, count: Int, end: Int) -> Bool {
   every more: List<Size> {
     if more.size == count
-        and is_combination(layout, more, first)
+        and is_rack_combination(layout, more, first)
         and (count == 0 or more[0] < end) {
       can_spare(layout, blocks_in(layout, down + more))
     }
@@ -27,24 +27,24 @@ proof fn one_more_rack_is_safe(layout: Layout, down: [Size], first: Int, count: 
   claim is_safe_until(layout, down, first, count, rack + 1)
 
   prove every more: List<Size> {
-    if more.size == count and is_combination(layout, more, first) and more[0] == rack {
+    if more.size == count and is_rack_combination(layout, more, first) and more[0] == rack {
       can_spare(layout, blocks_in(layout, down + more))
     }
   } by {
-    prove is_combination(layout, more[1..], rack + 1)
+    prove is_rack_combination(layout, more[1..], rack + 1)
   }
 }
 
 // Without the empty rack, it's a smaller combination that takes out the same blocks.
 proof fn an_empty_rack_is_safe(layout: Layout, down: [Size], first: Int, count: Int, rack: Size) {
   require count > 0, is_safe_until(layout, down, first, count, rack)
-  require is_combination(layout, down, 0), every each in down { each < first }
+  require is_rack_combination(layout, down, 0), every each in down { each < first }
   require is_safe_up_to(layout, down.size + count - 1)
   require every block in layout.blocks { block.rack != rack }
   claim is_safe_until(layout, down, first, count, rack + 1)
 
   prove every more: List<Size> {
-    if more.size == count and is_combination(layout, more, first) and more[0] == rack {
+    if more.size == count and is_rack_combination(layout, more, first) and more[0] == rack {
       can_spare(layout, blocks_in(layout, down + more))
     }
   } by {
@@ -102,7 +102,7 @@ proof fn every_stripe_is_safe_up_to(layout: Layout, split: Split, size: Int) {
   claim is_safe_up_to(layout, size)
 
   prove every racks: List<Size> {
-    if is_combination(layout, racks, 0) and racks.size <= size {
+    if is_rack_combination(layout, racks, 0) and racks.size <= size {
       can_spare(layout, blocks_in(layout, racks))
     }
   } by {

@@ -1,16 +1,16 @@
 import cli
 import io
 import system
-import ./finding {
-  Finding, NextFailure, Scope, Verdict, are_findings, is_all_safe, is_safe, is_summary,
-  is_verdict_on, stays_safe,
-}
 import ./layout { Failure, Layout, ListedFailure }
 import ./moves { Rehoming }
 import ./parser { Description, Mistake }
 import ./repair
 import ./report
 import ./sweep
+import ./verdict {
+  FailureVerdict, NextFailure, RacksVerdict, Scope, are_verdicts_on_racks, is_all_safe, is_safe,
+  is_summary, is_verdict_on, stays_safe,
+}
 
 // Checks a storage layout against failures, and prints how to rebuild each block that can be.
 // Exits with 1 if a failure that it checked loses data.
@@ -80,9 +80,9 @@ fn choose_job(description: Description, options: Options) -> Job {
 // Prints each result as soon as it's known, and returns whether anything loses data.
 fn check_and_print(description: Description, options: Options) -> Bool {
   proved require description.unended_line is none
-  claim before report.summary(shown, verdicts, findings) {
+  claim before report.summary(shown, on_failures, on_racks) {
     shown == description.layout
-      and is_summary(shown, description.failures, options.scope(), verdicts, findings)
+      and is_summary(shown, description.failures, options.scope(), on_failures, on_racks)
   }
 
   claim if succeeds {
@@ -92,22 +92,21 @@ fn check_and_print(description: Description, options: Options) -> Bool {
   layout = description.layout
   io.write_stdout(report.heading(layout))
 
-  var verdicts = List<Verdict>()
+  var on_failures = List<FailureVerdict>()
   for at, listed in description.failures {
-    invariant verdicts.size == at and every done, verdict in verdicts {
+    invariant on_failures.size == at and every done, verdict in on_failures {
       is_verdict_on(layout, description.failures[done], options.scope(), verdict)
     }
 
-    verdicts.push(check_failure(layout, listed, options))
+    on_failures.push(check_failure(layout, listed, options))
   }
 
-  findings = check_racks(layout, options)
-  io.write_stdout(report.summary(layout, verdicts, findings))
-  not verdicts.all(verdict => verdict.is_all_safe())
-    or findings.any(finding => finding.loses_data())
+  on_racks = check_racks(layout, options)
+  io.write_stdout(report.summary(layout, on_failures, on_racks))
+  not on_failures.all(each => each.is_all_safe()) or on_racks.any(each => each.loses_data())
 }
 
-fn check_failure(layout: Layout, listed: ListedFailure, options: Options) -> Verdict {
+fn check_failure(layout: Layout, listed: ListedFailure, options: Options) -> FailureVerdict {
   claim before report.of_failure(shown, named, moved, _) {
     shown == layout
       and named == listed
@@ -124,35 +123,35 @@ fn check_failure(layout: Layout, listed: ListedFailure, options: Options) -> Ver
   if not listed.failure.racks.is_empty() and outcome.left is some(left) {
     next = NextFailure {
       racks: left.racks,
-      findings: check_racks(left, options, after: listed.name),
+      on_racks: check_racks(left, options, after: listed.name),
     }
   }
 
-  Verdict { listed, loses_data: outcome.loses_data, next }
+  FailureVerdict { listed, loses_data: outcome.loses_data, next }
 }
 
 // `after` names the failure that left this layout, if it isn't the file's own.
-fn check_racks(layout: Layout, options: Options, after: Text? = none) -> List<Finding> {
+fn check_racks(layout: Layout, options: Options, after: Text? = none) -> List<RacksVerdict> {
   claim before report.of_smallest_fatal(shown, _, racks, moved, _) {
     shown == layout and is_placed_as_asked(layout, Failure { racks }, options, moved)
   }
 
-  claim if succeeds { are_findings(layout, options.max_racks, result) }
+  claim if succeeds { are_verdicts_on_racks(layout, options.max_racks, result) }
   claim if succeeds {
-    result.any(found => found.loses_data()) == not sweep.is_safe_up_to(layout, options.max_racks)
+    result.any(each => each.loses_data()) == not sweep.is_safe_up_to(layout, options.max_racks)
   }
 
   fatal = sweep.smallest_fatal(layout, options.max_racks)
   safe_size = if fatal is some(racks) { racks.size - 1 } else { options.max_racks }
 
-  var findings = List<Finding>()
-  if safe_size > 0 { findings.push(:safe_racks(safe_size)) }
+  var verdicts = List<RacksVerdict>()
+  if safe_size > 0 { verdicts.push(:safe_racks(safe_size)) }
   if fatal is some(racks) {
     _ = print_repair(layout, :smallest_fatal(racks, after), options)
-    findings.push(:fatal_racks(racks))
+    verdicts.push(:fatal_racks(racks))
   }
 
-  findings
+  verdicts
 }
 
 // What a section of the report is about.

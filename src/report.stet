@@ -1,5 +1,4 @@
 // Words the results.
-import ./finding { Finding, Verdict }
 import ./layout { Layout, ListedFailure, Rack, Term, has_same_equations, taken_out }
 import ./loss { Loss }
 import ./plan { Plan, is_plan_for }
@@ -7,6 +6,7 @@ import ./recipe { Recipe }
 import ./sparse { Entry }
 import ./sweep { blocks_in }
 import ./traffic
+import ./verdict { FailureVerdict, RacksVerdict }
 
 pub fn heading(layout: Layout) -> Text {
   data_blocks = layout.blocks.count(block => block.sum is none).with_noun("data block")
@@ -125,20 +125,20 @@ fn rack_names(all: [Rack], racks: [Size]) -> Text {
   "{noun} {racks.map(rack => all[rack].name).join(", ")}"
 }
 
-pub fn summary(layout: Layout, verdicts: [Verdict], findings: [Finding]) -> Text {
+pub fn summary(layout: Layout, on_failures: [FailureVerdict], on_racks: [RacksVerdict]) -> Text {
   var out = "\nSummary\n"
-  for verdict in verdicts {
+  for verdict in on_failures {
     name = verdict.listed.name
     out.add(row(verdict.loses_data, "failure {name}"))
     next = verdict.next else continue
-    for finding in next.findings {
-      subject = subject_of(next.racks, "racks left", finding)
-      out.add(row(finding.loses_data(), "after {name}, {subject}"))
+    for later in next.on_racks {
+      subject = subject_of(next.racks, "racks left", later)
+      out.add(row(later.loses_data(), "after {name}, {subject}"))
     }
   }
 
-  for finding in findings {
-    out.add(row(finding.loses_data(), subject_of(layout.racks, "racks", finding)))
+  for verdict in on_racks {
+    out.add(row(verdict.loses_data(), subject_of(layout.racks, "racks", verdict)))
   }
 
   out + "Nothing is claimed about any other failure.\n"
@@ -149,8 +149,8 @@ fn row(loses_data: Bool, subject: Str) -> Text {
   "  {label.pad_end(10)}  {subject}\n"
 }
 
-fn subject_of(all: [Rack], noun: Str, finding: Finding) -> Text {
-  match finding {
+fn subject_of(all: [Rack], noun: Str, verdict: RacksVerdict) -> Text {
+  match verdict {
     :safe_racks(size) => "any {size} of the {all.size} {noun}"
     :fatal_racks(racks) => rack_names(all, racks)
   }

@@ -4,19 +4,19 @@ import ./moves
 import ./sweep { is_fatal, is_safe_up_to }
 
 // What was found for one of the file's failures.
-pub data Verdict { listed: ListedFailure, loses_data: Bool, next: NextFailure? }
+pub data FailureVerdict { listed: ListedFailure, loses_data: Bool, next: NextFailure? }
 
-// What was found in the racks that a failure left, which the findings number afresh.
-pub data NextFailure { racks: Frozen<List<Rack>>, findings: List<Finding> }
+// What was found in the racks that a failure left, which these verdicts number afresh.
+pub data NextFailure { racks: Frozen<List<Rack>>, on_racks: List<RacksVerdict> }
 
-pub fn Verdict.is_all_safe(self) -> Bool {
-  not @loses_data and not (@next is some(next) and next.findings.any(found => found.loses_data()))
+pub fn FailureVerdict.is_all_safe(self) -> Bool {
+  not @loses_data and not (@next is some(next) and next.on_racks.any(each => each.loses_data()))
 }
 
 // What was found for combinations of racks.
-pub type Finding = safe_racks(size: Int) | fatal_racks(racks: List<Size>)
+pub type RacksVerdict = safe_racks(size: Int) | fatal_racks(racks: List<Size>)
 
-pub fn Finding.loses_data(self) -> Bool { self is :fatal_racks(_) }
+pub fn RacksVerdict.loses_data(self) -> Bool { self is :fatal_racks(_) }
 
 // The options that decide what's checked.
 pub spec data Scope { max_racks: Int, move: Bool }
@@ -25,16 +25,16 @@ pub spec fn is_safe(layout: Layout, failure: Failure) -> Bool {
   can_spare(layout, taken_out(layout, failure))
 }
 
-spec fn is_true(layout: Layout, finding: Finding) -> Bool {
-  match finding {
+spec fn is_true(layout: Layout, verdict: RacksVerdict) -> Bool {
+  match verdict {
     :safe_racks(size) => is_safe_up_to(layout, size)
     :fatal_racks(racks) => is_fatal(layout, racks) and is_safe_up_to(layout, racks.size - 1)
   }
 }
 
-// The findings go as far as `max_racks` or a fatal combination, and no further.
-spec fn cover_racks(findings: [Finding], max_racks: Int) -> Bool {
-  match findings {
+// The verdicts go as far as `max_racks` or a fatal combination, and no further.
+spec fn cover_racks(verdicts: [RacksVerdict], max_racks: Int) -> Bool {
+  match verdicts {
     [] => max_racks == 0
     [:safe_racks(size)] => 0 < size == max_racks
     [:fatal_racks(racks)] => 1 == racks.size <= max_racks
@@ -43,8 +43,12 @@ spec fn cover_racks(findings: [Finding], max_racks: Int) -> Bool {
   }
 }
 
-pub spec fn are_findings(layout: Layout, max_racks: Int, findings: [Finding]) -> Bool {
-  cover_racks(findings, max_racks) and every finding in findings { is_true(layout, finding) }
+pub spec fn are_verdicts_on_racks(
+  layout: Layout,
+  max_racks: Int,
+  verdicts: [RacksVerdict],
+) -> Bool {
+  cover_racks(verdicts, max_racks) and every verdict in verdicts { is_true(layout, verdict) }
 }
 
 // The layout in which the next failure is checked, if it is.
@@ -60,29 +64,29 @@ pub spec fn is_verdict_on(
   layout: Layout,
   listed: ListedFailure,
   scope: Scope,
-  verdict: Verdict,
+  verdict: FailureVerdict,
 ) -> Bool {
   verdict.listed == listed
     and verdict.loses_data == not is_safe(layout, listed.failure)
     and match next_layout(layout, listed.failure, scope) {
       some(left) => verdict.next is some(next)
         and next.racks == left.racks
-        and are_findings(left, scope.max_racks, next.findings)
+        and are_verdicts_on_racks(left, scope.max_racks, next.on_racks)
       none => verdict.next is none
     }
 }
 
-// There's a true verdict for each failure in turn, and then the findings for the racks.
+// There's a true verdict for each failure in turn, and then those for the racks.
 pub spec fn is_summary(
   layout: Layout,
   failures: [ListedFailure],
   scope: Scope,
-  verdicts: [Verdict],
-  findings: [Finding],
+  on_failures: [FailureVerdict],
+  on_racks: [RacksVerdict],
 ) -> Bool {
-  verdicts.size == failures.size
-    and (every at, listed in failures { is_verdict_on(layout, listed, scope, verdicts[at]) })
-    and are_findings(layout, scope.max_racks, findings)
+  on_failures.size == failures.size
+    and (every at, listed in failures { is_verdict_on(layout, listed, scope, on_failures[at]) })
+    and are_verdicts_on_racks(layout, scope.max_racks, on_racks)
 }
 
 pub spec fn stays_safe(layout: Layout, failure: Failure, scope: Scope) -> Bool {

@@ -43,16 +43,6 @@ pub spec fn is_data_set(layout: Layout, values: [Int]) -> Bool {
   }
 }
 
-// Data sets that agree on the data agree on the first `count` blocks, and so on all of them. That's
-// why a parity is never lost by itself.
-pub proof fn the_data_fixes_the_parities(layout: Layout, one: [Int], other: [Int], count: Size) {
-  require is_data_set(layout, one), is_data_set(layout, other), count <= layout.blocks.size
-  require every at, block in layout.blocks { block.sum is not none or one[at] == other[at] }
-  claim every at in 0..count { one[at] == other[at] }
-
-  if count > 0 { the_data_fixes_the_parities(layout, one, other, count - 1) }
-}
-
 // These are two data sets that no survivor tells apart.
 pub spec fn look_alike(layout: Layout, missing: [Bool], one: [Int], other: [Int]) -> Bool {
   is_data_set(layout, one)

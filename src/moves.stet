@@ -1,11 +1,7 @@
 // Finds new homes for the blocks of racks that stay down.
 import ./layout {
-  Failure, Layout, ListedFailure, can_spare, has_same_equations, homes_do_not_matter, is_determined,
-  taken_out,
+  Failure, Layout, ListedFailure, can_spare, has_same_equations, is_determined, taken_out,
 }
-import ./loss { is_shown }
-import ./plan { Plan, a_plan_saves_all_that_can_be, is_plan_for }
-import ./recipe { does_read, is_exact }
 import ./repair
 import ./stripes
 
@@ -90,40 +86,6 @@ fn possible_homes(layout: Layout, failure: Failure) -> List<Size> {
   up = racks_up(layout, failure)
   with_room = up.filter(rack => not layout.racks[rack].is_full)
   if with_room.is_empty() { up } else { with_room }
-}
-
-// A plan that's made for the new homes is as true of the layout as it was, and loses the same
-// blocks.
-pub proof fn moving_changes_no_verdict(layout: Layout, missing: [Bool], moved: Layout, plan: Plan) {
-  require has_same_equations(layout, moved), missing.size == layout.blocks.size
-  require is_plan_for(moved, missing, plan)
-  claim (every recipe in plan.recipes { is_exact(layout, recipe) }) and is_shown(layout, plan.loss)
-  claim every block in 0..missing.size {
-    plan.loss.blocks.has(block) == not is_determined(layout, missing, block)
-  }
-
-  claim plan.loses_data() == not can_spare(layout, missing)
-
-  a_plan_saves_all_that_can_be(moved, missing, plan)
-  homes_do_not_matter(layout, moved, missing)
-}
-
-// While any rack is up, no recipe runs in a down rack or reads from one.
-pub proof fn no_recipe_uses_a_down_rack(
-  layout: Layout,
-  failure: Failure,
-  moved: Layout,
-  plan: Plan,
-) {
-  require is_moved(layout, failure, moved), is_any_up(layout, failure)
-  require is_plan_for(moved, taken_out(layout, failure), plan)
-  claim every recipe in plan.recipes {
-    every at, block in moved.blocks {
-      if at == recipe.block or does_read(recipe, at) { not failure.racks.has(block.rack) }
-    }
-  }
-
-  moving_changes_no_verdict(layout, taken_out(layout, failure), moved, plan)
 }
 
 pub spec fn up_until(layout: Layout, failure: Failure, end: Int) -> [Int] {

@@ -13,7 +13,7 @@ pub data Plan {
   loss: Loss,
 }
 
-// The data fixes every parity, so a parity is never lost without some data.
+// A parity is never lost without some data, as guarantees.stet proves.
 pub fn Plan.loses_data(self) -> Bool { not @loss.blocks.is_empty() }
 
 pub spec fn is_rebuilt(recipes: [Recipe], block: Int) -> Bool {

@@ -100,15 +100,3 @@ pub spec fn is_all_safe(layout: Layout, failures: [ListedFailure], scope: Scope)
   is_safe_up_to(layout, scope.max_racks)
     and every listed in failures { stays_safe(layout, listed.failure, scope) }
 }
-
-// Without --move, the exit code doesn't depend on which racks are full.
-pub proof fn marks_change_no_verdict(
-  one: Layout,
-  other: Layout,
-  failures: [ListedFailure],
-  scope: Scope,
-) {
-  require one.prime == other.prime, one.blocks == other.blocks, one.racks.size == other.racks.size
-  require not scope.move
-  claim is_all_safe(one, failures, scope) == is_all_safe(other, failures, scope)
-}

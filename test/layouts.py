@@ -1,81 +1,89 @@
-# Makes large layouts for the scripts beside it, and measures the built program on them.
-import os
+# Makes large layouts for the scripts beside it. A code is a list of blocks, in numbered racks.
 import random
-import re
-import subprocess
-import threading
 from collections import namedtuple
 
-Run = namedtuple("Run", "report recipes marks traffic seconds megabytes")
+# A parity's terms are pairs of a weight and a name. A data block has none.
+Block = namedtuple("Block", "name rack terms", defaults=[None])
 
 
-def run(lines, failure, *options, prime=257):
-    """The counts are for the failure. The time is the processor's, since scripts run side by side."""
-    blocks = "\n".join(lines)
-    rack_count = 1 + max(map(int, re.findall(r" in r(\d+)", blocks)))
-    racks = " ".join(f"r{rack}" for rack in range(rack_count))
-    with open("layout", "w") as file:
-        file.write(f"prime {prime}\nracks {racks}\n{blocks}\nfailure f = {failure}\n")
-
-    command = [os.environ["PROGRAM"], "layout", *map(str, options)]
-    child = subprocess.Popen(command, stdout=subprocess.PIPE, text=True)
-    watchdog = threading.Timer(60, child.kill)
-    watchdog.start()
-    report = child.stdout.read()
-    watchdog.cancel()
-    _, _, usage = os.wait4(child.pid, 0)
-    assert "\nSummary\n" in report, "the report wasn't finished within a minute"
-
-    section = report.split("\n\n")[1]
-    return Run(
-        report,
-        recipes=re.findall(r"\d+\. (\w+ = .*)", section),
-        marks=section.count("more --tries"),
-        traffic=int(re.search(r"Traffic: ([\d,]+)", section)[1].replace(",", "")),
-        seconds=usage.ru_utime + usage.ru_stime,
-        megabytes=usage.ru_maxrss / 1000,
-    )
+def layout_file(blocks, *, prime=257, rack_count=None, full=(), **failures):
+    """Each other keyword lists a failure, as in storm="r0 r1"."""
+    rack_count = rack_count or 1 + max(block.rack for block in blocks)
+    lines = [f"prime {prime}", "racks " + " ".join(f"r{rack}" for rack in range(rack_count))]
+    for name, rack, terms in blocks:
+        if terms is None:
+            lines.append(f"data {name} in r{rack}")
+        else:
+            written = " + ".join(f"{weight}*{block}" for weight, block in terms)
+            lines.append(f"parity {name} in r{rack} = {written}")
+    if full:
+        lines.append(f"full {' '.join(full)}")
+    lines += [f"failure {name} = {down}" for name, down in failures.items()]
+    return "\n".join(lines) + "\n"
 
 
-def cauchy(i, j):
-    return pow(i + j + 1, -1, 257)
+def cauchy(prime=257):
+    """The weight of data block i in parity j, such that any parity can stand in for any block."""
+    return lambda i, j: pow(i + j + 1, -1, prime)
 
 
-def parity(name, rack, terms):
-    return f"parity {name} in r{rack} = {' + '.join(terms)}"
+def weighted(names, j, weight=cauchy()):
+    return [(weight(i, j), name) for i, name in enumerate(names)]
 
 
-def stripe(number, data_count, homes, weight=cauchy):
-    """A Reed-Solomon stripe, with a block for each of the homes."""
-    data = [f"d{number}_{i}" for i in range(data_count)]
-    return [f"data {name} in r{rack}" for name, rack in zip(data, homes)] + [
-        parity(f"p{number}_{j}", rack, (f"{weight(i, j)}*{name}" for i, name in enumerate(data)))
+def plain(names):
+    return [(1, name) for name in names]
+
+
+def stripe(prefix, data_count, homes, weight=cauchy()):
+    """A Reed-Solomon stripe, with a block for each of the homes: d0, d1 and so on, and then p0."""
+    data = [f"{prefix}d{i}" for i in range(data_count)]
+    return [Block(name, rack) for name, rack in zip(data, homes)] + [
+        Block(f"{prefix}p{j}", rack, weighted(data, j, weight))
         for j, rack in enumerate(homes[data_count:])
     ]
 
 
+def joined(codes):
+    return [block for code in codes for block in code]
+
+
 def stripes(count, data_count, homes_of):
-    return [line for at in range(count) for line in stripe(at, data_count, homes_of(at))]
+    return joined(stripe(f"s{at}", data_count, homes_of(at)) for at in range(count))
 
 
 def rotated(width, rack_count):
     return lambda number: [(number + at) % rack_count for at in range(width)]
 
 
-def local_groups(name):
-    """96 data blocks, a plain sum for each 24, and 5 parities over them all, three to a rack."""
-    data = [f"{name}{i}" for i in range(96)]
-    sums = [data[at:at + 24] for at in range(0, 96, 24)]
-    sums += [[f"{cauchy(i, j)}*{block}" for i, block in enumerate(data)] for j in range(5)]
-    return [f"data {block} in r{at // 3}" for at, block in enumerate(data)] + [
-        parity(f"{name}{at}", at // 3, terms) for at, terms in enumerate(sums, 96)
+def shuffled(width, rack_count):
+    return lambda _: random.sample(range(rack_count), width)
+
+
+def group_sums(prefix, data, homes):
+    """Splits the data into a group for each of the homes, and gives each group a plain sum."""
+    names = [block.name for block in data]
+    size = len(names) // len(homes) if homes else 0
+    return [
+        Block(f"{prefix}l{j}", rack, plain(names[j * size:][:size])) for j, rack in enumerate(homes)
     ]
+
+
+def local_groups(prefix):
+    """96 data blocks, a plain sum for each 24, and 5 parities over them all, three to a rack."""
+    homes = [at // 3 for at in range(96 + 4 + 5)]
+    blocks = stripe(prefix, 96, homes[:96] + homes[100:])
+    return blocks[:96] + group_sums(prefix, blocks[:96], homes[96:100]) + blocks[96:]
+
+
+def spread_data(count, rack_count):
+    return [Block(f"d{i}", i % rack_count) for i in range(count)]
 
 
 def window(count, width=3, rack_count=20):
     """A sliding-window code, in which each parity sums a few neighbors."""
-    return [f"data d{i} in r{i % rack_count}" for i in range(count)] + [
-        parity(f"p{i}", (i + 10) % rack_count, (f"d{(i + k) % count}" for k in range(width)))
+    return spread_data(count, rack_count) + [
+        Block(f"p{i}", (i + 10) % rack_count, plain(f"d{(i + k) % count}" for k in range(width)))
         for i in range(count)
     ]
 
@@ -84,16 +92,16 @@ def scattered(data_count, parity_count, rack_count):
     """A sparse code, with each data block in three sums that are drawn at random."""
     sums = [[] for _ in range(parity_count)]
     for i in range(data_count):
-        for terms in random.sample(sums, 3):
-            terms.append(f"d{i}")
-    return [f"data d{i} in r{i % rack_count}" for i in range(data_count)] + [
-        parity(f"p{j}", j % rack_count, terms) for j, terms in enumerate(sums) if terms
+        for names in random.sample(sums, 3):
+            names.append(f"d{i}")
+    return spread_data(data_count, rack_count) + [
+        Block(f"p{j}", j % rack_count, plain(names)) for j, names in enumerate(sums) if names
     ]
 
 
 def linked(count, data_count, homes_of):
     """Stripes, and one more parity over the first block of each."""
-    across = parity("x", 1, (f"d{number}_0" for number in range(count)))
+    across = Block("x", 1, plain(f"s{at}d0" for at in range(count)))
     return stripes(count, data_count, homes_of) + [across]
 
 
@@ -101,23 +109,17 @@ def grid(side, rack_count):
     """A square of data, with a sum for each row and each column."""
     data = [f"d{at}" for at in range(side * side)]
     sums = [data[at * side:][:side] for at in range(side)] + [data[at::side] for at in range(side)]
-    return [f"data {name} in r{at % rack_count}" for at, name in enumerate(data)] + [
-        parity(f"p{at}", at % rack_count, terms) for at, terms in enumerate(sums, len(data))
+    return spread_data(len(data), rack_count) + [
+        Block(f"p{at}", at % rack_count, plain(names)) for at, names in enumerate(sums, len(data))
     ]
 
 
 def two_level(group):
     """17 + 3 inside each rack, and 10 + 2 across 12 racks."""
-    lines = []
-    for row in range(12):
-        for at in range(20):
-            name, rack = f"b{group}_{row}_{at}", (group + row) % 12
-            if row >= 10:
-                terms = (f"{cauchy(i, row - 10)}*b{group}_{i}_{at}" for i in range(10))
-                lines.append(parity(name, rack, terms))
-            elif at >= 17:
-                terms = (f"{cauchy(i, at - 17)}*b{group}_{row}_{i}" for i in range(17))
-                lines.append(parity(name, rack, terms))
-            else:
-                lines.append(f"data {name} in r{rack}")
-    return lines
+    rows = [stripe(f"g{group}r{row}", 17, [(group + row) % 12] * 20) for row in range(10)]
+    columns = [[block.name for block in column] for column in zip(*rows)]
+    return joined(rows) + [
+        Block(f"g{group}x{j}_{at}", (group + 10 + j) % 12, weighted(column, j))
+        for j in range(2)
+        for at, column in enumerate(columns)
+    ]

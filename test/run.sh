@@ -28,6 +28,11 @@ END
 expect_exit 0 "$PROGRAM" mirror --max-racks 1
 expect_text out 'a = -2*twice'
 
+# The other scripts pipe their layouts in, so this one names a large file.
+{ yes '# padding' | head -n 1000000; cat mirror; } > padded
+expect_exit 0 "$PROGRAM" padded --max-racks 1
+expect_text out 'a = -2*twice'
+
 echo 'failure flood = east west' >> mirror
 expect_exit 1 "$PROGRAM" - < mirror
 expect_text out 'Lost: a, twice'

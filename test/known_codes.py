@@ -52,9 +52,9 @@ def check_local_groups_in_a_crowd(count):
     assert len(fetched) <= count * LOCAL_GROUPS_TRAFFIC, len(fetched)
 
 
-def check_16_plus_8(count, homes_of):
+def check_16_plus_8(count, homes_for):
     """Each stripe has one block in r0, and fetches 16 for it."""
-    done = run(layout_file(stripes(count, 16, homes_of), f="r0"))
+    done = run(layout_file(stripes(count, 16, homes_for), f="r0"))
     repair = first_repair(done)
     assert (len(repair.recipes), repair.traffic) == (count, count * 16)
     assert done.seconds < MAX_SECONDS, done.seconds

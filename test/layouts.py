@@ -22,6 +22,10 @@ def layout_file(blocks, *, prime=257, rack_count=None, full=(), **failures):
     return "\n".join(lines) + "\n"
 
 
+def homes_of(blocks):
+    return {block.name: f"r{block.rack}" for block in blocks}
+
+
 def cauchy(prime=257):
     """The weight of data block i in parity j, such that any parity can stand in for any block."""
     return lambda i, j: pow(i + j + 1, -1, prime)
@@ -48,8 +52,8 @@ def joined(codes):
     return [block for code in codes for block in code]
 
 
-def stripes(count, data_count, homes_of):
-    return joined(stripe(f"s{at}", data_count, homes_of(at)) for at in range(count))
+def stripes(count, data_count, homes_for):
+    return joined(stripe(f"s{at}", data_count, homes_for(at)) for at in range(count))
 
 
 def rotated(width, rack_count):
@@ -99,10 +103,10 @@ def scattered(data_count, parity_count, rack_count):
     ]
 
 
-def linked(count, data_count, homes_of):
+def linked(count, data_count, homes_for):
     """Stripes, and one more parity over the first block of each."""
     across = Block("x", 1, plain(f"s{at}d0" for at in range(count)))
-    return stripes(count, data_count, homes_of) + [across]
+    return stripes(count, data_count, homes_for) + [across]
 
 
 def grid(side, rack_count):

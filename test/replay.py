@@ -1,32 +1,22 @@
 #!/usr/bin/env python3
 # Runs the built program on wide layouts, and tries what it prints on data of this script's own.
-import os
 import random
 import re
-import subprocess
 from collections import Counter
+from layouts import cauchy, group_sums, homes_of, layout_file, stripe
+from program import run, sections
 
 
-def make_layout(prime, data_count, global_count, group_count, rack_count):
-    """Cauchy parities over all the data, and a plain sum for each group."""
-    data = [f"d{i}" for i in range(data_count)]
-    sums = {}
-    for j in range(global_count):
-        sums[f"g{j}"] = [(pow(i + j + 1, -1, prime), name) for i, name in enumerate(data)]
-    for j in range(group_count):
-        size = data_count // group_count
-        sums[f"l{j}"] = [(1, name) for name in data[j * size:(j + 1) * size]]
-    homes = {name: f"r{at % rack_count}" for at, name in enumerate(data + list(sums))}
-    return data, sums, homes
+def make_code(prime, data_count, global_count, group_count, rack_count):
+    """A Reed-Solomon stripe, and a plain sum for each group of its data."""
+    width = data_count + global_count
+    homes = [at % rack_count for at in range(width + group_count)]
+    blocks = stripe("", data_count, homes[:width], cauchy(prime))
+    return blocks + group_sums("", blocks[:data_count], homes[width:])
 
 
-def describe(prime, data, sums, homes):
-    lines = [f"prime {prime}", "racks " + " ".join(dict.fromkeys(homes.values()))]
-    lines += [f"data {name} in {homes[name]}" for name in data]
-    for name, terms in sums.items():
-        written = " + ".join(f"{weight}*{block}" for weight, block in terms)
-        lines.append(f"parity {name} in {homes[name]} = {written}")
-    return "\n".join(lines + ["failure disk = d3", "failure row = r0 r1", ""])
+def run_on(prime, blocks, *options):
+    return run(layout_file(blocks, prime=prime, disk="d3", row="r0 r1"), *options)
 
 
 def total(terms, values, prime):
@@ -43,9 +33,10 @@ def rehome(homes, down, lost):
     return moved
 
 
-def replay(section, move, prime, data, sums, homes):
+def replay(section, move, prime, blocks, homes):
     """Returns the blocks' homes once the recipes have run."""
-    truth = {name: random.randrange(prime) for name in data}
+    sums = {name: terms for name, _, terms in blocks if terms}
+    truth = {name: random.randrange(prime) for name, _, terms in blocks if not terms}
     for name, terms in sums.items():
         truth[name] = total(terms, truth, prime)
 
@@ -94,41 +85,25 @@ def replay(section, move, prime, data, sums, homes):
 
 
 def check(prime, data_count, global_count, group_count, rack_count, safe_size):
-    layout = make_layout(prime, data_count, global_count, group_count, rack_count)
-    command = [os.environ["PROGRAM"], "-", "--max-racks", "9", "--tries", "1000"]
-    run = subprocess.run(command, input=describe(prime, *layout), capture_output=True, text=True)
-    assert run.returncode == 1, run.stderr
-
-    _, disk, row, fatal, summary = run.stdout.split("\n\n")
+    blocks = make_code(prime, data_count, global_count, group_count, rack_count)
+    done = run_on(prime, blocks, "--max-racks", 9, "--tries", 1000)
+    _, disk, row, fatal, summary = sections(done)
     for section in [disk, row, fatal]:
-        replay(section, False, prime, *layout)
+        replay(section, False, prime, blocks, homes_of(blocks))
+    assert "LOSES DATA" in fatal
     assert f"any {safe_size} of the {rack_count} racks" in summary, summary
 
 
 def check_moves(prime, data_count, global_count, group_count, rack_count):
-    data, sums, homes = make_layout(prime, data_count, global_count, group_count, rack_count)
-    command = [os.environ["PROGRAM"], "-", "--move", "--max-racks", "9", "--tries", "1000"]
-    text = describe(prime, data, sums, homes)
-    run = subprocess.run(command, input=text, capture_output=True, text=True)
-    assert run.returncode == 1, run.stderr
-
-    _, disk, row, after_row, fatal, _ = run.stdout.split("\n\n")
+    blocks = make_code(prime, data_count, global_count, group_count, rack_count)
+    done = run_on(prime, blocks, "--move", "--max-racks", 9, "--tries", 1000)
+    _, disk, row, after_row, fatal, _ = sections(done)
     for section in [disk, fatal]:
-        replay(section, True, prime, data, sums, homes)
-    left = replay(row, True, prime, data, sums, homes)
-    replay(after_row, True, prime, data, sums, left)
+        replay(section, True, prime, blocks, homes_of(blocks))
+    left = replay(row, True, prime, blocks, homes_of(blocks))
+    replay(after_row, True, prime, blocks, left)
+    assert "LOSES DATA" in fatal
 
-
-def stops_early(*options):
-    """Whether a search runs out of tries, on a code that takes tens of thousands."""
-    command = [os.environ["PROGRAM"], "-", *options]
-    text = describe(257, *make_layout(257, 14, 6, 0, 10))
-    run = subprocess.run(command, input=text, capture_output=True, text=True)
-    assert run.returncode == 0, run.stderr
-    return "more --tries" in run.stdout
-
-
-assert stops_early("--tries", "10000") and not stops_early()
 
 random.seed(1)
 check(257, data_count=10, global_count=4, group_count=0, rack_count=7, safe_size=2)

@@ -22,6 +22,14 @@ def check_each_step_is_one_try(data_count):
     assert marks(layout, steps) == 0, f"{steps} tries didn't finish {steps} steps"
 
 
+def check_the_default_is_enough():
+    """A search in 14 + 6 blocks, two to a rack, takes tens of thousands of tries."""
+    layout = layout_file(stripe("", 14, [at % 10 for at in range(20)]), disk="d3", row="r0 r1")
+    few, default = run(layout, "--tries", 10_000).output, run(layout).output
+    assert "more --tries" in few and "more --tries" not in default
+    assert "LOSES DATA" not in few + default
+
+
 def check_enough_tries_finish_a_wide_search():
     """In a wide stripe a step is several tries, so 1,000 run out, but enough don't."""
     layout = layout_file(linked(100, 10, rotated(14, 20)), f="s0d1")
@@ -32,4 +40,5 @@ def check_enough_tries_finish_a_wide_search():
 for data_count in [2, 4, 10, 18]:
     check_each_step_is_one_try(data_count)
 
+check_the_default_is_enough()
 check_enough_tries_finish_a_wide_search()

@@ -120,7 +120,7 @@ fn check_failure(layout: Layout, listed: ListedFailure, options: Options) -> Fai
 
   outcome = print_repair(layout, :listed(listed), options)
   var next: NextFailure? = none
-  if not listed.failure.racks.is_empty() and outcome.left is some(left) {
+  if outcome.left is some(left) {
     next = NextFailure {
       racks: left.racks,
       on_racks: check_racks(left, options, after: listed.name),
@@ -164,7 +164,7 @@ fn Section.failure(self) -> Failure {
   }
 }
 
-// `left` is the layout that the failure leaves, if --move is given and nothing is lost.
+// `left` is the layout that the failure leaves, if the next failure is to be checked in it.
 data Outcome { loses_data: Bool, left: Layout? }
 
 // Chooses the homes, plans the repair and prints its section.
@@ -180,7 +180,12 @@ fn print_repair(layout: Layout, section: Section, options: Options) -> Outcome {
     :smallest_fatal(racks, after) => report.of_smallest_fatal(layout, after, racks, moved, plan)
   })
 
-  Outcome { loses_data: plan.loses_data(), left: rehoming?.left }
+  var left: Layout? = none
+  if rehoming is some(homes) and not failure.racks.is_empty() {
+    left = moves.layout_left(layout, failure, homes)
+  }
+
+  Outcome { loses_data: plan.loses_data(), left }
 }
 
 // Returns the exit code.
@@ -188,7 +193,7 @@ fn print_layout_after(description: Description, listed: ListedFailure) -> u8 {
   proved require description.unended_line is none
   proved require description.failures.first_where(each => each.name == listed.name) == listed
   claim before report.layout_file(shown, _) {
-    moves.rehome(description.layout, listed.failure).left == shown
+    moves.layout_after(description.layout, listed.failure) == shown
   }
 
   // A layout that one rack would break is printed only after a warning has been written.
@@ -198,7 +203,7 @@ fn print_layout_after(description: Description, listed: ListedFailure) -> u8 {
 
   claim if result <= 1 { (result == 0) == is_safe(description.layout, listed.failure) }
 
-  left = moves.rehome(description.layout, listed.failure).left else {
+  left = moves.layout_after(description.layout, listed.failure) else {
     message = "failure {listed.name} loses data, so it leaves no layout"
     return report_error(exit_loses_data, message)
   }

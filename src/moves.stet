@@ -38,24 +38,18 @@ pub spec fn is_moved(layout: Layout, failure: Failure, moved: Layout) -> Bool {
     }
 }
 
-pub data Rehoming {
-  moved: Layout,  // It still has the down racks, and any lost blocks are still in them.
-  left: Layout?,  // The same without the down racks, or none if data is lost.
+// `moved` has those blocks in their new homes. It still has the down racks, and any lost blocks are
+// still in them.
+pub data Rehoming { moved: Layout, loses_data: Bool }
+
+pub spec fn is_rehoming(layout: Layout, failure: Failure, rehoming: Rehoming) -> Bool {
+  is_moved(layout, failure, rehoming.moved)
+    and rehoming.loses_data == not can_spare(layout, taken_out(layout, failure))
 }
 
-// Moves the blocks. Both layouts come from one choice of homes, so they can't disagree.
 pub fn rehome(layout: Layout, failure: Failure) -> Rehoming {
-  claim is_moved(layout, failure, result.moved)
-  claim (result.left is not none) == can_spare(layout, taken_out(layout, failure))
-  claim if result.left is some(left) { is_left_by(layout, failure, left) }
+  claim is_rehoming(layout, failure, result)
 
-  (homes, loses_data) = choose_homes(layout, failure)
-  left: Layout? = if loses_data { none } else { without_down_racks(layout, failure, homes) }
-  Rehoming { moved: layout.rearranged(layout.racks, homes), left }
-}
-
-// A rack for each block, and whether any block is lost.
-fn choose_homes(layout: Layout, failure: Failure) -> (List<Size>, Bool) {
   split = stripes.split(layout)
   is_saved = repair.recoverable(layout, split, layout.missing_after(failure))
   choices = possible_homes(layout, failure)
@@ -71,7 +65,7 @@ fn choose_homes(layout: Layout, failure: Failure) -> (List<Size>, Bool) {
     in_all[home] += 1
   }
 
-  (homes, is_saved.has(false))
+  Rehoming { moved: layout.rearranged(layout.racks, homes), loses_data: is_saved.has(false) }
 }
 
 // If every rack that's up is full, they take the blocks anyway. Passing over them all would leave
@@ -108,15 +102,25 @@ pub spec fn is_left_by(layout: Layout, failure: Failure, left: Layout) -> Bool {
     }
 }
 
-// The layout with each block in its home, none of which is a down rack.
-fn without_down_racks(layout: Layout, failure: Failure, homes: [Size]) -> Layout {
+// The layout once everything is rebuilt and the down racks are gone, or none if data is lost.
+pub fn layout_left(layout: Layout, failure: Failure, rehoming: Rehoming) -> Layout? {
+  proved require is_rehoming(layout, failure, rehoming)
+  claim (result is not none) == can_spare(layout, taken_out(layout, failure))
+  claim if result is some(left) { is_left_by(layout, failure, left) }
+
+  if rehoming.loses_data { return none }
+
   numbers = numbers_after(layout, failure)
-  renumbered =
-    homes.map(home => numbers[home] else panic("no data survives the loss of every rack"))
-  layout.rearranged(
-    Frozen.of(racks_up(layout, failure).map(rack => layout.racks[rack])),
-    renumbered,
-  )
+  homes = rehoming.moved.blocks.map(block => {
+    numbers[block.rack] else panic("no data survives the loss of every rack")
+  })
+
+  layout.rearranged(Frozen.of(racks_up(layout, failure).map(rack => layout.racks[rack])), homes)
+}
+
+// The same, for a caller that has no other use for the homes.
+pub fn layout_after(layout: Layout, failure: Failure) -> Layout? {
+  layout_left(layout, failure, rehome(layout, failure))
 }
 
 // The failures that can follow this one, in the numbers of the layout that it leaves.

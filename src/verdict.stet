@@ -54,7 +54,7 @@ pub spec fn are_verdicts_on_racks(
 // The layout in which the next failure is checked, if it is.
 pub spec fn next_layout(layout: Layout, failure: Failure, scope: Scope) -> Layout? {
   if scope.move and not failure.racks.is_empty() {
-    moves.rehome(layout, failure).left
+    moves.layout_after(layout, failure)
   } else {
     none
   }

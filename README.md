@@ -1,6 +1,14 @@
 # rackcheck
 
-Says which failures lose data. Give it a storage layout's parity equations, where each block lives and the failures that you fear. It prints a recipe for each block that can be rebuilt, the traffic that those need, evidence for each block that can't, and the smallest fatal combination of racks.
+rackcheck tells you which failures would lose data in a storage system, and how to rebuild what the others take out.
+
+The system keeps its data in blocks, which live in racks. Beside the data blocks it keeps *parities*. A parity is a block that holds a weighted sum of other blocks, modulo a prime. If `p = a + b` and `a` is destroyed, then `a = p - b` brings it back. With many parities spread over many racks, it's hard to see which losses can be undone like this.
+
+You describe the parities, where each block lives and the failures that you fear in a *layout file*. For each failure, rackcheck prints a *recipe* for every block that can be rebuilt, the traffic between racks that the recipes need, and evidence for every block that can't. It also looks for the smallest combination of racks whose failure loses data.
+
+## An example
+
+Run these commands from the top of the project, to build the program and check a small layout:
 
     stet build -o tmp/rackcheck
     tmp/rackcheck examples/local-groups.layout
@@ -52,17 +60,23 @@ And the report is:
       LOSES DATA  racks r1, r2
     Nothing is claimed about any other failure.
 
+The report has three parts after its first line.
+
+1. **The failure that the file lists.** The power cut takes out rack r2, and with it `c` and `d`. The numbered recipes rebuild both from blocks that survive. To run them, r2 has to fetch six blocks, three from r1 and three from r3.
+2. **The smallest fatal combination.** If r1 and r2 fail together, `b` can still be rebuilt, but `a`, `c`, `d` and `def` can't. The evidence is two *data sets*, each of which gives a value to every block. Both satisfy all the parities, and they differ only in the lost blocks, so nothing that survives could tell you which one you had.
+3. **The summary.** The layout survives the power cut and the loss of any one rack, but not the loss of r1 and r2. Since something that was checked loses data, the command exits with 1.
+
 ## Options
 
     rackcheck LAYOUT [--max-racks N] [--tries N] [--move] [--layout-after NAME]
 
 - `LAYOUT` is a file, or `-` for standard input.
-- `--max-racks` (2) checks every combination of up to N racks, smallest first, and stops at the first fatal one. With 0, only the file's failures are checked.
-- `--tries` (100000) limits the search for each block's cheapest recipe. A large step counts as several tries, and once a failure has had many long searches, its later ones get fewer. It changes the time taken and the traffic, but never what can be rebuilt. See [Tries](#tries).
+- `--max-racks N` checks every combination of up to N racks, smallest first, and stops at the first fatal one. The default is 2. With 0, only the file's failures are checked.
+- `--tries N` limits the search for each block's cheapest recipe, and the default is 100,000. It changes the time taken and the traffic, but never what can be rebuilt. See [Tries](#tries).
 - `--move` says that failed racks stay down, so their blocks are rebuilt in the others, and the next failure is checked too. See [Racks that stay down](#racks-that-stay-down).
 - `--layout-after NAME` prints the layout that one listed failure leaves, in place of the report.
 
-It exits with 0 if nothing that it checked loses data, 1 if something does, 2 for bad input or options, and 3 if the report, the layout, its warning or the help couldn't be written.
+The command exits with 0 if nothing that it checked loses data, 1 if something does, 2 for bad input or options, and 3 if the report, the layout, its warning or the help couldn't be written.
 
 ## The layout file
 
@@ -73,37 +87,25 @@ It exits with 0 if nothing that it checked loses data, 1 if something does, 2 fo
 | `full east west` | Marks racks as [full](#full-racks), so that they're passed over when blocks move. |
 | `data a b in east` | Declares data blocks. |
 | `parity p in west = a - 2*b` | Declares a parity, as a sum of data blocks or other parities. |
-| `failure storm = west a` | Racks and single blocks that go down together. |
+| `failure storm = west a` | Lists a failure, in which these racks and single blocks go down together. |
 
 Declare a name above the lines that use it, so parities can't be defined in a circle. A name is an ASCII letter, and then letters, digits, `_`, `.` or `-`, so put a space before a minus. Numbers are below 2^63. `#` starts a comment. Lines end with LF or CR LF, and any other line break between two pieces of text is refused, even in a comment.
 
 The last line needs a line end too, even if it's a comment or only spaces. A file whose last byte isn't LF may be cut short, so it's refused. **A cut between lines still can't be seen,** since the file has no end marker, and the lines that are left are checked as they stand.
 
+A *stripe* is a group of blocks that share no sum with any other, and each is checked by itself. A stripe of "10 + 4" has 10 data blocks and 4 parities. The example is one stripe, and a real system may have thousands.
+
 ## Recipes and traffic
 
-Run the recipes in order, since a later one may read what an earlier one rebuilt. A block is rebuilt in its own rack, or with `--move` in its new home. That rack fetches whole blocks from other racks, and keeps them for its later recipes. Traffic is counted in blocks.
+Run the recipes in order, since a later one may read what an earlier one rebuilt. A block is rebuilt in its own rack, or with `--move` in its new home. That rack fetches whole blocks from other racks, and holds them for its later recipes. Traffic is counted in blocks.
 
 At its turn, each recipe fetches as few blocks as it can, and then reads as few as it can, so one fetch outweighs any number of reads within a rack. If its search ran out of tries, the report says that there may be a cheaper one. It has no mark for these two limits:
 - **The order of repair.** Blocks that are cheap to rebuild go first. The search for which goes next can run out of tries too, so a low `--tries` can cost traffic even where no recipe is marked.
 - **The total traffic.** Cheapest first doesn't always give the least in total, so more tries can even give more traffic.
 
-A stripe is a group of blocks that share no sum with any other, and each is checked by itself. One stripe of 10 + 4 blocks takes milliseconds, and 10,000 of them, or of 16 + 8, a few seconds. The time goes to wide stripes: all four million combinations of 4 racks for a 96 + 4 code in 100 racks take about 5 seconds, and so do a rack's recipes for a 200 + 50 code, for a 30 by 30 grid, or for 100 stripes of 10 + 4 that one more parity joins into one.
-
-For stripes of a given width, memory grows in step with their number, however many are lost. Losing 10,000 stripes of 4 + 2 blocks takes about 22 MB, and 10,000 of 10 + 4 about 85 MB. Within a stripe, it grows with the square of the width, whatever `--tries` is. A sliding-window code of 1,000 + 1,000 blocks takes about 50 MB, and twice the blocks about 180 MB.
-
-### Tries
-
-A step of the search finds a way to do without one of a recipe's reads. It counts as one try for each full 400 weights that it works through, and as at least one. So a try takes roughly a microsecond in any stripe, and in a stripe of up to 20 blocks every step is one try.
-
-For each recipe, a stripe's missing blocks first share `--tries` to settle which goes next. That block then gets as many again for itself.
-
-Stripes of the same shape are searched only once. That means the same sums in the same order, the same blocks missing, and the same blocks together in a rack, whichever racks those are.
-
-Within one failure, stripes with the same number of blocks share a budget. Each time that their searches have used 40 times `--tries`, the limit for their later recipes falls to a tenth, though never to below 1,000. Stripes are searched in the order that they were declared. So 10,000 stripes of 16 + 8 that all have different weights take about 20 seconds, and most of them get 1,000 tries.
-
-The same input always gives the same report, and enough tries finish any search.
-
 ## Racks that stay down
+
+Ordinarily a block is rebuilt in its own rack, as if the rack came back empty. With `--move`, a failed rack stays down.
 
 `--move` applies to each listed failure separately, and to every fatal combination that's shown. Each block of a down rack that can be rebuilt gets a new home, in the order that the blocks were declared. Of the racks that are still up and aren't [full](#full-racks), even empty ones, it goes to the one with the fewest blocks of its stripe, then the fewest blocks in all, then the first declared. Both counts include every block that the layout puts there, failed or not, and those moved there so far. A lost block gets no home, a failed block whose rack is up stays there, and if no rack is up, nothing moves.
 
@@ -126,8 +128,6 @@ If one rack's failure would lose data in the printed layout, even if that was so
 
     warning: in this layout, losing rack r4 loses data
 
-One rack's failure among 10,000 stripes of 10 + 4 in 20 racks takes under 2 seconds and about 70 MB with `--move`, and less with `--layout-after`.
-
 ### Full racks
 
     full r3 r4
@@ -142,7 +142,9 @@ In every other way a full rack is like the rest. It can fail, it counts in combi
 
 ## How far to trust it
 
-**Proved,** for every layout and all data. The proofs start from the layout as it was read, and stop at the results, before they're put into words.
+### What is proved
+
+These statements are proved for every layout and all data. The proofs start from the layout as it was read, and stop at the results, before they're put into words.
 - Every recipe gives exactly what the missing block held, and reads only blocks that survived, or that an earlier recipe rebuilt.
 - Every missing block that can be worked out from the survivors gets one recipe. Every other one is declared lost, with data sets that satisfy the parities, agree on every survivor and disagree on that block. A parity is never lost without some data.
 - Unless it's marked as having run out of tries, a recipe is the cheapest at its turn: nothing could rebuild its block with fewer fetches, or with as many fetches and fewer reads. It fetches only the blocks that it reads and its rack doesn't yet hold. The repair as a whole may not be the cheapest.
@@ -158,18 +160,45 @@ In every other way a full rack is like the rest. It can fail, it counts in combi
 
 The proofs take the claims of Stet's own libraries as given.
 
-**Checked on every run:** that a parity sums only blocks that were declared before it.
+One rule is checked on every run, and not proved: a parity sums only blocks that were declared before it.
 
-**Only tested:**
-- Reading the options and the file, including turning its bytes into text, and the test for a prime. That includes reading the names on a `failure` line, though it's proved that none is dropped once it's been read.
-- The order of repair, and which of several smallest fatal combinations is shown.
-- Which of the allowed racks a block moves to, that `--move` and `--layout-after` choose the same one, and that choosing always ends with an answer.
-- The other failures in the file that `--layout-after` prints, and that its text, including the `full` line, reads back as the same layout.
-- The warning's words, that it names the first declared rack that would lose data, and that a layout that survives any one rack gets none.
-- That without `--move`, marking racks as full changes nothing in the report.
-- How tries are counted and shared, that a search with enough tries isn't marked as having run out, and the time and memory that a run takes.
-- Adding up the traffic.
-- The report's text, including the summary's, and that all of it is printed.
-- That good input is accepted, and when the exit code is 2 or 3.
+### What is only tested
 
-The tests compare small random layouts with a model that lists every possible data set, from the file's text through to the printed verdicts and the exit code. Others compare the new homes with the model's, and check the printed layout to see that it gets the report of the next failure. Some count the bytes that are allocated as the stripes double. Five scripts need python3. One replays the printed reports for layouts of up to 1,104 blocks. Another times layouts of many stripes, and checks the report when 10,000 are lost, and the homes when they lose a rack. The other three hold the search to limits on time, memory and traffic, in well-known codes and in large random ones.
+- Reading the options and the file is only tested, and so are turning its bytes into text and the test for a prime. That includes reading the names on a `failure` line, though it's proved that none is dropped once it's been read.
+- Only tests check that good input is accepted, and when the exit code is 2 or 3.
+- The order of repair is only tested, and so is which of several smallest fatal combinations is shown.
+- Only tests check which of the allowed racks a block moves to, that `--move` and `--layout-after` choose the same one, and that choosing always ends with an answer.
+- Only tests check the other failures in the file that `--layout-after` prints, and that its text, including the `full` line, reads back as the same layout.
+- The warning's words are only tested. Tests also check that it names the first declared rack that would lose data, and that a layout that survives any one rack gets none.
+- Only tests check that without `--move`, marking racks as full changes nothing in the report.
+- Only tests check how tries are counted and shared, that a search with enough tries isn't marked as having run out, and the time and memory that a run takes.
+- Adding up the traffic is only tested.
+- The report's text is only tested, including the summary's, and so is whether all of it is printed.
+
+The tests compare small random layouts with a model that lists every possible data set, from the file's text through to the printed verdicts and the exit code. Others compare the new homes with the model's, and check the printed layout to see that it gets the report of the next failure. Some count the bytes that are allocated as the stripes double. Scripts run the built program on large layouts. They replay the printed recipes for layouts of up to 1,104 blocks, check the report and the homes for 10,000 stripes, and hold the search to limits on time, memory and traffic.
+
+## Tries
+
+Finding the very cheapest recipe can take a long time, so `--tries` limits the search. A step of the search finds a way to do without one of a recipe's reads. It counts as one try for each full 400 weights that it works through, and as at least one. So a try takes roughly a microsecond in any stripe, and in a stripe of up to 20 blocks every step is one try.
+
+For each recipe, a stripe's missing blocks first share `--tries` to settle which goes next. That block then gets as many again for itself.
+
+Stripes of the same shape are searched only once. That means the same sums in the same order, the same blocks missing, and the same blocks together in a rack, whichever racks those are.
+
+Within one failure, stripes with the same number of blocks share a budget. Each time that their searches have used 40 times `--tries`, the limit for their later recipes falls to a tenth, though never to below 1,000. Stripes are searched in the order that they were declared. So 10,000 stripes of 16 + 8 that all have different weights take about 20 seconds, and most of them get 1,000 tries.
+
+The same input always gives the same report, and enough tries finish any search.
+
+## Time and memory
+
+One stripe of 10 + 4 blocks takes milliseconds, and 10,000 of them, or of 16 + 8, a few seconds. The time goes to wide stripes: all four million combinations of 4 racks for a 96 + 4 code in 100 racks take about 5 seconds, and so do a rack's recipes for a 200 + 50 code, for a 30 by 30 grid, or for 100 stripes of 10 + 4 that one more parity joins into one.
+
+For stripes of a given width, memory grows in step with their number, however many are lost. Losing 10,000 stripes of 4 + 2 blocks takes about 22 MB, and 10,000 of 10 + 4 about 85 MB. Within a stripe, it grows with the square of the width, whatever `--tries` is. A sliding-window code of 1,000 + 1,000 blocks takes about 50 MB, and twice the blocks about 180 MB.
+
+One rack's failure among 10,000 stripes of 10 + 4 in 20 racks takes under 2 seconds and about 70 MB with `--move`, and less with `--layout-after`.
+
+## Working on it
+
+`stet prove --thorough` checks the proofs, and `stet test --thorough --scripts` runs the tests. The scripts need python3.
+
+A module's own tests are beside it in src/, and the tests of the whole command are in src/command_tests/, with a file for each subject. Most claims are on the function that they describe, and those that belong to no one function are in src/guarantees.stet. Each script in test/ begins by saying what it checks.

@@ -105,8 +105,6 @@ pub spec fn is_left_by(layout: Layout, failure: Failure, left: Layout) -> Bool {
 // The layout once everything is rebuilt and the down racks are gone, or none if data is lost.
 pub fn layout_left(layout: Layout, failure: Failure, rehoming: Rehoming) -> Layout? {
   proved require is_rehoming(layout, failure, rehoming)
-  claim (result is not none) == can_spare(layout, taken_out(layout, failure))
-  claim if result is some(left) { is_left_by(layout, failure, left) }
 
   if rehoming.loses_data { return none }
 
@@ -120,6 +118,9 @@ pub fn layout_left(layout: Layout, failure: Failure, rehoming: Rehoming) -> Layo
 
 // The same, for a caller that has no other use for the homes.
 pub fn layout_after(layout: Layout, failure: Failure) -> Layout? {
+  claim (result is not none) == can_spare(layout, taken_out(layout, failure))
+  claim if result is some(left) { is_left_by(layout, failure, left) }
+
   layout_left(layout, failure, rehome(layout, failure))
 }
 

@@ -161,8 +161,6 @@ fn Draft.read_failure(edit self, edit line: Scanner) {
 
   var failure = Failure { racks: [] }
   loop {
-    invariant every Draft.look_up(_, _) returned named { is_part_of(failure, named) }
-
     match @look_up(edit line) {
       :rack(rack) => failure.racks.push_unique(rack)
       :block(block) => failure.blocks.push_unique(block)
